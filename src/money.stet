@@ -1,0 +1,44 @@
+// Exact amounts of money, and arithmetic on them that fails instead of overflowing.
+
+// A difference between two amounts, which may be negative.
+pub type Usd = Decimal(2)
+pub type Money = Usd where it >= 0
+
+// A percentage: 12.5 means 12.5%.
+pub type Percent = Decimal(2)
+
+// A percentage that may be over 100, such as an increase.
+pub type Rate = Percent where it >= 0
+
+// A percentage that's part of a whole, such as a discount.
+pub type Portion = Percent where 0 <= it <= 100
+
+// The units of a Percent that make 100%.
+pub const whole = 10_000
+
+// An amount doesn't fit in 63 bits of cents.
+pub data TooLarge {}
+
+// `rate` of an amount, in cents. It's the nearest cent, and half a cent goes up.
+pub spec fn exact_share(cents: Int, rate: Percent) -> Int { (cents * rate.units + 5_000) / 10_000 }
+
+pub fn share(amount: Money, rate: Rate) -> Money {
+  claim if succeeds { result.units == exact_share(amount.units, rate) }
+
+  Usd.units(amount.units.mul_div(rate.units, whole, :half_up) else fail TooLarge {})
+}
+
+pub fn add(a: Money, b: Money) -> Money { a.checked_add(b) else fail TooLarge {} }
+
+pub fn times(price: Money, count: Int) -> Money {
+  require count >= 0
+
+  Usd.units(price.units.checked_mul(count) else fail TooLarge {})
+}
+
+expect share(0.05, 10) == 0.01
+expect share(0.04, 10) == 0
+expect share(200, 150) == 300
+expect share(Usd.units(Int.max_value()), 100.01) fails TooLarge {}
+expect add(Usd.units(Int.max_value()), 0.01) fails TooLarge {}
+expect times(0.02, Int.max_value()) fails TooLarge {}
