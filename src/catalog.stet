@@ -1,0 +1,94 @@
+// What a vendor sells, and on what terms.
+import graph
+import json { Json }
+import ./money { Money, Portion, Rate }
+import ./seats { PerSeat }
+
+pub type Name = Text where not it.is_blank(), "can't be blank"
+pub type Names = List<Name> where not it.is_empty(), "can't be empty"
+
+// A step on the way from the list price to what the customer pays.
+pub type Base =
+  | list       // at the first year's list price
+  | increased  // after the yearly increases
+  | standard   // after the volume breaks too
+  | net        // after every discount too
+
+// A price that's a percentage of other products' prices in the same year.
+pub data Share { percent: Rate, of: Names, base: Base, floor_percent: Rate = 0, minimum: Money = 0 }
+  where floor_percent <= percent, "the percent is below the floor"
+
+pub type Pricing = per_seat(PerSeat) | share(Share)
+pub data Product { name: Name, pricing: Pricing, discountable: Bool = true }
+
+// A catalog as it's written, before its parts are checked against each other.
+pub data Listing { products: List<Product> }
+
+pub Listing is Json
+
+pub type CatalogError =
+  | repeated(name: Text)
+  | unknown_product(name: Text, named_by: Text)
+  | cycle(products: List<Text>)
+
+pub CatalogError is Shown {
+  fn text(self) -> Text {
+    match self {
+      :repeated(name) => "{name} is listed twice"
+      :unknown_product(name, named_by) => "{named_by} names {name}, which isn't in the catalog"
+      :cycle(products) => "a product is priced from itself: {products.join(" -> ")}"
+    }
+  }
+}
+
+pub type Catalog { products: Map<Text, Product> }
+
+pub fn Catalog.new(listing: Listing) -> Catalog {
+  refuse_repeats(listing.products.map(product => product.name))
+  products = Map.of(listing.products, product => (Text(product.name), product))
+  for product in listing.products {
+    refuse_repeats(product.sources())
+    if product.sources().first_where(source => not products.has(source)) is some(unknown) {
+      fail CatalogError.unknown_product(unknown, product.name)
+    }
+  }
+
+  _ = pricing_order(listing.products)
+  Catalog { products }
+}
+
+pub fn Catalog.read(text: [u8]) -> Catalog { Catalog.new(json.decode_strict<Listing>(text)) }
+
+pub fn Catalog.product(self, name: Str) -> read Product? { @products.get(name) }
+
+// The products that this one is priced from.
+pub fn Product.sources(self) -> List<Name> {
+  match @pricing {
+    :per_seat(_) => []
+    :share(share) => share.of
+  }
+}
+
+// The positions of `products`, in an order that has each after those of them that it's priced from.
+pub fn pricing_order(products: [Product]) -> List<Int> {
+  var positions = Map<Text, Int>()
+  for at, product in products { positions[product.name] = at }
+  needs = graph.Graph.of_lists(products.map(product => {
+    product.sources().filter_map(source => positions.get(source))
+  }))
+
+  order = needs.reverse_toposort() catch cycle {
+    names = cycle.nodes.map(at => Text(products[at].name))
+    fail CatalogError.cycle(names + [names[0]])
+  }
+
+  order.map(at => Int(at))
+}
+
+fn refuse_repeats(names: [Name]) {
+  var seen = Set<Text>()
+  for name in names {
+    if seen.has(name) { fail CatalogError.repeated(name) }
+    seen.add(name)
+  }
+}

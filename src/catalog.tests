@@ -1,0 +1,39 @@
+fn by_seat(name: Name) -> Product { Product { name, pricing: :per_seat(PerSeat { price: 10 }) } }
+
+fn priced_from(name: Name, of: Names) -> Product {
+  Product { name, pricing: :share(Share { percent: 20, of, base: :net }) }
+}
+
+fn catalog_of(take products: List<Product>) -> Catalog { Catalog.new(Listing { products }) }
+
+test "a product comes after its sources, and the rest keep their order" {
+  products = [
+    by_seat("crm"),
+    priced_from("premium", ["support"]),
+    priced_from("support", ["crm", "reports", "absent"]),
+    by_seat("reports"),
+    by_seat("training"),
+  ]
+
+  expect pricing_order(products).map(at => products[at].name).join(" ")
+    == "crm reports support premium training"
+}
+
+test "a product can't be priced from itself, even through others" {
+  expect catalog_of([priced_from("a", ["a"])]) fails :cycle(["a", "a"])
+  expect catalog_of([priced_from("a", ["b"]), priced_from("b", ["a"])]) fails :cycle([
+    "a", "b", "a",
+  ])
+}
+
+test "a name has to mean one product, and count once in a base" {
+  expect catalog_of([by_seat("a"), by_seat("a")]) fails :repeated("a")
+  expect catalog_of([by_seat("a"), priced_from("b", ["a", "a"])]) fails :repeated("a")
+  expect catalog_of([priced_from("b", ["a"])]) fails :unknown_product("a", "b")
+}
+
+test "a misspelled field is refused, since it might be a floor" {
+  text = `{"products": [{"name": "a", "pricing": {"per_seat": {"price": 9, "flor": 5}}}]}`
+  expect Catalog.read(text) fails json.Error { .. }
+  expect Catalog.read(text.replace("flor", "floor")).product("a") is not none
+}
