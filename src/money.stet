@@ -30,6 +30,14 @@ pub fn share(amount: Money, rate: Rate) -> Money {
 
 pub fn add(a: Money, b: Money) -> Money { a.checked_add(b) else fail TooLarge {} }
 
+pub fn total(amounts: [Money]) -> Money {
+  claim if succeeds { result.units == amounts.sum(amount => amount.units) }
+
+  var sum: Money = 0
+  for amount in amounts { sum = add(sum, amount) }
+  sum
+}
+
 pub fn times(price: Money, count: Int) -> Money {
   require count >= 0
 

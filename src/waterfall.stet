@@ -1,0 +1,102 @@
+// Takes each line of one year from its list price down to what the customer pays.
+import ./catalog { Base }
+import ./money { Money, Rate }
+import ./seats { SeatPrices }
+
+// One line of a deal in one year, with all that's needed to price it.
+pub data Item { basis: Basis }
+
+pub type Basis = seats(SeatPrices) | share(YearShare)
+
+// `sources` are the positions of the year's items that it's priced from.
+pub data YearShare {
+  percent: Rate,
+  sources: List<Size>,
+  base: Base,
+  floor_percent: Rate = 0,
+  minimum: Money = 0,
+}
+
+// An item's price after each step.
+pub data Prices { list: Money, increased: Money, standard: Money, net: Money }
+
+// Prices items that are in order, with each after its sources.
+pub fn price_year(items: [Item]) -> List<Prices> {
+  require every at in 0..items.size { has_sources_before(items[at], at) }
+
+  claim if succeeds { result.size == items.size }
+
+  // A share is priced from its sources' final prices, at the step that it names.
+  claim if succeeds {
+    every at in 0..items.size { follows_its_base(items[at], result[at], result[..at]) }
+  }
+
+  var year = List<Prices>()
+  for at, item in items {
+    invariant year.size == at
+    invariant every done in 0..at { follows_its_base(items[done], year[done], year[..done]) }
+
+    year.push(price_item(item, year))
+  }
+
+  year
+}
+
+fn has_sources_before(item: Item, position: Int) -> Bool {
+  item.basis is not :share(share) or share.sources.all(source => source < position)
+}
+
+fn price_item(item: Item, earlier: [Prices]) -> Prices {
+  require has_sources_before(item, earlier.size)
+
+  claim if succeeds { follows_its_base(item, result, earlier) }
+
+  match item.basis {
+    :seats(seats) => Prices {
+      list: seats.list,
+      increased: seats.increased,
+      standard: seats.standard,
+      net: seats.standard,
+    }
+    :share(share) => Prices {
+      list: share.price(share.percent, :list, earlier),
+      increased: share.price(share.percent, :increased, earlier),
+      standard: share.price(share.percent, :standard, earlier),
+      net: share.price(share.percent, :net, earlier),
+    }
+  }
+}
+
+// A share goes through each step along with its sources, until it reaches its base.
+fn YearShare.price(self, rate: Rate, step: Base, earlier: [Prices]) -> Money {
+  require @sources.all(source => source < earlier.size)
+
+  followed = if Int(step) < Int(@base) { step } else { @base }
+  base = money.total(@sources.map(source => earlier[source].after(followed)))
+  max(money.share(base, rate), @minimum)
+}
+
+fn Prices.after(self, step: Base) -> Money {
+  match step {
+    :list => @list
+    :increased => @increased
+    :standard => @standard
+    :net => @net
+  }
+}
+
+spec fn follows_its_base(item: Item, prices: Prices, earlier: [Prices]) -> Bool {
+  :share(share) = item.basis else return true
+  base = share.sources.sum(source => named_cents(earlier.get(source), share.base))
+  prices.net.units == max(money.exact_share(base, share.percent), share.minimum.units)
+}
+
+spec fn named_cents(source: Prices?, base: Base) -> Int {
+  prices = source else return 0
+  match base {
+    :list => prices.list.units
+    :increased => prices.increased.units
+    :standard => prices.standard.units
+    :net => prices.net.units
+  }
+}
