@@ -1,7 +1,7 @@
 // Takes each line of one year from its list price down to what the customer pays.
 import ./catalog { Base }
 import ./money { Money, Rate }
-import ./seats { SeatPrices }
+import ./seats { SeatPrices, Seats }
 
 // One line of a deal in one year, with all that's needed to price it.
 pub data Item { basis: Basis }
@@ -17,8 +17,29 @@ pub data YearShare {
   minimum: Money = 0,
 }
 
-// An item's price after each step.
+pub fn Item.seats(self) -> Seats? {
+  if @basis is :seats(prices) { prices.seats } else { none }
+}
+
+// An item's price after each step, or the total of several items' prices.
 pub data Prices { list: Money, increased: Money, standard: Money, net: Money }
+
+pub fn total(all: [Prices]) -> Prices {
+  claim if succeeds { result.net.units == all.sum(prices => prices.net.units) }
+
+  var sum = Prices { list: 0, increased: 0, standard: 0, net: 0 }
+  for prices in all { sum = sum.plus(prices) }
+  sum
+}
+
+fn Prices.plus(self, other: Prices) -> Prices {
+  Prices {
+    list: money.add(@list, other.list),
+    increased: money.add(@increased, other.increased),
+    standard: money.add(@standard, other.standard),
+    net: money.add(@net, other.net),
+  }
+}
 
 // Prices items that are in order, with each after its sources.
 pub fn price_year(items: [Item]) -> List<Prices> {

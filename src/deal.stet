@@ -1,0 +1,38 @@
+// What a customer plans to buy, and the ways in which a deal can make no sense.
+import json { Json }
+import ./catalog { Name }
+import ./seats { Seats }
+
+pub type Term = Int where it >= 1
+
+// A product that's sold by the seat has a count for each year, and a share has none.
+pub data Order { product: Name, seats: List<Seats>? = none }
+
+pub type Orders = List<Order> where not it.is_empty(), "can't be empty"
+
+pub data Deal { years: Term, lines: Orders }
+
+pub Deal is Json
+
+pub fn Deal.read(text: [u8]) -> Deal { json.decode_strict<Deal>(text) }
+
+pub type DealError =
+  | unknown_product(name: Text)
+  | repeated_product(name: Text)
+  | needs_seats(product: Text, years: Int)
+  | takes_no_seats(product: Text)
+  | no_source(product: Text)
+
+pub DealError is Shown {
+  fn text(self) -> Text {
+    match self {
+      :unknown_product(name) => "{name} isn't in the catalog"
+      :repeated_product(name) => "{name} is on two lines"
+      :needs_seats(product, years) =>
+        "{product} needs {years.with_noun("seat count", "seat counts")}, one for each year"
+      :takes_no_seats(product) => "{product} is priced from other products, so it takes no seats"
+      :no_source(product) =>
+        "{product} is priced from other products, and the deal has none of them"
+    }
+  }
+}
