@@ -1,6 +1,8 @@
-// What a customer plans to buy, and the ways in which a deal can make no sense.
+// What a customer plans to buy, and the ways in which a deal can be refused.
 import json { Json }
 import ./catalog { Name }
+import ./concessions { Concession }
+import ./money { Money }
 import ./seats { Seats }
 
 pub type Term = Int where it >= 1
@@ -10,7 +12,7 @@ pub data Order { product: Name, seats: List<Seats>? = none }
 
 pub type Orders = List<Order> where not it.is_empty(), "can't be empty"
 
-pub data Deal { years: Term, lines: Orders }
+pub data Deal { years: Term, lines: Orders, concessions: List<Concession> = [] }
 
 pub Deal is Json
 
@@ -22,6 +24,10 @@ pub type DealError =
   | needs_seats(product: Text, years: Int)
   | takes_no_seats(product: Text)
   | no_source(product: Text)
+  | not_in_deal(concession: Text, product: Text)
+  | not_discountable(concession: Text, product: Text)
+  | outside_term(concession: Text, year: Int)
+  | below_floor(product: Text, year: Int, floor: Money)
 
 pub DealError is Shown {
   fn text(self) -> Text {
@@ -33,6 +39,12 @@ pub DealError is Shown {
       :takes_no_seats(product) => "{product} is priced from other products, so it takes no seats"
       :no_source(product) =>
         "{product} is priced from other products, and the deal has none of them"
+      :not_in_deal(concession, product) => "{concession} names {product}, which isn't in the deal"
+      :not_discountable(concession, product) =>
+        "{concession} names {product}, which isn't discountable"
+      :outside_term(concession, year) => "{concession} names year {year}, which isn't in the term"
+      :below_floor(product, year, floor) =>
+        "the concessions take {product} below its floor of {floor} in year {year}"
     }
   }
 }

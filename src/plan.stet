@@ -1,5 +1,6 @@
 // Checks a deal against the catalog, and lays it out as the items to price in each year.
 import ./catalog { Catalog, Product, Share }
+import ./concessions { Concession, Discount }
 import ./deal { Deal, DealError, Order }
 import ./seats { PerSeat }
 import ./waterfall { Basis, Item, YearShare }
@@ -26,7 +27,13 @@ pub fn Plan.new(offered: Catalog, deal: Deal) -> Plan {
     products.push(product)
   }
 
-  years = List.filled_by(deal.years, year => lines.map(uses => Item { basis: uses[year].basis }))
+  for concession in deal.concessions { check_scope(concession, products, positions, deal.years) }
+  years = List.filled_by(deal.years, year => List.filled_by(products.size, at => Item {
+    basis: lines[at][year].basis,
+    is_discountable: products[at].discountable,
+    discount: discount_on(products[at], year + 1, deal.concessions),
+  }))
+
   Plan { products, years }
 }
 
@@ -69,4 +76,30 @@ fn share_line(
 
     Use { basis: :share(this_year), is_in_use }
   })
+}
+
+// A concession that names what it can't cover is refused, or the customer would silently lose it.
+fn check_scope(
+  concession: Concession,
+  products: [Product],
+  positions: Map<Text, Size>,
+  years: Int,
+) {
+  for name in concession.products else [] {
+    at = positions.get(name) else fail DealError.not_in_deal(concession.name, name)
+    if not products[at].discountable { fail DealError.not_discountable(concession.name, name) }
+  }
+
+  for year in concession.years else [] {
+    if not (1 <= year <= years) { fail DealError.outside_term(concession.name, year) }
+  }
+}
+
+fn discount_on(product: Product, year: Int, offered: [Concession]) -> Discount {
+  var discount = Discount {}
+  for concession in offered {
+    if concession.covers(product, year) { discount = discount.plus(concession.off) }
+  }
+
+  discount
 }

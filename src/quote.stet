@@ -1,25 +1,69 @@
 // The library's entry point, which prices a deal from a catalog.
 import json { Json }
 import ./catalog { Catalog }
-import ./deal { Deal }
+import ./concessions { Concession, Discount }
+import ./deal { Deal, DealError }
+import ./money { Money }
 import ./plan { Plan }
 import ./seats { Seats }
 import ./waterfall { Prices }
 
-pub data Quote { years: List<Year>, total: Prices }
+pub data Quote { years: List<Year>, total: Prices, concessions: List<Granted> }
 
 // Years count from 1. Each line comes after the lines that it's priced from.
 pub data Year { year: Int, lines: List<Line>, total: Prices }
 
 pub data Line { product: Text, seats: Seats?, prices: Prices }
 
+// A concession, and what it takes off the lines that it covers.
+pub data Granted { name: Text, amount: Money }
+
 pub Quote is Json
 
 pub fn price(offered: Catalog, deal: Deal) -> Quote {
   laid_out = Plan.new(offered, deal)
   priced = laid_out.years.map(items => waterfall.price_year(items))
+  refuse_broken_floors(laid_out, priced)
   years = schedule(laid_out, priced)
-  Quote { years, total: waterfall.total(years.map(year => year.total)) }
+  total = waterfall.total(years.map(year => year.total))
+  amounts = concession_amounts(deal.concessions, laid_out, priced)
+  granted = List.filled_by(amounts.size, at => Granted {
+    name: deal.concessions[at].name,
+    amount: amounts[at],
+  })
+
+  Quote { years, total, concessions: granted }
+}
+
+// The waterfall holds a line at its floor, which would quietly give less than was negotiated.
+fn refuse_broken_floors(laid_out: Plan, priced: [List<Prices>]) {
+  for index, items in laid_out.years {
+    for at, item in items {
+      prices = priced[index][at]
+      if item.discount.off(prices.opening) > prices.opening - prices.floor {
+        fail DealError.below_floor(laid_out.products[at].name, index + 1, prices.floor)
+      }
+    }
+  }
+}
+
+// Each concession gets what it adds to those before it on a line, so the cents add up.
+fn concession_amounts(all: [Concession], laid_out: Plan, priced: [List<Prices>]) -> List<Money> {
+  var amounts = List<Money>.filled(all.size, 0)
+  for index, year_prices in priced {
+    for line, prices in year_prices {
+      var discount = Discount {}, taken: Money = 0
+      for at, concession in all {
+        if not concession.covers(laid_out.products[line], index + 1) { continue }
+        discount = discount.plus(concession.off)
+        so_far = discount.off(prices.opening)
+        amounts[at] += so_far - taken
+        taken = so_far
+      }
+    }
+  }
+
+  amounts
 }
 
 fn schedule(laid_out: Plan, priced: [List<Prices>]) -> List<Year> {

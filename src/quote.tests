@@ -18,6 +18,9 @@ const listing = `
   `
 
 const crm = `{"product": "crm", "seats": [10, 20]}`
+const reports = `{"product": "reports", "seats": [10, 10]}`
+const training = `{"product": "training", "seats": [1, 0]}`
+const backup = `{"product": "backup"}`
 const support = `{"product": "support"}`
 const hotline = `{"product": "hotline"}`
 
@@ -63,4 +66,77 @@ test "lines that don't fit the catalog are refused" {
 test "amounts that are too large are refused, on a line or in the total" {
   seats = each("[9000000000000000000, 1]", "[900000000000000, 500000000000000]")
   expect quote_for(["\{\"product\": \"crm\", \"seats\": {seats}}"]) fails TooLarge {}
+}
+
+// Each argument is the JSON of a concession, from its `off` on.
+fn conceding(offs: [Str]) -> Text {
+  listed = offs.map(off => "\{\"name\": \"offer\", \"off\": {off}}")
+  "\"concessions\": [{listed.join(", ")}]"
+}
+
+test "a discount reaches a share of net prices, and not a share of list prices" {
+  quote = quote_for([crm, support, backup], conceding([`{"percent": 10}, "products": ["crm"]`]))
+  expect quote.nets("crm") == [900, 1701]
+  expect quote.nets("support") == [180, 340.20]
+  expect quote.nets("backup") == [100, 200]
+  expect quote.concessions.map(granted => granted.amount) == [289]
+}
+
+test "concessions add up where they overlap, and skip what isn't discountable" {
+  quote = quote_for([crm, training], conceding([
+    `{"percent": 10}`,
+    `{"percent": 5}, "years": [2]`,
+    `{"amount": 25.50}, "products": ["crm"], "years": [1]`,
+  ]))
+
+  expect quote.nets("crm") == [874.50, 1606.50]
+  expect quote.nets("training") == [500, 0]
+  expect quote.concessions.map(granted => granted.amount) == [289, 94.50, 25.50]
+}
+
+test "concessions may reach a floor, but not pass it" {
+  expect quote_for([reports], conceding([`{"percent": 10}`])).nets("reports") == [450, 450]
+  cent = `{"amount": 0.01}, "products": ["reports"], "years": [2]`
+  expect quote_for([reports], conceding([`{"percent": 10}`, cent])) fails :below_floor(
+    "reports",
+    2,
+    450,
+  )
+  expect quote_for([crm, backup], conceding([`{"percent": 20.01}`])) fails :below_floor(
+    "backup",
+    1,
+    80,
+  )
+  expect quote_for([crm], conceding([`{"percent": 100}`, `{"percent": 100}`])) fails :below_floor(
+    "crm",
+    1,
+    600,
+  )
+}
+
+test "a concession can't name what it wouldn't cover" {
+  expect quote_for([crm], conceding([
+    `{"percent": 1}, "products": ["reports"]`,
+  ])) fails :not_in_deal("offer", "reports")
+  expect quote_for([training], conceding([
+    `{"percent": 1}, "products": ["training"]`,
+  ])) fails :not_discountable("offer", "training")
+  expect quote_for([crm], conceding([`{"percent": 1}, "years": [0]`])) fails :outside_term(
+    "offer",
+    0,
+  )
+  expect quote_for([crm], conceding([`{"percent": 1}, "years": [3]`])) fails :outside_term(
+    "offer",
+    3,
+  )
+}
+
+test "a concession that's unclear or out of range isn't read" {
+  off = each(
+    `{"amount": 5}`,
+    `{"percent": -1}`,
+    `{"percent": 101}`,
+    `{"percent": 1}, "products": []`,
+  )
+  expect quote_for([crm], conceding([off])) fails json.Error { .. }
 }

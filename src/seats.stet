@@ -35,6 +35,7 @@ fn breaks_are_ordered(price: Money, breaks: [Break]) -> Bool {
 
 // What some seats cost for a year, at each step before any concession.
 pub data SeatPrices { seats: Seats, list: Money, increased: Money, standard: Money, floor: Money }
+  where floor <= standard
 
 // Prices each year of a term, given the number of seats in each.
 pub fn PerSeat.price_term(self, seats_by_year: [Seats]) -> List<SeatPrices> {

@@ -1,10 +1,12 @@
 // Takes each line of one year from its list price down to what the customer pays.
+import json { Json }
 import ./catalog { Base }
+import ./concessions { Discount }
 import ./money { Money, Rate }
 import ./seats { SeatPrices, Seats }
 
 // One line of a deal in one year, with all that's needed to price it.
-pub data Item { basis: Basis }
+pub data Item { basis: Basis, is_discountable: Bool = true, discount: Discount = Discount {} }
 
 pub type Basis = seats(SeatPrices) | share(YearShare)
 
@@ -15,19 +17,29 @@ pub data YearShare {
   base: Base,
   floor_percent: Rate = 0,
   minimum: Money = 0,
-}
+} where floor_percent <= percent
 
 pub fn Item.seats(self) -> Seats? {
   if @basis is :seats(prices) { prices.seats } else { none }
 }
 
 // An item's price after each step, or the total of several items' prices.
-pub data Prices { list: Money, increased: Money, standard: Money, net: Money }
+pub type Prices {
+  pub readonly list: Money,       // at the first year's list price
+  pub readonly increased: Money,  // after the yearly increases
+  pub readonly standard: Money,   // after the volume breaks: the price if nothing were conceded
+  pub readonly opening: Money,    // after the discounts on its sources, if its base is `net`
+  pub readonly net: Money,        // after its own concessions: what the customer pays
+  pub readonly floor: Money,      // the least that `net` may be
+}
+  claim @floor <= @net <= @opening
+
+pub Prices is Json
 
 pub fn total(all: [Prices]) -> Prices {
   claim if succeeds { result.net.units == all.sum(prices => prices.net.units) }
 
-  var sum = Prices { list: 0, increased: 0, standard: 0, net: 0 }
+  var sum = Prices { list: 0, increased: 0, standard: 0, opening: 0, net: 0, floor: 0 }
   for prices in all { sum = sum.plus(prices) }
   sum
 }
@@ -37,7 +49,9 @@ fn Prices.plus(self, other: Prices) -> Prices {
     list: money.add(@list, other.list),
     increased: money.add(@increased, other.increased),
     standard: money.add(@standard, other.standard),
+    opening: money.add(@opening, other.opening),
     net: money.add(@net, other.net),
+    floor: money.add(@floor, other.floor),
   }
 }
 
@@ -52,10 +66,16 @@ pub fn price_year(items: [Item]) -> List<Prices> {
     every at in 0..items.size { follows_its_base(items[at], result[at], result[..at]) }
   }
 
+  claim if succeeds {
+    every at in 0..items.size { keeps_its_floor(items[at], result[at], result[..at]) }
+  }
+
   var year = List<Prices>()
   for at, item in items {
     invariant year.size == at
     invariant every done in 0..at { follows_its_base(items[done], year[done], year[..done]) }
+
+    invariant every done in 0..at { keeps_its_floor(items[done], year[done], year[..done]) }
 
     year.push(price_item(item, year))
   }
@@ -71,19 +91,38 @@ fn price_item(item: Item, earlier: [Prices]) -> Prices {
   require has_sources_before(item, earlier.size)
 
   claim if succeeds { follows_its_base(item, result, earlier) }
+  claim if succeeds { keeps_its_floor(item, result, earlier) }
 
-  match item.basis {
-    :seats(seats) => Prices {
+  start = item.basis.start(earlier)
+  floor = if item.is_discountable { start.floor } else { start.opening }
+  Prices {
+    list: start.list,
+    increased: start.increased,
+    standard: start.standard,
+    opening: start.opening,
+    net: max(start.opening - item.discount.off(start.opening), floor),
+    floor,
+  }
+}
+
+// An item's prices before its own discounts.
+data Start { list: Money, increased: Money, standard: Money, opening: Money, floor: Money }
+
+fn Basis.start(self, earlier: [Prices]) -> Start {
+  match self {
+    :seats(seats) => Start {
       list: seats.list,
       increased: seats.increased,
       standard: seats.standard,
-      net: seats.standard,
+      opening: seats.standard,
+      floor: seats.floor,
     }
-    :share(share) => Prices {
+    :share(share) => Start {
       list: share.price(share.percent, :list, earlier),
       increased: share.price(share.percent, :increased, earlier),
       standard: share.price(share.percent, :standard, earlier),
-      net: share.price(share.percent, :net, earlier),
+      opening: share.price(share.percent, :net, earlier),
+      floor: share.price(share.floor_percent, :net, earlier),
     }
   }
 }
@@ -108,8 +147,21 @@ fn Prices.after(self, step: Base) -> Money {
 
 spec fn follows_its_base(item: Item, prices: Prices, earlier: [Prices]) -> Bool {
   :share(share) = item.basis else return true
-  base = share.sources.sum(source => named_cents(earlier.get(source), share.base))
-  prices.net.units == max(money.exact_share(base, share.percent), share.minimum.units)
+  prices.opening.units
+    == max(money.exact_share(base_cents(share, earlier), share.percent), share.minimum.units)
+}
+
+spec fn keeps_its_floor(item: Item, prices: Prices, earlier: [Prices]) -> Bool {
+  if not item.is_discountable and prices.net != prices.opening { return false }
+  match item.basis {
+    :seats(seats) => prices.opening == seats.standard and prices.net >= seats.floor
+    :share(share) => prices.net >= share.minimum
+      and prices.net.units >= money.exact_share(base_cents(share, earlier), share.floor_percent)
+  }
+}
+
+spec fn base_cents(share: YearShare, earlier: [Prices]) -> Int {
+  share.sources.sum(source => named_cents(earlier.get(source), share.base))
 }
 
 spec fn named_cents(source: Prices?, base: Base) -> Int {

@@ -1,0 +1,40 @@
+// The discounts that a salesperson negotiates, and how several of them combine on a line.
+import json { Json }
+import ./catalog { Name, Names, Product }
+import ./money { Money, Portion, Rate, TooLarge, Usd }
+
+pub type Off = percent(Portion) | amount(Money)
+pub type YearNumbers = List<Int> where not it.is_empty(), "can't be empty"
+
+// Without `products` it covers all that are discountable, and without `years` the whole term.
+pub data Concession { name: Name, off: Off, products: Names? = none, years: YearNumbers? = none }
+  where off is :percent(_) or (products?.size == 1 and years?.size == 1),
+    "an amount needs one product and one year"
+
+pub Concession is Json
+
+// Years count from 1.
+pub fn Concession.covers(self, product: Product, year: Int) -> Bool {
+  product.discountable
+    and (@products?.has(product.name) else true)
+    and (@years?.has(year) else true)
+}
+
+// All that's conceded on one line in one year. Percentages are added up before anything is rounded,
+// so the order of concessions, and how they're divided, can't change the price.
+pub data Discount { percent: Rate = 0, amount: Money = 0 }
+
+pub fn Discount.plus(self, off: Off) -> Discount {
+  match off {
+    :percent(percent) => Discount { ..self, percent: @percent + percent }
+    :amount(amount) => Discount { ..self, amount: money.add(@amount, amount) }
+  }
+}
+
+// What this takes off a price. It's rounded down, so that 10% never comes to more than 10%.
+pub fn Discount.off(self, price: Money) -> Money {
+  cents = price.units.mul_div(@percent.units, money.whole, :down) else fail TooLarge {}
+  money.add(Usd.units(cents), @amount)
+}
+
+expect Discount {}.plus(:percent(10)).plus(:amount(5)).plus(:percent(10)).off(100.04) == 25
