@@ -21,8 +21,15 @@ pub data Share { percent: Rate, of: Names, base: Base, floor_percent: Rate = 0, 
 pub type Pricing = per_seat(PerSeat) | share(Share)
 pub data Product { name: Name, pricing: Pricing, discountable: Bool = true }
 
+// A reseller keeps `margin` of what the customer pays, unless the product has a margin of its own.
+pub data Reseller { name: Name, margin: Portion, product_margins: Map<Text, Portion> = Map() }
+
+pub fn Reseller.margin_on(self, product: Str) -> Portion {
+  @product_margins.get(product) else @margin
+}
+
 // A catalog as it's written, before its parts are checked against each other.
-pub data Listing { products: List<Product> }
+pub data Listing { products: List<Product>, resellers: List<Reseller> = [] }
 
 pub Listing is Json
 
@@ -41,25 +48,32 @@ pub CatalogError is Shown {
   }
 }
 
-pub type Catalog { products: Map<Text, Product> }
+pub type Catalog { products: Map<Text, Product>, resellers: List<Reseller> }
 
 pub fn Catalog.new(listing: Listing) -> Catalog {
   refuse_repeats(listing.products.map(product => product.name))
   products = Map.of(listing.products, product => (Text(product.name), product))
   for product in listing.products {
     refuse_repeats(product.sources())
-    if product.sources().first_where(source => not products.has(source)) is some(unknown) {
-      fail CatalogError.unknown_product(unknown, product.name)
-    }
+    for source in product.sources() { refuse_unknown(source, product.name, products) }
+  }
+
+  refuse_repeats(listing.resellers.map(reseller => reseller.name))
+  for reseller in listing.resellers {
+    for name, _ in reseller.product_margins { refuse_unknown(name, reseller.name, products) }
   }
 
   _ = pricing_order(listing.products)
-  Catalog { products }
+  Catalog { products, resellers: listing.resellers }
 }
 
 pub fn Catalog.read(text: [u8]) -> Catalog { Catalog.new(json.decode_strict<Listing>(text)) }
 
 pub fn Catalog.product(self, name: Str) -> read Product? { @products.get(name) }
+
+pub fn Catalog.reseller(self, name: Str) -> read Reseller? {
+  @resellers.first_where(reseller => reseller.name == name)
+}
 
 // The products that this one is priced from.
 pub fn Product.sources(self) -> List<Name> {
@@ -91,4 +105,8 @@ fn refuse_repeats(names: [Name]) {
     if seen.has(name) { fail CatalogError.repeated(name) }
     seen.add(name)
   }
+}
+
+fn refuse_unknown(name: Str, named_by: Str, products: Map<Text, Product>) {
+  if not products.has(name) { fail CatalogError.unknown_product(name, named_by) }
 }

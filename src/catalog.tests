@@ -37,3 +37,16 @@ test "a misspelled field is refused, since it might be a floor" {
   expect Catalog.read(text) fails json.Error { .. }
   expect Catalog.read(text.replace("flor", "floor")).product("a") is not none
 }
+
+test "a reseller is listed once, with margins for real products" {
+  north = Reseller { name: "north", margin: 15, product_margins: Map.of_pairs([("a", 5)]) }
+  expect Catalog.new(Listing {
+    products: [by_seat("a")],
+    resellers: [north, north],
+  }) fails :repeated("north")
+
+  expect Catalog.new(Listing {
+    products: [by_seat("b")],
+    resellers: [north],
+  }) fails :unknown_product("a", "north")
+}

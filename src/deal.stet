@@ -12,7 +12,12 @@ pub data Order { product: Name, seats: List<Seats>? = none }
 
 pub type Orders = List<Order> where not it.is_empty(), "can't be empty"
 
-pub data Deal { years: Term, lines: Orders, concessions: List<Concession> = [] }
+pub data Deal {
+  years: Term,
+  lines: Orders,
+  concessions: List<Concession> = [],
+  reseller: Name? = none,
+}
 
 pub Deal is Json
 
@@ -20,6 +25,7 @@ pub fn Deal.read(text: [u8]) -> Deal { json.decode_strict<Deal>(text) }
 
 pub type DealError =
   | unknown_product(name: Text)
+  | unknown_reseller(name: Text)
   | repeated_product(name: Text)
   | needs_seats(product: Text, years: Int)
   | takes_no_seats(product: Text)
@@ -33,6 +39,7 @@ pub DealError is Shown {
   fn text(self) -> Text {
     match self {
       :unknown_product(name) => "{name} isn't in the catalog"
+      :unknown_reseller(name) => "{name} isn't a reseller in the catalog"
       :repeated_product(name) => "{name} is on two lines"
       :needs_seats(product, years) =>
         "{product} needs {years.with_noun("seat count", "seat counts")}, one for each year"

@@ -2,6 +2,7 @@
 import ./catalog { Catalog, Product, Share }
 import ./concessions { Concession, Discount }
 import ./deal { Deal, DealError, Order }
+import ./money { Portion }
 import ./seats { PerSeat }
 import ./waterfall { Basis, Item, YearShare }
 
@@ -28,10 +29,12 @@ pub fn Plan.new(offered: Catalog, deal: Deal) -> Plan {
   }
 
   for concession in deal.concessions { check_scope(concession, products, positions, deal.years) }
+  margins = margins_on(products, offered, deal)
   years = List.filled_by(deal.years, year => List.filled_by(products.size, at => Item {
     basis: lines[at][year].basis,
     is_discountable: products[at].discountable,
     discount: discount_on(products[at], year + 1, deal.concessions),
+    margin: margins[at],
   }))
 
   Plan { products, years }
@@ -102,4 +105,10 @@ fn discount_on(product: Product, year: Int, offered: [Concession]) -> Discount {
   }
 
   discount
+}
+
+fn margins_on(products: [Product], offered: Catalog, deal: Deal) -> List<Portion> {
+  name = deal.reseller else return List.filled(products.size, 0)
+  reseller = offered.reseller(name) else fail DealError.unknown_reseller(name)
+  products.map(product => reseller.margin_on(product.name))
 }

@@ -13,7 +13,8 @@ const listing = `
         "percent": 10, "of": ["crm"], "base": "list", "floor_percent": 8}}},
       {"name": "hotline", "pricing": {"share": {
         "percent": 50, "of": ["support"], "base": "net", "minimum": 80}}}
-    ]
+    ],
+    "resellers": [{"name": "north", "margin": 12.5, "product_margins": {"support": 5}}]
   }
   `
 
@@ -139,4 +140,17 @@ test "a concession that's unclear or out of range isn't read" {
     `{"percent": 1}, "products": []`,
   )
   expect quote_for([crm], conceding([off])) fails json.Error { .. }
+}
+
+test "a reseller's margin comes out of the discounted price, and changes no base" {
+  quote = quote_for([crm, support], conceding([`{"percent": 10}`]) + `, "reseller": "north"`)
+  expect quote.nets("support") == [180, 340.20]
+  expect quote.years[1].lines.map(line => line.prices.margin) == [212.63, 17.01]
+  expect quote.total.net == 3121.20 and quote.total.margin == 351.14
+  expect quote.total.proceeds == 2770.06
+}
+
+test "a direct deal has no margin, and an unknown reseller is refused" {
+  expect quote_for([crm]).total.proceeds == 2890
+  expect quote_for([crm], `"reseller": "south"`) fails :unknown_reseller("south")
 }

@@ -1,12 +1,17 @@
-// Takes each line of one year from its list price down to what the customer pays.
+// Takes each line of one year from its list price down to the vendor's proceeds.
 import json { Json }
 import ./catalog { Base }
 import ./concessions { Discount }
-import ./money { Money, Rate }
+import ./money { Money, Portion, Rate }
 import ./seats { SeatPrices, Seats }
 
 // One line of a deal in one year, with all that's needed to price it.
-pub data Item { basis: Basis, is_discountable: Bool = true, discount: Discount = Discount {} }
+pub data Item {
+  basis: Basis,
+  is_discountable: Bool = true,
+  discount: Discount = Discount {},
+  margin: Portion = 0,
+}
 
 pub type Basis = seats(SeatPrices) | share(YearShare)
 
@@ -31,15 +36,31 @@ pub type Prices {
   pub readonly opening: Money,    // after the discounts on its sources, if its base is `net`
   pub readonly net: Money,        // after its own concessions: what the customer pays
   pub readonly floor: Money,      // the least that `net` may be
+  pub readonly margin: Money,     // what the reseller keeps
+  pub readonly proceeds: Money,   // what the vendor keeps
 }
   claim @floor <= @net <= @opening
+  claim @margin + @proceeds == @net
 
 pub Prices is Json
 
 pub fn total(all: [Prices]) -> Prices {
   claim if succeeds { result.net.units == all.sum(prices => prices.net.units) }
+  claim if succeeds {
+    result.proceeds.units == all.sum(prices => prices.proceeds.units)
+  }
 
-  var sum = Prices { list: 0, increased: 0, standard: 0, opening: 0, net: 0, floor: 0 }
+  var sum = Prices {
+    list: 0,
+    increased: 0,
+    standard: 0,
+    opening: 0,
+    net: 0,
+    floor: 0,
+    margin: 0,
+    proceeds: 0,
+  }
+
   for prices in all { sum = sum.plus(prices) }
   sum
 }
@@ -52,6 +73,8 @@ fn Prices.plus(self, other: Prices) -> Prices {
     opening: money.add(@opening, other.opening),
     net: money.add(@net, other.net),
     floor: money.add(@floor, other.floor),
+    margin: money.add(@margin, other.margin),
+    proceeds: money.add(@proceeds, other.proceeds),
   }
 }
 
@@ -95,13 +118,17 @@ fn price_item(item: Item, earlier: [Prices]) -> Prices {
 
   start = item.basis.start(earlier)
   floor = if item.is_discountable { start.floor } else { start.opening }
+  net = max(start.opening - item.discount.off(start.opening), floor)
+  margin = money.share(net, item.margin)
   Prices {
     list: start.list,
     increased: start.increased,
     standard: start.standard,
     opening: start.opening,
-    net: max(start.opening - item.discount.off(start.opening), floor),
+    net,
     floor,
+    margin,
+    proceeds: net - margin,
   }
 }
 
