@@ -1,6 +1,7 @@
 // What a vendor sells, and on what terms.
 import graph
 import json { Json }
+import ./approval { Ladder }
 import ./money { Money, Portion, Rate }
 import ./seats { PerSeat }
 
@@ -29,7 +30,7 @@ pub fn Reseller.margin_on(self, product: Str) -> Portion {
 }
 
 // A catalog as it's written, before its parts are checked against each other.
-pub data Listing { products: List<Product>, resellers: List<Reseller> = [] }
+pub data Listing { products: List<Product>, approvals: Ladder, resellers: List<Reseller> = [] }
 
 pub Listing is Json
 
@@ -48,7 +49,11 @@ pub CatalogError is Shown {
   }
 }
 
-pub type Catalog { products: Map<Text, Product>, resellers: List<Reseller> }
+pub type Catalog {
+  products: Map<Text, Product>,
+  pub readonly approvals: Ladder,
+  resellers: List<Reseller>,
+}
 
 pub fn Catalog.new(listing: Listing) -> Catalog {
   refuse_repeats(listing.products.map(product => product.name))
@@ -58,13 +63,14 @@ pub fn Catalog.new(listing: Listing) -> Catalog {
     for source in product.sources() { refuse_unknown(source, product.name, products) }
   }
 
+  refuse_repeats(listing.approvals.map(level => level.name))
   refuse_repeats(listing.resellers.map(reseller => reseller.name))
   for reseller in listing.resellers {
     for name, _ in reseller.product_margins { refuse_unknown(name, reseller.name, products) }
   }
 
   _ = pricing_order(listing.products)
-  Catalog { products, resellers: listing.resellers }
+  Catalog { products, approvals: listing.approvals, resellers: listing.resellers }
 }
 
 pub fn Catalog.read(text: [u8]) -> Catalog { Catalog.new(json.decode_strict<Listing>(text)) }

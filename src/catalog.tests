@@ -4,7 +4,10 @@ fn priced_from(name: Name, of: Names) -> Product {
   Product { name, pricing: :share(Share { percent: 20, of, base: :net }) }
 }
 
-fn catalog_of(take products: List<Product>) -> Catalog { Catalog.new(Listing { products }) }
+fn catalog_of(take products: List<Product>, take resellers: List<Reseller> = []) -> Catalog {
+  approvals: Ladder = [approval.Level { name: "rep", up_to: 10 }]
+  Catalog.new(Listing { products, approvals, resellers })
+}
 
 test "a product comes after its sources, and the rest keep their order" {
   products = [
@@ -33,20 +36,14 @@ test "a name has to mean one product, and count once in a base" {
 }
 
 test "a misspelled field is refused, since it might be a floor" {
-  text = `{"products": [{"name": "a", "pricing": {"per_seat": {"price": 9, "flor": 5}}}]}`
+  text = `{"products": [{"name": "a", "pricing": {"per_seat": {"price": 9, "flor": 5}}}], `
+    + `"approvals": [{"name": "rep", "up_to": 10}]}`
   expect Catalog.read(text) fails json.Error { .. }
   expect Catalog.read(text.replace("flor", "floor")).product("a") is not none
 }
 
 test "a reseller is listed once, with margins for real products" {
   north = Reseller { name: "north", margin: 15, product_margins: Map.of_pairs([("a", 5)]) }
-  expect Catalog.new(Listing {
-    products: [by_seat("a")],
-    resellers: [north, north],
-  }) fails :repeated("north")
-
-  expect Catalog.new(Listing {
-    products: [by_seat("b")],
-    resellers: [north],
-  }) fails :unknown_product("a", "north")
+  expect catalog_of([by_seat("a")], [north, north]) fails :repeated("north")
+  expect catalog_of([by_seat("b")], [north]) fails :unknown_product("a", "north")
 }

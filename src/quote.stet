@@ -1,5 +1,6 @@
 // The library's entry point, which prices a deal from a catalog.
 import json { Json }
+import ./approval { Approval }
 import ./catalog { Catalog }
 import ./concessions { Concession, Discount }
 import ./deal { Deal, DealError }
@@ -8,31 +9,45 @@ import ./plan { Plan }
 import ./seats { Seats }
 import ./waterfall { Prices }
 
-pub data Quote { years: List<Year>, total: Prices, concessions: List<Granted> }
+pub data Quote { years: List<Year>, total: Prices, concessions: List<Granted>, approval: Approval }
 
 // Years count from 1. Each line comes after the lines that it's priced from.
 pub data Year { year: Int, lines: List<Line>, total: Prices }
 
 pub data Line { product: Text, seats: Seats?, prices: Prices }
 
-// A concession, and what it takes off the lines that it covers.
-pub data Granted { name: Text, amount: Money }
+// A concession, what it takes off the lines that it covers, and the level that has to approve it.
+pub data Granted { name: Text, amount: Money, needs: Text }
 
 pub Quote is Json
 
 pub fn price(offered: Catalog, deal: Deal) -> Quote {
+  claim if succeeds {
+    result.approval.is_right(offered.approvals, result.total.standard, result.total.net)
+      and every granted in result.concessions { granted.needs == result.approval.level }
+  }
+
   laid_out = Plan.new(offered, deal)
   priced = laid_out.years.map(items => waterfall.price_year(items))
   refuse_broken_floors(laid_out, priced)
   years = schedule(laid_out, priced)
   total = waterfall.total(years.map(year => year.total))
+  allowance = rounding_allowance(laid_out)
+  needed = approval.decide(offered.approvals, total.standard, total.net, allowance)
   amounts = concession_amounts(deal.concessions, laid_out, priced)
   granted = List.filled_by(amounts.size, at => Granted {
     name: deal.concessions[at].name,
     amount: amounts[at],
+    needs: needed.level,
   })
 
-  Quote { years, total, concessions: granted }
+  Quote { years, total, concessions: granted, approval: needed }
+}
+
+// A share of net prices is rounded both before and after the discounts, so it can fall by up to a
+// cent more than they do. Without this, exactly 10% off could need the level above 10%.
+fn rounding_allowance(laid_out: Plan) -> Money {
+  Money.units(laid_out.years.sum(items => items.count(item => item.follows_net_prices())))
 }
 
 // The waterfall holds a line at its floor, which would quietly give less than was negotiated.

@@ -14,6 +14,8 @@ const listing = `
       {"name": "hotline", "pricing": {"share": {
         "percent": 50, "of": ["support"], "base": "net", "minimum": 80}}}
     ],
+    "approvals": [
+      {"name": "rep", "up_to": 10}, {"name": "manager", "up_to": 20}, {"name": "cfo", "up_to": 35}],
     "resellers": [{"name": "north", "margin": 12.5, "product_margins": {"support": 5}}]
   }
   `
@@ -52,9 +54,8 @@ test "a minimum isn't charged before there are any seats" {
 }
 
 test "lines that don't fit the catalog are refused" {
-  expect quote_for([`{"product": "erp", "seats": [1, 1]}`]) fails deal.DealError.unknown_product(
-    "erp"
-  )
+  erp = `{"product": "erp", "seats": [1, 1]}`
+  expect quote_for([erp]) fails DealError.unknown_product("erp")
   expect quote_for([crm, crm]) fails :repeated_product("crm")
   expect quote_for([`{"product": "crm"}`]) fails :needs_seats("crm", 2)
   expect quote_for([`{"product": "crm", "seats": [1, 2, 3]}`]) fails :needs_seats("crm", 2)
@@ -153,4 +154,46 @@ test "a reseller's margin comes out of the discounted price, and changes no base
 test "a direct deal has no margin, and an unknown reseller is refused" {
   expect quote_for([crm]).total.proceeds == 2890
   expect quote_for([crm], `"reseller": "south"`) fails :unknown_reseller("south")
+}
+
+test "dividing a discount doesn't lower its approval" {
+  divided = each(
+    conceding([`{"percent": 18}`]),
+    conceding([`{"percent": 9}`, `{"percent": 9}, "products": ["crm"]`]),
+    conceding([`{"percent": 18}, "years": [1]`, `{"percent": 18}, "years": [2]`]),
+    conceding([`{"percent": 9}`, `{"amount": 260.10}, "products": ["crm"], "years": [1]`]),
+  )
+
+  quote = quote_for([crm, support], divided)
+  expect quote.total.net == 2843.76 and quote.approval.combined_discount == 18
+  expect quote.concessions.all(granted => granted.needs == "manager")
+}
+
+test "volume breaks and a reseller's margin aren't discretionary" {
+  quote = quote_for([crm, support], `"reseller": "north"`)
+  expect quote.approval.combined_discount == 0 and quote.approval.level == "rep"
+}
+
+test "a discount that nobody may approve is refused" {
+  too_deep = conceding([`{"percent": 40}, "years": [1]`, `{"percent": 35}, "years": [2]`])
+  expect quote_for([crm], too_deep) fails approval.BeyondApproval { .. }
+}
+
+test "rounding a share doesn't push a discount over its limit" {
+  items = `
+    {"approvals": [{"name": "rep", "up_to": 10}], "products": [
+      {"name": "a", "pricing": {"per_seat": {"price": 99.90}}},
+      {"name": "b", "discountable": false, "pricing": {"share": {
+        "percent": 22, "of": ["a"], "base": "net"}}}]}
+    `
+
+  text = `
+    {"years": 1, "lines": [{"product": "a", "seats": [1]}, {"product": "b"}],
+     "concessions": [{"name": "offer", "off": {"percent": 10}}]}
+    `
+
+  // 10% of the standard price is 12.188, and the discount is 12.19.
+  quote = price(Catalog.read(items), Deal.read(text))
+  expect quote.total.standard == 121.88 and quote.total.net == 109.69
+  expect quote.approval.combined_discount == 10
 }

@@ -28,6 +28,8 @@ pub fn Item.seats(self) -> Seats? {
   if @basis is :seats(prices) { prices.seats } else { none }
 }
 
+pub fn Item.follows_net_prices(self) -> Bool { @basis is :share(share) and share.base is :net }
+
 // An item's price after each step, or the total of several items' prices.
 pub type Prices {
   pub readonly list: Money,       // at the first year's list price

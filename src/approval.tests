@@ -1,0 +1,19 @@
+const ladder: Ladder = [Level { name: "rep", up_to: 10 }, Level { name: "director", up_to: 25 }]
+
+test "a limit covers its own figure, and not a cent more" {
+  expect decide(ladder, 1_000_000, 900_000, 0)
+    == Approval { level: "rep", combined_discount: 10, allowance: 0 }
+  expect decide(ladder, 1_000_000, 899_999.99, 0)
+    == Approval { level: "director", combined_discount: 10.01, allowance: 0 }
+  expect decide(ladder, 1_000_000, 749_999.99, 0) fails BeyondApproval {
+    combined_discount: 25.01,
+    ..,
+  }
+}
+
+test "a deal that costs nothing has no discount" { expect decide(ladder, 0, 0, 0).level == "rep" }
+
+test "a ladder has to rise" {
+  text = each("[]", `[{"name": "a", "up_to": 5}, {"name": "b", "up_to": 5}]`)
+  expect json.decode_strict<Ladder>(text) fails json.Error { .. }
+}
