@@ -19,6 +19,10 @@ pub const whole = 10_000
 // An amount doesn't fit in 63 bits of cents.
 pub data TooLarge {}
 
+pub TooLarge is Shown {
+  fn text(self) -> Text { "an amount is too large to count in cents" }
+}
+
 // `rate` of an amount, in cents. It's the nearest cent, and half a cent goes up.
 pub spec fn exact_share(cents: Int, rate: Percent) -> Int { (cents * rate.units + 5_000) / 10_000 }
 

@@ -1,0 +1,71 @@
+// Lays a quote out for a person to read.
+import printf
+import unicode
+import ./money { Usd }
+import ./quote { Quote }
+import ./waterfall { Prices }
+
+pub fn text(priced: Quote) -> Text {
+  [schedule(priced), discounts(priced), verdict(priced)]
+    .filter(part => not part.is_empty())
+    .join("\n")
+}
+
+fn schedule(priced: Quote) -> Text {
+  headings = "Year Product Seats List Increased Standard Discount Net Margin Proceeds"
+  var rows: List<List<Text>> = [headings.words().map(word => Text(word))]
+  for year in priced.years {
+    for line in year.lines {
+      seats = line.seats?.with_commas() else ""
+      rows.push(row("{year.year}", line.product, seats, line.prices))
+    }
+
+    rows.push(row("{year.year}", "Total", "", year.total))
+    rows.push([])
+  }
+
+  rows.push(row("All", "Total", "", priced.total))
+  unicode.format_table(rows, List.filled_by(rows[0].size, at => if at < 2 {
+    :left
+  } else {
+    :right
+  }))
+}
+
+fn row(year: Str, product: Str, seats: Str, prices: Prices) -> List<Text> {
+  amounts: List<Usd> = [
+    prices.list,
+    prices.increased,
+    prices.standard,
+    prices.standard - prices.net,
+    prices.net,
+    prices.margin,
+    prices.proceeds,
+  ]
+
+  labels: List<Text> = [year, product, seats]
+  labels + amounts.map(money_text)
+}
+
+// These add up to the schedule's total discount.
+fn discounts(priced: Quote) -> Text {
+  if priced.concessions.is_empty() { return "" }
+  var rows: List<List<Text>> = [["Concession", "Amount", "Approval"]]
+  for granted in priced.concessions {
+    rows.push([granted.name, money_text(granted.amount), granted.needs])
+  }
+
+  passed_on = priced.total.standard - priced.total.opening
+  if passed_on > 0 {
+    rows.push(["(passed on to dependent products)", money_text(passed_on)])
+  }
+
+  unicode.format_table(rows, [:left, :right])
+}
+
+fn verdict(priced: Quote) -> Text {
+  level = printf.replace_control_chars(priced.approval.level)
+  "Combined discount: {priced.approval.combined_discount}%. Approval: {level}.\n"
+}
+
+fn money_text(amount: Usd) -> Text { amount.text().with_commas() }
