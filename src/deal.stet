@@ -16,6 +16,7 @@ pub data Deal {
   years: Term,
   lines: Orders,
   concessions: List<Concession> = [],
+  requested_total: Money? = none,
   reseller: Name? = none,
 }
 

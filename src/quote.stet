@@ -7,6 +7,7 @@ import ./deal { Deal, DealError }
 import ./money { Money }
 import ./plan { Plan }
 import ./seats { Seats }
+import ./spread { Extras }
 import ./waterfall { Prices }
 
 pub data Quote { years: List<Year>, total: Prices, concessions: List<Granted>, approval: Approval }
@@ -27,21 +28,40 @@ pub fn price(offered: Catalog, deal: Deal) -> Quote {
       and every granted in result.concessions { granted.needs == result.approval.level }
   }
 
+  claim if succeeds and deal.requested_total is some(requested) { result.total.net == requested }
+
   laid_out = Plan.new(offered, deal)
-  priced = laid_out.years.map(items => waterfall.price_year(items))
+  var priced = price_years(laid_out, spread.nothing(laid_out.years))
   refuse_broken_floors(laid_out, priced)
+  if deal.requested_total is some(requested) {
+    priced = price_years(laid_out, spread.meet(laid_out.years, requested))
+  }
+
   years = schedule(laid_out, priced)
   total = waterfall.total(years.map(year => year.total))
+  if deal.requested_total is some(requested) and total.net != requested {
+    panic("the spread missed the requested total")
+  }
+
   allowance = rounding_allowance(laid_out)
   needed = approval.decide(offered.approvals, total.standard, total.net, allowance)
   amounts = concession_amounts(deal.concessions, laid_out, priced)
-  granted = List.filled_by(amounts.size, at => Granted {
+  var granted = List.filled_by(amounts.size, at => Granted {
     name: deal.concessions[at].name,
     amount: amounts[at],
     needs: needed.level,
   })
 
+  if deal.requested_total is not none {
+    amount = total.conceded - total.net
+    granted.push(Granted { name: "requested total", amount, needs: needed.level })
+  }
+
   Quote { years, total, concessions: granted, approval: needed }
+}
+
+fn price_years(laid_out: Plan, extras: Extras) -> List<List<Prices>> {
+  List.filled_by(extras.size, year => waterfall.price_year(laid_out.years[year], extras[year]))
 }
 
 // A share of net prices is rounded both before and after the discounts, so it can fall by up to a
@@ -62,7 +82,8 @@ fn refuse_broken_floors(laid_out: Plan, priced: [List<Prices>]) {
   }
 }
 
-// Each concession gets what it adds to those before it on a line, so the cents add up.
+// Each concession gets what it adds to those before it on a line, so the cents add up. If a
+// requested total has shrunk a share's base, its floor may cut the later concessions short.
 fn concession_amounts(all: [Concession], laid_out: Plan, priced: [List<Prices>]) -> List<Money> {
   var amounts = List<Money>.filled(all.size, 0)
   for index, year_prices in priced {
@@ -71,7 +92,7 @@ fn concession_amounts(all: [Concession], laid_out: Plan, priced: [List<Prices>])
       for at, concession in all {
         if not concession.covers(laid_out.products[line], index + 1) { continue }
         discount = discount.plus(concession.off)
-        so_far = discount.off(prices.opening)
+        so_far = min(discount.off(prices.opening), prices.opening - prices.conceded)
         amounts[at] += so_far - taken
         taken = so_far
       }

@@ -197,3 +197,47 @@ test "rounding a share doesn't push a discount over its limit" {
   expect quote.total.standard == 121.88 and quote.total.net == 109.69
   expect quote.approval.combined_discount == 10
 }
+
+fn requesting(total: Money) -> Text { "\"requested_total\": {total}" }
+
+test "a requested total is shared in proportion, among the discountable lines" {
+  quote = quote_for([crm, reports, training], requesting(4195.50))
+  expect quote.nets("crm") == [950, 1795.50]
+  expect quote.nets("reports") == [475, 475]
+  expect quote.nets("training") == [500, 0]
+  expect quote.concessions == [Granted { name: "requested total", amount: 194.50, needs: "rep" }]
+}
+
+test "a line stops at its floor, and the others make up for it" {
+  quote = quote_for([crm, reports], requesting(3212))
+  expect quote.nets("crm") == [800, 1512]
+  expect quote.nets("reports") == [450, 450]
+}
+
+test "a requested total allows for the support that it lowers, and counts for approval" {
+  quote = quote_for([crm, support], conceding([`{"percent": 10}`]) + ", " + requesting(2843.76))
+  expect quote.nets("crm") == [820, 1549.80]
+  expect quote.nets("support") == [164, 309.96]
+  expect quote.concessions.map(granted => granted.needs) == ["manager", "manager"]
+}
+
+test "a requested total has to be between the floors and the conceded price" {
+  expect quote_for([reports], requesting(900)).nets("reports") == [450, 450]
+  expect quote_for([reports], requesting(1000)).nets("reports") == [500, 500]
+  expect quote_for([reports], requesting(899.99)) fails :too_low(900)
+  expect quote_for([reports], requesting(1000.01)) fails :too_high(1000)
+  expect quote_for([training], requesting(499.99)) fails :too_low(500)
+}
+
+test "a total that falls between two prices is refused, with both of them" {
+  lines = [`{"product": "crm", "seats": [10, 0]}`, support]
+  expect quote_for(lines, requesting(1199.97)) fails :not_exact(1199.96, 1199.98)
+}
+
+test "a share's floor holds when a requested total shrinks its base" {
+  credit = conceding([`{"amount": 20}, "products": ["hotline"], "years": [1]`])
+  lines = [`{"product": "crm", "seats": [10, 0]}`, support, hotline]
+  quote = quote_for(lines, credit + ", " + requesting(1160))
+  expect quote.nets("crm") == [900, 0] and quote.nets("hotline") == [80, 0]
+  expect quote.concessions.map(granted => granted.amount) == [10, 100]
+}

@@ -36,12 +36,13 @@ pub type Prices {
   pub readonly increased: Money,  // after the yearly increases
   pub readonly standard: Money,   // after the volume breaks: the price if nothing were conceded
   pub readonly opening: Money,    // after the discounts on its sources, if its base is `net`
-  pub readonly net: Money,        // after its own concessions: what the customer pays
+  pub readonly conceded: Money,   // after its own concessions
+  pub readonly net: Money,        // after its part of a requested total: what the customer pays
   pub readonly floor: Money,      // the least that `net` may be
   pub readonly margin: Money,     // what the reseller keeps
   pub readonly proceeds: Money,   // what the vendor keeps
 }
-  claim @floor <= @net <= @opening
+  claim @floor <= @net <= @conceded <= @opening
   claim @margin + @proceeds == @net
 
 pub Prices is Json
@@ -57,6 +58,7 @@ pub fn total(all: [Prices]) -> Prices {
     increased: 0,
     standard: 0,
     opening: 0,
+    conceded: 0,
     net: 0,
     floor: 0,
     margin: 0,
@@ -73,6 +75,7 @@ fn Prices.plus(self, other: Prices) -> Prices {
     increased: money.add(@increased, other.increased),
     standard: money.add(@standard, other.standard),
     opening: money.add(@opening, other.opening),
+    conceded: money.add(@conceded, other.conceded),
     net: money.add(@net, other.net),
     floor: money.add(@floor, other.floor),
     margin: money.add(@margin, other.margin),
@@ -80,8 +83,10 @@ fn Prices.plus(self, other: Prices) -> Prices {
   }
 }
 
-// Prices items that are in order, with each after its sources.
-pub fn price_year(items: [Item]) -> List<Prices> {
+// Prices items that are in order, with each after its sources. Each also gets its extra discount,
+// as far as its floor allows.
+pub fn price_year(items: [Item], extras: [Money]) -> List<Prices> {
+  require extras.size == items.size
   require every at in 0..items.size { has_sources_before(items[at], at) }
 
   claim if succeeds { result.size == items.size }
@@ -102,7 +107,7 @@ pub fn price_year(items: [Item]) -> List<Prices> {
 
     invariant every done in 0..at { keeps_its_floor(items[done], year[done], year[..done]) }
 
-    year.push(price_item(item, year))
+    year.push(price_item(item, extras[at], year))
   }
 
   year
@@ -112,7 +117,7 @@ fn has_sources_before(item: Item, position: Int) -> Bool {
   item.basis is not :share(share) or share.sources.all(source => source < position)
 }
 
-fn price_item(item: Item, earlier: [Prices]) -> Prices {
+fn price_item(item: Item, extra: Money, earlier: [Prices]) -> Prices {
   require has_sources_before(item, earlier.size)
 
   claim if succeeds { follows_its_base(item, result, earlier) }
@@ -120,13 +125,15 @@ fn price_item(item: Item, earlier: [Prices]) -> Prices {
 
   start = item.basis.start(earlier)
   floor = if item.is_discountable { start.floor } else { start.opening }
-  net = max(start.opening - item.discount.off(start.opening), floor)
+  conceded = max(start.opening - item.discount.off(start.opening), floor)
+  net = max(conceded - extra, floor)
   margin = money.share(net, item.margin)
   Prices {
     list: start.list,
     increased: start.increased,
     standard: start.standard,
     opening: start.opening,
+    conceded,
     net,
     floor,
     margin,
