@@ -3,7 +3,7 @@
 // A cent off one line also lowers the shares that are priced from it, and a line stops at its
 // floor, so the extras can't be found by division. But a larger extra never raises the total, so
 // they can be found by bisection, with the whole deal priced again for each try.
-import ./money { Money }
+import ./money { Money, Usd }
 import ./waterfall { Item }
 
 // What to take off each line of each year, after its concessions.
@@ -47,7 +47,73 @@ pub fn meet(years: [List<Item>], requested: Money) -> Extras {
   extras = ramp.extras(step, ahead)
   above = total(years, extras)
   if above == requested { return extras }
+  if settle(years, extras, above - requested) is some(settled) { return settled }
   fail SpreadError.not_exact(total(years, ramp.extras(step, ahead + 1)), above)
+}
+
+// How far `settle` may move a line from its proportional part. A whole-number percentage rounds
+// the same way again after 100 cents.
+const max_move_cents = 100
+
+// A change to one line's extra.
+data Move { year: Int, line: Int, extra: Money }
+
+// The ramp jumps past a total when a line and its share both drop a cent at once. This looks for a
+// small move of one line, or of two, that lowers the total by exactly `gap` instead.
+fn settle(years: [List<Item>], near: Extras, gap: Money) -> Extras? {
+  priced = List.filled_by(years.size, year => waterfall.price_year(years[year], near[year]))
+
+  // An extra that runs past its line's floor is cut back, so that moving it has an effect.
+  start: Extras = priced.map(year => year.map(prices => prices.conceded - prices.net))
+  var in_earlier_years = Map<Usd, Move>()
+  for year, items in years {
+    goal = year_total(items, start[year]) - gap
+    var in_this_year = Map<Usd, Move>()
+    for line, prices in priced[year] {
+      if prices.conceded == prices.floor { continue }
+      moves = moves_of(items, start[year], year, line)
+      for (move, fall) in moves {
+        if fall == gap { return with_moves(start, [move]) }
+        if in_earlier_years.get(gap - fall) is some(other) {
+          return with_moves(start, [move, other])
+        }
+
+        // Two moves in one year may round the same share, so their falls only roughly add up.
+        for slip in [0, -1, 1, -2, 2] {
+          other = in_this_year.get(gap - fall + Usd.units(slip)) else continue
+          paired = with_moves(start, [move, other])
+          if year_total(items, paired[year]) == goal { return paired }
+        }
+      }
+
+      for (move, fall) in moves { _ = in_this_year.get_or_insert(fall, move) }
+    }
+
+    for fall, move in in_this_year { _ = in_earlier_years.get_or_insert(fall, move) }
+  }
+
+  none
+}
+
+// The moves of one line, smallest first, each with how far it makes the total fall.
+fn moves_of(items: [Item], extras: [Money], year: Int, line: Int) -> List<(Move, Usd)> {
+  before = year_total(items, extras)
+  var moves = List<(Move, Usd)>(), tried = copy extras
+  for cents in 1..=max_move_cents {
+    for change in [Usd.units(cents), Usd.units(-cents)] {
+      extra = extras[line].checked_add(change) else continue
+      if extra < 0 { continue }
+      tried[line] = extra
+      moves.push((Move { year, line, extra }, before - year_total(items, tried)))
+    }
+  }
+
+  moves
+}
+
+fn with_moves(take extras: Extras, moves: [Move]) -> Extras {
+  for move in moves { extras[move.year][move.line] = move.extra }
+  extras
 }
 
 // Extras in proportion to `weights`, from nothing at step 0 to each whole weight at step `top`.
