@@ -86,6 +86,7 @@ test "a spread is exact, and a refusal tells the truth" (
   lowest = possible[0]
   highest = possible[possible.size - 1]
   requested = lowest + Usd.units(Int(pick) % ((highest - lowest).units + 3) - 1)
+  if requested < 0 { return }  // A deal can't be read with a negative total.
   extras = meet(years, requested) catch SpreadError(refusal) {
     match refusal {
       :too_high(most) => expect most == highest and requested > highest

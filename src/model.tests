@@ -1,0 +1,260 @@
+// Compares whole quotes with a slow model, which works in cents and shares no code with them.
+import random
+import ./approval { BeyondApproval, Level }
+import ./catalog { Base, Catalog, Listing, Name, Pricing, Product, Reseller, Share }
+import ./concessions { Concession, Off }
+import ./deal { Deal, DealError, Order }
+import ./money { Percent, Usd }
+import ./quote { Quote }
+import ./seats { Break, PerSeat }
+import ./spread { SpreadError }
+
+data Model { listing: Listing, deal: Deal, extras: Map<(Text, Int), Int> = Map() }
+
+fn nearest(cents: Int, percent: Percent) -> Int { (2 * cents * percent.units + 10_000) / 20_000 }
+
+fn Model.product(self, name: Str) -> Product {
+  @listing.products.first_where(product => product.name == name) else panic("it's listed")
+}
+
+fn Model.seats(self, name: Str, year: Int) -> Int {
+  order = @deal.lines.first_where(line => line.product == name) else return 0
+  match @product(name).pricing {
+    :per_seat(_) => (order.seats else panic("it has seats"))[year - 1]
+    :share(share) => share.of.sum(source => @seats(source, year))
+  }
+}
+
+fn Model.price(self, name: Str, year: Int, step: Base) -> Int {
+  if not @deal.lines.any(line => line.product == name) { return 0 }
+  if step is :net {
+    return max(@conceded(name, year) - (@extras.get((Text(name), year)) else 0), @floor(name, year))
+  }
+
+  @before_own_discounts(name, year, step)
+}
+
+fn Model.before_own_discounts(self, name: Str, year: Int, step: Base) -> Int {
+  match @product(name).pricing {
+    :per_seat(pricing) => {
+      var total = 0
+      for seat in 1..=@seats(name, year) {
+        var price = pricing.price.units
+        count = if pricing.break_mode is :graduated { seat } else { @seats(name, year) }
+        for tier in pricing.breaks {
+          if step is :standard | :net and count >= tier.from { price = tier.price.units }
+        }
+
+        for _ in 1..year {
+          if step is not :list { price += nearest(price, pricing.yearly_increase) }
+        }
+
+        total += price
+      }
+
+      total
+    }
+    :share(share) => {
+      first = Base.all.first_where(base => base == step or base == share.base) else never
+      @share_of(name, share, share.percent, year, first)
+    }
+  }
+}
+
+fn Model.share_of(self, name: Str, share: Share, percent: Percent, year: Int, step: Base) -> Int {
+  if @seats(name, year) == 0 { return 0 }
+  max(nearest(share.of.sum(source => @price(source, year, step)), percent), share.minimum.units)
+}
+
+fn Model.floor(self, name: Str, year: Int) -> Int {
+  if not @product(name).discountable { return @before_own_discounts(name, year, :net) }
+  match @product(name).pricing {
+    :per_seat(pricing) => pricing.floor.units * @seats(name, year)
+    :share(share) => @share_of(name, share, share.floor_percent, year, share.base)
+  }
+}
+
+// The price that the concessions ask for, whatever the floor.
+fn Model.asked(self, name: Str, year: Int) -> Int {
+  var hundredths = 0, cents = 0
+  for concession in @deal.concessions {
+    if not @product(name).discountable { continue }
+    if concession.products is some(names) and not names.has(name) { continue }
+    if concession.years is some(years) and not years.has(year) { continue }
+    match concession.off {
+      :percent(percent) => hundredths += percent.units
+      :amount(amount) => cents += amount.units
+    }
+  }
+
+  opening = @before_own_discounts(name, year, :net)
+  opening - opening * hundredths / 10_000 - cents
+}
+
+fn Model.conceded(self, name: Str, year: Int) -> Int { max(@asked(name, year), @floor(name, year)) }
+
+fn Model.cells(self) -> List<(Text, Int)> {
+  @deal.lines.flat_map(line => List.filled_by(@deal.years, at => (Text(line.product), at + 1)))
+}
+
+fn Model.total(self, step: Base) -> Int { @cells().sum(((name, year)) => @price(name, year, step)) }
+
+// The position of the lowest level that may approve this total, if any may.
+fn Model.level(self, net: Int) -> Int? {
+  standard = @total(:standard)
+  rounded =
+    @cells().count(((name, _)) => @product(name).pricing is :share(share) and share.base is :net)
+  @listing.approvals.find_where(
+    level => (standard - net - rounded) * 10_000 <= standard * level.up_to.units
+  )
+}
+
+fn Model.expect_lines(self, priced: Quote) {
+  expect priced.years.map(year => year.lines.size) == List.filled(@deal.years, @deal.lines.size)
+  for year in priced.years {
+    for line in year.lines {
+      (name, prices) = (line.product, line.prices)
+      expect [prices.list, prices.increased, prices.standard, prices.net].map(price => price.units)
+        == Base.all.map(step => @price(name, year.year, step))
+      expect prices.floor.units == @floor(name, year.year)
+      margin: Percent = if @deal.reseller is none { 0 } else if name == "p1" { 3.33 } else { 17.5 }
+      expect prices.proceeds.units == prices.net.units - nearest(prices.net.units, margin)
+    }
+  }
+}
+
+fn random_pricing(edit rng: random.Rng, earlier: [Name]) -> Pricing {
+  of = earlier.filter(_ => rng.below(2) == 0)
+  if not of.is_empty() {
+    percent = rng.below(6000)
+    return :share(Share {
+      percent: Percent.units(percent),
+      of,
+      base: rng.choice([Base.list, :increased, :standard, :net, :net]) else never,
+      floor_percent: Percent.units(percent * rng.below(90) / 100),
+      minimum: Usd.units(rng.below(2) * rng.below(3000)),
+    })
+  }
+
+  price = 1000 + rng.below(9000)
+  :per_seat(PerSeat {
+    price: Usd.units(price),
+    floor: Usd.units(price * rng.below(81) / 100),
+    yearly_increase: Percent.units(rng.below(1000)),
+    breaks: [
+      Break { from: 1 + rng.below(4), price: Usd.units(price * 9 / 10) },
+      Break { from: 5 + rng.below(4), price: Usd.units(price * 8 / 10) },
+    ],
+    break_mode: if rng.below(2) == 0 { :all_seats } else { :graduated },
+  })
+}
+
+fn random_concession(edit rng: random.Rng, discountable: [Name], years: Int) -> Concession {
+  name = "offer"
+  percent = Off.percent(Percent.units(rng.below(1200)))
+  product = rng.choice(discountable) else return Concession { name, off: percent }
+  year = 1 + rng.below(years)
+  match rng.below(4) {
+    0 => Concession { name, off: percent }
+    1 => Concession { name, off: percent, products: [product] }
+    2 => Concession { name, off: percent, years: [year] }
+    else => Concession {
+      name,
+      off: :amount(Usd.units(rng.below(500))),
+      products: [product],
+      years: [year],
+    }
+  }
+}
+
+fn random_model(edit rng: random.Rng) -> Model {
+  years = 1 + rng.below(3)
+  var products = List<Product>(), lines = List<Order>()
+  for number in 0..2 + rng.below(4) {
+    pricing = random_pricing(edit rng, products.map(product => product.name))
+    product = Product { name: "p{number}", pricing, discountable: rng.below(3) > 0 }
+    products.push(product)
+    if pricing is :per_seat(_) {
+      lines.push(Order { product: product.name, seats: List.filled_by(years, _ => rng.below(10)) })
+    } else {
+      lines.push(Order { product: product.name })
+    }
+  }
+
+  rng.shuffle(edit products)
+  rng.shuffle(edit lines)
+  discountable = products.filter(product => product.discountable).map(product => product.name)
+  concessions = List.filled_by(rng.below(4), _ => random_concession(edit rng, discountable, years))
+  north = Reseller { name: "north", margin: 17.5, product_margins: Map.of_pairs([("p1", 3.33)]) }
+  approvals: approval.Ladder = [
+    Level { name: "rep", up_to: 5 },
+    Level { name: "manager", up_to: 20 },
+    Level { name: "cfo", up_to: 50 },
+  ]
+
+  Model {
+    listing: Listing { products, approvals, resellers: [north] },
+    deal: Deal {
+      years,
+      lines,
+      concessions,
+      reseller: if rng.below(2) == 0 { "north" } else { none },
+    },
+  }
+}
+
+// Quotes a random deal, checks the answer against the model, and says how it ended.
+fn compare(seed: Int) -> Str {
+  var rng = random.new(seed), model = random_model(edit rng)
+  breaks_a_floor =
+    model.cells().any(((name, year)) => model.asked(name, year) < model.floor(name, year))
+  highest = model.total(:net)
+  lowest = Model { ..model, extras: Map.of(model.cells(), cell => (cell, highest)) }.total(:net)
+  var wanted = highest
+  if rng.below(3) > 0 {
+    wanted = max(lowest - 100 + rng.below(highest - lowest + 200), 0)
+    model.deal.requested_total = Usd.units(wanted)
+  }
+
+  priced = quote.price(Catalog.new(model.listing), model.deal) catch e {
+    expect breaks_a_floor == (e is DealError(:below_floor(_, _, _)))
+    match e {
+      DealError(:below_floor(_, _, _)) => {}
+      SpreadError(:too_low(least)) => expect wanted < lowest and least.units == lowest
+      SpreadError(:too_high(most)) => expect wanted > highest and most.units == highest
+      SpreadError(:not_exact(below, above)) => {
+        expect lowest <= below.units < wanted < above.units <= highest
+        return "not exact"
+      }
+      BeyondApproval(_) => expect model.level(wanted) is none
+      else => panic("the deal is valid, but: {e}")
+    }
+
+    return "refused"
+  }
+
+  // How the spread is shared out is the library's choice, and the model checks all that follows.
+  for year in priced.years {
+    for line in year.lines {
+      model.extras[(line.product, year.year)] = (line.prices.conceded - line.prices.net).units
+    }
+  }
+
+  expect not breaks_a_floor
+  model.expect_lines(priced)
+  expect priced.total.net.units == wanted and model.total(:net) == wanted
+  expect model.level(wanted) is some(at)
+    and model.listing.approvals[at].name == priced.approval.level
+  expect priced.concessions.sum(granted => granted.amount)
+    == priced.total.opening - priced.total.net
+  "quoted"
+}
+
+test "a quote agrees with the model" (seed: u32) { _ = compare(seed) }
+
+test "most of the model's deals get a quote" {
+  set_time_limit(120s)
+  var endings = Map<Text, Int>()
+  for seed in 0..1000 { endings.increment(compare(seed)) }
+  expect endings == Map.of_pairs([("quoted", 764), ("refused", 230), ("not exact", 6)])
+}
