@@ -1,7 +1,7 @@
 // The library's entry point, which prices a deal from a catalog.
 import json { Json }
 import ./approval { Approval }
-import ./catalog { Catalog }
+import ./catalog { Base, Catalog }
 import ./concessions { Concession, Discount }
 import ./deal { Deal, DealError }
 import ./money { Money }
@@ -15,20 +15,34 @@ pub data Quote { years: List<Year>, total: Prices, concessions: List<Granted>, a
 // Years count from 1. Each line comes after the lines that it's priced from.
 pub data Year { year: Int, lines: List<Line>, total: Prices }
 
-pub data Line { product: Text, seats: Seats?, prices: Prices }
+// A line has seats, or else the base that it's a share of.
+pub data Line { product: Text, seats: Seats?, base: Base?, prices: Prices }
 
 // A concession, what it takes off the lines that it covers, and the level that has to approve it.
 pub data Granted { name: Text, amount: Money, needs: Text }
 
 pub Quote is Json
 
+spec fn Year.adds_up(self) -> Bool { @total.is_sum_of(@lines.map(line => line.prices)) }
+
 pub fn price(offered: Catalog, deal: Deal) -> Quote {
+  // The totals alone decide the approval, for every concession.
   claim if succeeds {
     result.approval.is_right(offered.approvals, result.total.standard, result.total.net)
       and every granted in result.concessions { granted.needs == result.approval.level }
   }
 
+  // Rounding never excuses more than a cent for each line of the schedule.
+  claim if succeeds {
+    result.approval.allowance.units <= result.years.sum(year => year.lines.size)
+  }
+
   claim if succeeds and deal.requested_total is some(requested) { result.total.net == requested }
+
+  claim if succeeds {
+    result.total.is_sum_of(result.years.map(year => year.total))
+      and every year in result.years { year.adds_up() }
+  }
 
   laid_out = Plan.new(offered, deal)
   var priced = price_years(laid_out, spread.nothing(laid_out.years))
@@ -43,7 +57,7 @@ pub fn price(offered: Catalog, deal: Deal) -> Quote {
     panic("the spread missed the requested total")
   }
 
-  allowance = rounding_allowance(laid_out)
+  allowance = rounding_allowance(years)
   needed = approval.decide(offered.approvals, total.standard, total.net, allowance)
   amounts = concession_amounts(deal.concessions, laid_out, priced)
   var granted = List.filled_by(amounts.size, at => Granted {
@@ -66,8 +80,8 @@ fn price_years(laid_out: Plan, extras: Extras) -> List<List<Prices>> {
 
 // A share of net prices is rounded both before and after the discounts, so it can fall by up to a
 // cent more than they do. Without this, exactly 10% off could need the level above 10%.
-fn rounding_allowance(laid_out: Plan) -> Money {
-  Money.units(laid_out.years.sum(items => items.count(item => item.follows_net_prices())))
+fn rounding_allowance(years: [Year]) -> Money {
+  Money.units(years.sum(year => year.lines.count(line => line.base is some(:net))))
 }
 
 // The waterfall holds a line at its floor, which would quietly give less than was negotiated.
@@ -103,15 +117,21 @@ fn concession_amounts(all: [Concession], laid_out: Plan, priced: [List<Prices>])
 }
 
 fn schedule(laid_out: Plan, priced: [List<Prices>]) -> List<Year> {
+  claim if succeeds {
+    every year in result { year.adds_up() }
+  }
+
   var years = List<Year>()
   for index, year_prices in priced {
     var lines = List<Line>()
     for at, prices in year_prices {
-      seats = laid_out.years[index][at].seats()
-      lines.push(Line { product: laid_out.products[at].name, seats, prices })
+      item = laid_out.years[index][at]
+      product = laid_out.products[at].name
+      lines.push(Line { product, seats: item.seats(), base: item.base(), prices })
     }
 
-    years.push(Year { year: index + 1, lines, total: waterfall.total(year_prices) })
+    total = waterfall.total(lines.map(line => line.prices))
+    years.push(Year { year: index + 1, lines, total })
   }
 
   years

@@ -28,7 +28,9 @@ pub fn Item.seats(self) -> Seats? {
   if @basis is :seats(prices) { prices.seats } else { none }
 }
 
-pub fn Item.follows_net_prices(self) -> Bool { @basis is :share(share) and share.base is :net }
+pub fn Item.base(self) -> Base? {
+  if @basis is :share(share) { share.base } else { none }
+}
 
 // An item's price after each step, or the total of several items' prices.
 pub type Prices {
@@ -47,11 +49,14 @@ pub type Prices {
 
 pub Prices is Json
 
+pub spec fn Prices.is_sum_of(self, all: [Prices]) -> Bool {
+  @standard.units == all.sum(prices => prices.standard.units)
+    and @net.units == all.sum(prices => prices.net.units)
+    and @proceeds.units == all.sum(prices => prices.proceeds.units)
+}
+
 pub fn total(all: [Prices]) -> Prices {
-  claim if succeeds { result.net.units == all.sum(prices => prices.net.units) }
-  claim if succeeds {
-    result.proceeds.units == all.sum(prices => prices.proceeds.units)
-  }
+  claim if succeeds { result.is_sum_of(all) }
 
   var sum = Prices {
     list: 0,
@@ -65,7 +70,12 @@ pub fn total(all: [Prices]) -> Prices {
     proceeds: 0,
   }
 
-  for prices in all { sum = sum.plus(prices) }
+  for at, prices in all {
+    invariant sum.is_sum_of(all[..at])
+
+    sum = sum.plus(prices)
+  }
+
   sum
 }
 
