@@ -1,0 +1,47 @@
+#!/usr/bin/env python3
+# Runs the built program on a deal far larger than a real one: 10 years of PAIRS products, each with
+# its own support. It tries a total that can be met, and one that makes the search try everything.
+import json
+import os
+import subprocess
+import sys
+import time
+from decimal import Decimal
+
+PAIRS = int(sys.argv[1]) if len(sys.argv) > 1 else 100
+YEARS = 10
+
+
+def quote(support_percent, requested_total=None):
+    products, lines = [], []
+    for n in range(PAIRS):
+        per_seat = {"price": 100 + n, "floor": 60, "yearly_increase": 3}
+        share = {"percent": support_percent, "of": [f"app{n}"], "base": "net"}
+        products.append({"name": f"app{n}", "pricing": {"per_seat": per_seat}})
+        products.append({"name": f"help{n}", "discountable": False, "pricing": {"share": share}})
+        lines.append({"product": f"help{n}"})
+        lines.append({"product": f"app{n}", "seats": [50 + 7 * year for year in range(YEARS)]})
+
+    with open("catalog.json", "w") as file:
+        json.dump({"products": products, "approvals": [{"name": "cfo", "up_to": 50}]}, file)
+
+    deal = {"years": YEARS, "lines": lines, "requested_total": requested_total}
+    command = [os.environ["PROGRAM"], "catalog.json", "-", "--json"]
+    started = time.monotonic()
+    run = subprocess.run(command, input=json.dumps(deal), capture_output=True, text=True)
+    print(f"exit code {run.returncode} after {time.monotonic() - started:.2f} s")
+    return run
+
+
+def net_total(run):
+    assert run.returncode == 0, run.stderr
+    years = json.loads(run.stdout, parse_float=Decimal)["years"]
+    return sum(line["prices"]["net"] for year in years for line in year["lines"])
+
+
+requested = int(net_total(quote(18))) * 9 // 10
+assert net_total(quote(18, requested)) == requested
+
+# With support at 100%, every total is an even number of cents.
+refused = quote(100, int(net_total(quote(100))) * 9 // 10 + 0.01)
+assert refused.returncode == 1 and "found no spread" in refused.stderr, refused.stderr
