@@ -99,14 +99,15 @@ fn Model.cells(self) -> List<(Text, Int)> {
 
 fn Model.total(self, step: Base) -> Int { @cells().sum(((name, year)) => @price(name, year, step)) }
 
+fn Model.rounded_lines(self) -> Int {
+  @cells().count(((name, _)) => @product(name).pricing is :share(share) and share.base is :net)
+}
+
 // The position of the lowest level that may approve this total, if any may.
 fn Model.level(self, net: Int) -> Int? {
   standard = @total(:standard)
-  rounded =
-    @cells().count(((name, _)) => @product(name).pricing is :share(share) and share.base is :net)
-  @listing.approvals.find_where(
-    level => (standard - net - rounded) * 10_000 <= standard * level.up_to.units
-  )
+  counted = standard - net - @rounded_lines()
+  @listing.approvals.find_where(level => counted * 10_000 <= standard * level.up_to.units)
 }
 
 fn Model.expect_lines(self, priced: Quote) {
@@ -224,6 +225,7 @@ fn compare(seed: Int) -> Str {
       SpreadError(:too_high(most)) => expect wanted > highest and most.units == highest
       SpreadError(:not_exact(below, above)) => {
         expect lowest <= below.units < wanted < above.units <= highest
+        expect model.rounded_lines() > 0
         return "not exact"
       }
       BeyondApproval(_) => expect model.level(wanted) is none
