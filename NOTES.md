@@ -24,3 +24,31 @@ SPEC.md leaves these open. Each says what the program does today.
    asked to approve more than their limit.
 5. Every cent is accounted for: what the customer pays is the reseller's margin plus the vendor's
    proceeds, and each total is the sum of its lines.
+
+## Other rules
+- An increase compounds on the year before's seat price, rounded to the cent. Breaks' prices rise in
+  the same way, and floors don't.
+- Each year's own seat count chooses its break. With `all_seats`, one more seat can lower the price.
+- Increases, shares and margins round to the nearest cent, with half a cent going up. A percentage
+  discount rounds down, once for each line in each year.
+- A share is charged only if the deal has a line for it, and at least one of its sources. Sources
+  that the deal lacks count as nothing.
+- A share has no increase or breaks of its own. Its minimum isn't charged in a year with no seats
+  behind it.
+- A share of `net` prices falls when its sources are discounted, even if it isn't discountable. That
+  fall counts toward the combined discount. If it's discountable, its own discounts come on top.
+- A concession that names no products skips those that aren't discountable. One that names such a
+  product, a product that isn't in the deal, or a year outside the term is refused.
+- Concessions that would take a line below its floor are refused, and not trimmed. But if a
+  requested total then shrinks a share's base, the share stops at its floor, and its last
+  concessions show the smaller amounts that they really give.
+- A requested total only lowers prices, so one above the conceded total is refused. It's listed as
+  the last concession, named "requested total".
+- It's spread in proportion to the lines' conceded prices, and a line that reaches its floor leaves
+  the rest to the others. To land on the cent, one or two lines may move by up to 1.00 more.
+- The combined discount is rounded up to 0.01%, after ignoring a cent for each share of `net` prices
+  in each year. Otherwise rounding could make exactly 10% off need the level above 10%.
+- A deal with no discount gets the lowest level, and one beyond the highest level is refused.
+- A product may be on only one line of a deal. Lines keep the deal's order, except that a share's
+  sources are moved ahead of it.
+- All amounts are in one currency. A deal is refused if one exceeds 2^63 - 1 cents.
