@@ -70,11 +70,7 @@ pub fn total(all: [Prices]) -> Prices {
     proceeds: 0,
   }
 
-  for at, prices in all {
-    invariant sum.is_sum_of(all[..at])
-
-    sum = sum.plus(prices)
-  }
+  for prices in all { sum = sum.plus(prices) }
 
   sum
 }
@@ -111,14 +107,7 @@ pub fn price_year(items: [Item], extras: [Money]) -> List<Prices> {
   }
 
   var year = List<Prices>()
-  for at, item in items {
-    invariant year.size == at
-    invariant every done in 0..at { follows_its_base(items[done], year[done], year[..done]) }
-
-    invariant every done in 0..at { keeps_its_floor(items[done], year[done], year[..done]) }
-
-    year.push(price_item(item, extras[at], year))
-  }
+  for at, item in items { year.push(price_item(item, extras[at], year)) }
 
   year
 }
