@@ -83,8 +83,8 @@ Proved:
   catalog is only tested.
 - Every concession needs the lowest level that covers the fall from the quote's `standard` total to
   its `net` total, allowing at most a cent a line in each year for rounding.
-- Margin and proceeds add up to what the customer pays. The `standard`, `net` and `proceeds` totals
-  are the sums of their lines.
+- Margin and proceeds add up to what the customer pays. Each of a total's nine prices is the sum of
+  its lines'.
 
 Checked on every call: a quote's total equals the requested total, and each share comes after its
 sources.

@@ -50,8 +50,14 @@ pub type Prices {
 pub Prices is Json
 
 pub spec fn Prices.is_sum_of(self, all: [Prices]) -> Bool {
-  @standard.units == all.sum(prices => prices.standard.units)
+  @list.units == all.sum(prices => prices.list.units)
+    and @increased.units == all.sum(prices => prices.increased.units)
+    and @standard.units == all.sum(prices => prices.standard.units)
+    and @opening.units == all.sum(prices => prices.opening.units)
+    and @conceded.units == all.sum(prices => prices.conceded.units)
     and @net.units == all.sum(prices => prices.net.units)
+    and @floor.units == all.sum(prices => prices.floor.units)
+    and @margin.units == all.sum(prices => prices.margin.units)
     and @proceeds.units == all.sum(prices => prices.proceeds.units)
 }
 
