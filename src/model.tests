@@ -5,8 +5,8 @@ import ./catalog { Base, Catalog, Listing, Name, Pricing, Product, Reseller, Sha
 import ./concessions { Concession, Off }
 import ./deal { Deal, DealError, Order }
 import ./money { Percent, Usd }
-import ./quote { Quote }
-import ./seats { Break, PerSeat }
+import ./quote { Line, Quote }
+import ./seats { Break, PerSeat, Seats }
 import ./spread { SpreadError }
 
 data Model { listing: Listing, deal: Deal, extras: Map<(Text, Int), Int> = Map() }
@@ -15,6 +15,16 @@ fn nearest(cents: Int, percent: Percent) -> Int { (2 * cents * percent.units + 1
 
 fn Model.product(self, name: Str) -> Product {
   @listing.products.first_where(product => product.name == name) else panic("it's listed")
+}
+
+fn Model.has_line(self, name: Str) -> Bool { @deal.lines.any(line => line.product == name) }
+
+fn Model.lacks_every_source(self, name: Str) -> Bool {
+  @product(name).pricing is :share(share) and not share.of.any(source => @has_line(source))
+}
+
+fn Model.lacks_a_source(self, name: Str) -> Bool {
+  @product(name).pricing is :share(share) and not share.of.all(source => @has_line(source))
 }
 
 fn Model.seats(self, name: Str, year: Int) -> Int {
@@ -26,7 +36,7 @@ fn Model.seats(self, name: Str, year: Int) -> Int {
 }
 
 fn Model.price(self, name: Str, year: Int, step: Base) -> Int {
-  if not @deal.lines.any(line => line.product == name) { return 0 }
+  if not @has_line(name) { return 0 }
   if step is :net {
     return max(@conceded(name, year) - (@extras.get((Text(name), year)) else 0), @floor(name, year))
   }
@@ -74,10 +84,10 @@ fn Model.floor(self, name: Str, year: Int) -> Int {
   }
 }
 
-// The price that the concessions ask for, whatever the floor.
-fn Model.asked(self, name: Str, year: Int) -> Int {
+// The price that the first `count` concessions ask for, whatever the floor.
+fn Model.asked(self, name: Str, year: Int, count: Int) -> Int {
   var hundredths = 0, cents = 0
-  for concession in @deal.concessions {
+  for concession in @deal.concessions[..count] {
     if not @product(name).discountable { continue }
     if concession.products is some(names) and not names.has(name) { continue }
     if concession.years is some(years) and not years.has(year) { continue }
@@ -91,7 +101,17 @@ fn Model.asked(self, name: Str, year: Int) -> Int {
   opening - opening * hundredths / 10_000 - cents
 }
 
-fn Model.conceded(self, name: Str, year: Int) -> Int { max(@asked(name, year), @floor(name, year)) }
+fn Model.conceded(self, name: Str, year: Int) -> Int {
+  max(@asked(name, year, @deal.concessions.size), @floor(name, year))
+}
+
+// What a concession takes off the whole deal, after those before it and as far as the floors allow.
+fn Model.amount(self, at: Int) -> Int {
+  @cells().sum(((name, year)) => {
+    floor = @floor(name, year)
+    max(@asked(name, year, at), floor) - max(@asked(name, year, at + 1), floor)
+  })
+}
 
 fn Model.cells(self) -> List<(Text, Int)> {
   @deal.lines.flat_map(line => List.filled_by(@deal.years, at => (Text(line.product), at + 1)))
@@ -110,18 +130,63 @@ fn Model.level(self, net: Int) -> Int? {
   @listing.approvals.find_where(level => counted * 10_000 <= standard * level.up_to.units)
 }
 
+// The fewest hundredths of a percent that cover the discount.
+fn Model.combined_discount(self, net: Int) -> Int {
+  standard = @total(:standard)
+  counted = standard - net - @rounded_lines()
+  var hundredths = 0
+  while counted * 10_000 > standard * hundredths { hundredths += 1 }
+  hundredths
+}
+
 fn Model.expect_lines(self, priced: Quote) {
-  expect priced.years.map(year => year.lines.size) == List.filled(@deal.years, @deal.lines.size)
+  expect priced.years.map(year => year.year) == List.filled_by(@deal.years, at => at + 1)
   for year in priced.years {
-    for line in year.lines {
-      (name, prices) = (line.product, line.prices)
-      expect [prices.list, prices.increased, prices.standard, prices.net].map(price => price.units)
-        == Base.all.map(step => @price(name, year.year, step))
-      expect prices.floor.units == @floor(name, year.year)
-      margin: Percent = if @deal.reseller is none { 0 } else if name == "p1" { 3.33 } else { 17.5 }
-      expect prices.proceeds.units == prices.net.units - nearest(prices.net.units, margin)
-    }
+    @expect_order(year.lines.map(line => line.product))
+    for line in year.lines { @expect_line(line, year.year) }
   }
+}
+
+// Each share is after its sources, and the lines that aren't sources are in the deal's order.
+fn Model.expect_order(self, names: [Text]) {
+  ordered = @deal.lines.map(line => Text(line.product))
+  expect names.sorted() == ordered.sorted()
+  var sources = Set<Text>()
+  for at, name in names {
+    :share(share) = @product(name).pricing else continue
+    expect not share.of.any(source => names[at..].has(source))
+    for source in share.of { sources.add(source) }
+  }
+
+  expect names.filter(name => not sources.has(name))
+    == ordered.filter(name => not sources.has(name))
+}
+
+fn Model.expect_line(self, line: Line, year: Int) {
+  (name, prices) = (line.product, line.prices)
+  match @product(name).pricing {
+    :per_seat(_) => expect line.seats == @seats(name, year) and line.base is none
+    :share(share) => expect line.seats is none and line.base == share.base
+  }
+
+  expect [prices.list, prices.increased, prices.standard, prices.net].map(price => price.units)
+    == Base.all.map(step => @price(name, year, step))
+  expect prices.opening.units == @before_own_discounts(name, year, :net)
+  expect prices.conceded.units == @conceded(name, year)
+  expect prices.floor.units == @floor(name, year)
+  margin: Percent = if @deal.reseller is none { 0 } else if name == "p1" { 3.33 } else { 17.5 }
+  expect prices.proceeds.units == prices.net.units - nearest(prices.net.units, margin)
+}
+
+fn Model.expect_concessions(self, priced: Quote) {
+  var expected =
+    List.filled_by(@deal.concessions.size, at => (Text(@deal.concessions[at].name), @amount(at)))
+
+  if @deal.requested_total is not none {
+    expected.push(("requested total", @extras.values().sum()))
+  }
+
+  expect priced.concessions.map(granted => (granted.name, granted.amount.units)) == expected
 }
 
 fn random_pricing(edit rng: random.Rng, earlier: [Name]) -> Pricing {
@@ -151,7 +216,7 @@ fn random_pricing(edit rng: random.Rng, earlier: [Name]) -> Pricing {
 }
 
 fn random_concession(edit rng: random.Rng, discountable: [Name], years: Int) -> Concession {
-  name = "offer"
+  name: Name = "offer {rng.below(100)}"
   percent = Off.percent(Percent.units(rng.below(1200)))
   product = rng.choice(discountable) else return Concession { name, off: percent }
   year = 1 + rng.below(years)
@@ -171,20 +236,29 @@ fn random_concession(edit rng: random.Rng, discountable: [Name], years: Int) -> 
 fn random_model(edit rng: random.Rng) -> Model {
   years = 1 + rng.below(3)
   var products = List<Product>(), lines = List<Order>()
-  for number in 0..2 + rng.below(4) {
+  for number in 0..2 + rng.below(5) {
     pricing = random_pricing(edit rng, products.map(product => product.name))
     product = Product { name: "p{number}", pricing, discountable: rng.below(3) > 0 }
     products.push(product)
-    if pricing is :per_seat(_) {
-      lines.push(Order { product: product.name, seats: List.filled_by(years, _ => rng.below(10)) })
-    } else {
-      lines.push(Order { product: product.name })
+
+    // A deal leaves some products out, and now and then keeps a share that has nothing behind it.
+    if number > 0 and rng.below(4) == 0 { continue }
+    match pricing {
+      :per_seat(_) => {
+        seats: List<Seats> = List.filled_by(years, _ => rng.below(10))
+        lines.push(Order { product: product.name, seats })
+      }
+      :share(share) => if lines.any(line => share.of.has(line.product)) or rng.below(4) == 0 {
+        lines.push(Order { product: product.name })
+      }
     }
   }
 
   rng.shuffle(edit products)
   rng.shuffle(edit lines)
-  discountable = products.filter(product => product.discountable).map(product => product.name)
+  discountable = products
+    .filter(product => product.discountable and lines.any(line => line.product == product.name))
+    .map(product => product.name)
   concessions = List.filled_by(rng.below(4), _ => random_concession(edit rng, discountable, years))
   north = Reseller { name: "north", margin: 17.5, product_margins: Map.of_pairs([("p1", 3.33)]) }
   approvals: approval.Ladder = [
@@ -207,8 +281,19 @@ fn random_model(edit rng: random.Rng) -> Model {
 // Quotes a random deal, checks the answer against the model, and says how it ended.
 fn compare(seed: Int) -> Str {
   var rng = random.new(seed), model = random_model(edit rng)
-  breaks_a_floor =
-    model.cells().any(((name, year)) => model.asked(name, year) < model.floor(name, year))
+  if model.deal.lines.any(line => model.lacks_every_source(line.product)) {
+    _ = quote.price(Catalog.new(model.listing), model.deal) catch DealError(:no_source(name)) {
+      expect model.has_line(name) and model.lacks_every_source(name)
+      return "no source"
+    }
+
+    panic("a share was quoted with none of its sources")
+  }
+
+  breaks_a_floor = model.cells().any(((name, year)) => {
+    model.asked(name, year, model.deal.concessions.size) < model.floor(name, year)
+  })
+
   highest = model.total(:net)
   lowest = Model { ..model, extras: Map.of(model.cells(), cell => (cell, highest)) }.total(:net)
   var wanted = highest
@@ -228,7 +313,10 @@ fn compare(seed: Int) -> Str {
         expect model.rounded_lines() > 0
         return "not exact"
       }
-      BeyondApproval(_) => expect model.level(wanted) is none
+      BeyondApproval(beyond) => {
+        expect model.level(wanted) is none and beyond.highest.name == "cfo"
+        expect beyond.combined_discount.units == model.combined_discount(wanted)
+      }
       else => panic("the deal is valid, but: {e}")
     }
 
@@ -247,9 +335,16 @@ fn compare(seed: Int) -> Str {
   expect priced.total.net.units == wanted and model.total(:net) == wanted
   expect model.level(wanted) is some(at)
     and model.listing.approvals[at].name == priced.approval.level
+  expect priced.approval.combined_discount.units == model.combined_discount(wanted)
+  expect priced.approval.allowance.units == model.rounded_lines()
+  model.expect_concessions(priced)
   expect priced.concessions.sum(granted => granted.amount)
     == priced.total.opening - priced.total.net
-  "quoted"
+  if model.deal.lines.any(line => model.lacks_a_source(line.product)) {
+    "quoted without a source"
+  } else {
+    "quoted"
+  }
 }
 
 test "a quote agrees with the model" (seed: u32) { _ = compare(seed) }
@@ -257,6 +352,12 @@ test "a quote agrees with the model" (seed: u32) { _ = compare(seed) }
 test "most of the model's deals get a quote" {
   set_time_limit(120s)
   var endings = Map<Text, Int>()
-  for seed in 0..1000 { endings.increment(compare(seed)) }
-  expect endings == Map.of_pairs([("quoted", 764), ("refused", 230), ("not exact", 6)])
+  for seed in 0..3000 { endings.increment(compare(seed)) }
+  expect endings == Map.of_pairs([
+    ("quoted", 1764),
+    ("quoted without a source", 419),
+    ("refused", 738),
+    ("no source", 69),
+    ("not exact", 10),
+  ])
 }
