@@ -189,6 +189,33 @@ fn Model.expect_concessions(self, priced: Quote) {
   expect priced.concessions.map(granted => (granted.name, granted.amount.units)) == expected
 }
 
+const billion = 1_000_000_000
+
+// Takes the same fraction of its conceded price off every line, as far as its floor allows.
+fn Model.in_proportion(self, billionths: Int) -> Model {
+  unspread = Model { ..self, extras: Map() }
+  extras =
+    Map.of(@cells(), cell => (cell, unspread.conceded(cell.0, cell.1) * billionths / billion))
+  Model { ..self, extras }
+}
+
+// For each line that's more than a cent from its proportional part of the spread, how many more.
+fn Model.moves(self, wanted: Int) -> List<Int> {
+  var billionths = 0
+  for bit in reverse 0..30 {
+    tried = min(billionths + (1 << bit), billion)
+    if @in_proportion(tried).total(:net) >= wanted { billionths = tried }
+  }
+
+  fair = @in_proportion(billionths).extras
+  @cells()
+    .map(((name, year)) => {
+      part = min(fair[(name, year)], @conceded(name, year) - @floor(name, year))
+      (@extras[(name, year)] - part).abs() - 1
+    })
+    .filter(cents => cents > 0)
+}
+
 fn random_pricing(edit rng: random.Rng, earlier: [Name]) -> Pricing {
   of = earlier.filter(_ => rng.below(2) == 0)
   if not of.is_empty() {
@@ -323,7 +350,7 @@ fn compare(seed: Int) -> Str {
     return "refused"
   }
 
-  // How the spread is shared out is the library's choice, and the model checks all that follows.
+  // Which lines take the odd cents is the library's choice, and the model checks all that follows.
   for year in priced.years {
     for line in year.lines {
       model.extras[(line.product, year.year)] = (line.prices.conceded - line.prices.net).units
@@ -340,6 +367,12 @@ fn compare(seed: Int) -> Str {
   model.expect_concessions(priced)
   expect priced.concessions.sum(granted => granted.amount)
     == priced.total.opening - priced.total.net
+
+  // Only a share of net prices can make the spread jump past a total, and so call for a move.
+  moves = model.moves(wanted)
+  expect moves.size <= 2 and moves.all(cents => cents <= 100)
+  expect moves.is_empty() or model.rounded_lines() > 0
+  if not moves.is_empty() { return "quoted with a move" }
   if model.deal.lines.any(line => model.lacks_a_source(line.product)) {
     "quoted without a source"
   } else {
@@ -354,8 +387,9 @@ test "most of the model's deals get a quote" {
   var endings = Map<Text, Int>()
   for seed in 0..3000 { endings.increment(compare(seed)) }
   expect endings == Map.of_pairs([
-    ("quoted", 1764),
-    ("quoted without a source", 419),
+    ("quoted", 1760),
+    ("quoted without a source", 416),
+    ("quoted with a move", 7),
     ("refused", 738),
     ("no source", 69),
     ("not exact", 10),

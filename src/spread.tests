@@ -37,6 +37,22 @@ test "an odd total is refused if every cent counts twice" {
   expect meet(years, 300.01) fails :not_exact(300, 300.02)
 }
 
+// Each cent off a license takes two off the total, but in the second year the 201st takes three. So
+// an odd total needs that year to reach 2.01, and the first year to make up the difference.
+test "a line moves by up to 1.00 to land on the cent, and no further" {
+  years: List<List<Item>> = [
+    [licenses(1000, 50), support(100, [0])],
+    [licenses(1000, 50), support(100.25, [0])],
+  ]
+
+  // In proportion, this is 1.01 off each license.
+  expect meet(years, 3998.45) == [[0.01, 0], [2.01, 0]]
+
+  // This is 1.00 off each. 2.01 off one license would meet it, but that's a move of 1.01.
+  expect total(years, [[0, 0], [2.01, 0]]) == 3998.47
+  expect meet(years, 3998.47) fails :not_exact(3998.46, 3998.48)
+}
+
 type Few = Int where 0 <= it <= 12
 type Cents = Int where 12 <= it <= 5000
 type WholePercent = Int where 0 <= it <= 150
