@@ -1,4 +1,5 @@
 // Compares whole quotes with a slow model, which works in cents and shares no code with them.
+import json
 import random
 import ./approval { BeyondApproval, Level }
 import ./catalog { Base, Catalog, Listing, Name, Pricing, Product, Reseller, Share }
@@ -394,4 +395,55 @@ test "most of the model's deals get a quote" {
     ("no source", 69),
     ("not exact", 10),
   ])
+}
+
+// Two concessions that together concede what this one does, divided by year, by product or by size.
+fn Model.divide(self, edit rng: random.Rng, concession: Concession) -> List<Concession> {
+  names = concession.products
+    else @deal.lines.map(line => line.product).filter(name => @product(name).discountable)
+  years = concession.years else List.filled_by(@deal.years, at => at + 1)
+  way = rng.below(3)
+  if way == 0 and years.size > 1 {
+    return [years[..1], years[1..]].map(part => Concession { ..concession, years: copy part })
+  }
+
+  if way == 1 and names.size > 1 {
+    return [names[..1], names[1..]].map(part => Concession { ..concession, products: copy part })
+  }
+
+  parts: List<Off> = match concession.off {
+    :percent(percent) => {
+      first = Percent.units(rng.below(percent.units + 1))
+      [:percent(first), :percent(percent - first)]
+    }
+    :amount(amount) => {
+      first = Usd.units(rng.below(amount.units + 1))
+      [:amount(first), :amount(amount - first)]
+    }
+  }
+
+  parts.map(off => Concession { ..concession, off })
+}
+
+// All of a quote but its list of concessions, or else the refusal.
+fn Model.outcome(self) -> Text {
+  priced = quote.price(Catalog.new(@listing), @deal) catch e { return "{e}" }
+  json.encode(Quote { ..priced, concessions: [] })
+}
+
+test "dividing and reordering the concessions changes no price, approval or refusal" {
+  var rng = random.new(1)
+  for round in 0..1000 {
+    var model = random_model(edit rng)
+    if round % 2 == 0 {
+      model.deal.requested_total = Usd.units(model.total(:net) * 95 / 100)
+    }
+
+    undivided = model.outcome()
+    for _ in 0..3 {
+      model.deal.concessions = model.deal.concessions.flat_map(one => model.divide(edit rng, one))
+      rng.shuffle(edit model.deal.concessions)
+      expect model.outcome() == undivided
+    }
+  }
 }
