@@ -26,8 +26,19 @@ pub BeyondApproval is Shown {
   }
 }
 
+// Whether the fall from `standard` to `net` is at most this many hundredths of a percent.
+spec fn is_at_most(hundredths: Int, standard: Money, net: Money, allowance: Money) -> Bool {
+  (standard.units - net.units - allowance.units) * 10_000 <= standard.units * hundredths
+}
+
 spec fn is_within(level: Level, standard: Money, net: Money, allowance: Money) -> Bool {
-  (standard.units - net.units - allowance.units) * 10_000 <= standard.units * level.up_to.units
+  is_at_most(level.up_to.units, standard, net, allowance)
+}
+
+// Whether `percent` is the fall from `standard` to `net`, rounded up to 0.01%.
+pub spec fn is_the_fall(percent: Portion, standard: Money, net: Money, allowance: Money) -> Bool {
+  is_at_most(percent.units, standard, net, allowance)
+    and (percent == 0 or not is_at_most(percent.units - 1, standard, net, allowance))
 }
 
 // Whether this names the first level whose limit covers the fall from `standard` to `net`.
@@ -44,6 +55,10 @@ pub fn decide(ladder: Ladder, standard: Money, net: Money, allowance: Money) -> 
     result.is_right(ladder, standard, net) and result.allowance == allowance
   }
 
+  claim if succeeds {
+    is_the_fall(result.combined_discount, standard, net, allowance)
+  }
+
   claim fails == every level in ladder { not is_within(level, standard, net, allowance) }
 
   combined_discount = percent_off(standard, net, allowance)
@@ -54,6 +69,7 @@ pub fn decide(ladder: Ladder, standard: Money, net: Money, allowance: Money) -> 
 
 // It's rounded up, so a discount that's over a limit by any amount shows as over it.
 fn percent_off(standard: Money, net: Money, allowance: Money) -> Portion {
+  claim is_the_fall(result, standard, net, allowance)
   claim every level: Level {
     (result <= level.up_to) == is_within(level, standard, net, allowance)
   }

@@ -25,6 +25,13 @@ pub Quote is Json
 
 spec fn Year.adds_up(self) -> Bool { @total.is_sum_of(@lines.map(line => line.prices)) }
 
+spec fn lists_each_concession(granted: [Granted], deal: Deal) -> Bool {
+  count = deal.concessions.size
+  granted.size == (if deal.requested_total is none { count } else { count + 1 })
+    and (every at in 0..count { granted[at].name == deal.concessions[at].name })
+    and (every last in granted[count..] { last.name == "requested total" })
+}
+
 pub fn price(offered: Catalog, deal: Deal) -> Quote {
   // The totals alone decide the approval, for every concession.
   claim if succeeds {
@@ -32,10 +39,22 @@ pub fn price(offered: Catalog, deal: Deal) -> Quote {
       and every granted in result.concessions { granted.needs == result.approval.level }
   }
 
-  // Rounding never excuses more than a cent for each line of the schedule.
+  // The combined discount that's shown is the one that was approved.
   claim if succeeds {
-    result.approval.allowance.units <= result.years.sum(year => year.lines.size)
+    approval.is_the_fall(
+      result.approval.combined_discount, result.total.standard, result.total.net,
+      result.approval.allowance,
+    )
   }
+
+  // Rounding excuses a cent for each share of net prices in each year, and nothing else.
+  claim if succeeds {
+    result.approval.allowance.units
+      == result.years.sum(year => year.lines.count(line => line.base is some(:net)))
+  }
+
+  // Every concession is listed for approval, and after them any requested total.
+  claim if succeeds { lists_each_concession(result.concessions, deal) }
 
   claim if succeeds and deal.requested_total is some(requested) { result.total.net == requested }
 
