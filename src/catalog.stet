@@ -54,8 +54,23 @@ pub type Catalog {
   pub readonly approvals: Ladder,
   resellers: List<Reseller>,
 }
+  claim every name, product in @products { product.name == name }
 
 pub fn Catalog.new(listing: Listing) -> Catalog {
+  // A name finds the product or the reseller that was listed under it.
+  claim if succeeds {
+    result.approvals == listing.approvals
+      and (every product in listing.products { result.product(product.name) == product })
+      and (every reseller in listing.resellers {
+        identical(result.reseller(reseller.name), some(reseller))
+      })
+  }
+
+  // A source counts only once in a base.
+  claim if succeeds {
+    every product in listing.products { product.sources().all_distinct(source => source) }
+  }
+
   refuse_repeats(listing.products.map(product => product.name))
   products = Map.of(listing.products, product => (Text(product.name), product))
   for product in listing.products {
@@ -75,7 +90,11 @@ pub fn Catalog.new(listing: Listing) -> Catalog {
 
 pub fn Catalog.read(text: [u8]) -> Catalog { Catalog.new(json.decode_strict<Listing>(text)) }
 
-pub fn Catalog.product(self, name: Str) -> read Product? { @products.get(name) }
+pub fn Catalog.product(self, name: Str) -> read Product? {
+  claim if result is some(product) { product.name == name }
+
+  @products.get(name)
+}
 
 pub fn Catalog.reseller(self, name: Str) -> read Reseller? {
   @resellers.first_where(reseller => reseller.name == name)
@@ -89,23 +108,83 @@ pub fn Product.sources(self) -> List<Name> {
   }
 }
 
+pub spec fn Product.is_priced_from(self, name: Text) -> Bool {
+  @pricing is :share(share) and any source in share.of { source == name }
+}
+
 // The positions of `products`, in an order that has each after those of them that it's priced from.
 pub fn pricing_order(products: [Product]) -> List<Int> {
-  var positions = Map<Text, Int>()
-  for at, product in products { positions[product.name] = at }
-  needs = graph.Graph.of_lists(products.map(product => {
-    product.sources().filter_map(source => positions.get(source))
-  }))
+  proved require products.all_distinct(product => product.name)
 
-  order = needs.reverse_toposort() catch cycle {
+  claim if succeeds {
+    result.size == products.size and (every at in result { 0 <= at < products.size })
+  }
+
+  claim if succeeds {
+    every at in 0..products.size { result.has(at) }
+  }
+
+  claim if succeeds { result.all_distinct(at => at) }
+  claim if succeeds {
+    every turn, at in result {
+      every later in result[turn..] { not products[at].is_priced_from(products[later].name) }
+    }
+  }
+
+  edges = dependencies(products)
+  needs = graph.Graph.from_edges(products.size, edges) else panic("a catalog has under 2^30 links")
+  sorted = needs.reverse_toposort() catch cycle {
     names = cycle.nodes.map(at => Text(products[at].name))
     fail CatalogError.cycle(names + [names[0]])
   }
 
-  order.map(at => Int(at))
+  order = sorted.map(at => Int(at))
+  prove every at in 0..products.size { order.has(at) }
+  proof pigeonhole(range_list(0, products.size), at => at, order)
+  prove order.all_distinct(at => at)
+  prove every turn, at in order {
+    every source in 0..products.size {
+      if edges.has((at, source)) { order[..turn].has(source) }
+    }
+  }
+
+  order
+}
+
+// The position of each product, paired with that of each of its sources that's in the list.
+fn dependencies(products: [Product]) -> List<(Int, Int)> {
+  proved require products.all_distinct(product => product.name)
+
+  claim every at, product in products {
+    every source, other in products {
+      if product.is_priced_from(other.name) { result.has((at, source)) }
+    }
+  }
+
+  positions = positions_of(products)
+  var edges = List<(Int, Int)>()
+  for at, product in products {
+    for name in product.sources() {
+      if positions.get(name) is some(source) { edges.push((at, source)) }
+    }
+  }
+
+  edges
+}
+
+// Where each product is in the list, by its name.
+pub fn positions_of(products: [Product]) -> Map<Text, Size> {
+  claim every name, at in result { at < products.size and products[at].name == name }
+  claim every product in products { result.has(product.name) }
+
+  var positions = Map<Text, Size>()
+  for at, product in products { positions[product.name] = at }
+  positions
 }
 
 fn refuse_repeats(names: [Name]) {
+  claim if succeeds { names.all_distinct(name => name) }
+
   var seen = Set<Text>()
   for name in names {
     if seen.has(name) { fail CatalogError.repeated(name) }
