@@ -1,48 +1,196 @@
 // Checks a deal against the catalog, and lays it out as the items to price in each year.
-import ./catalog { Catalog, Product, Share }
+import ./catalog { Catalog, Name, Product, Share }
 import ./concessions { Concession, Discount }
-import ./deal { Deal, DealError, Order }
+import ./deal { Deal, DealError, Order, Term }
 import ./money { Portion }
+import ./rules
 import ./seats { PerSeat }
 import ./waterfall { Basis, Item, YearShare }
 
 // Every year has an item for each of the products, in the same order.
 pub data Plan { products: List<Product>, years: List<List<Item>> }
 
+// A deal's products in the order that they're priced, each with its use in each year. The
+// concessions have no part in it.
+data Lineup { products: List<Product>, positions: Map<Text, Size>, lines: List<List<Use>> }
+
 // A line's basis in one year, and whether any seats are behind it then.
 data Use { basis: Basis, is_in_use: Bool }
 
-pub fn Plan.new(offered: Catalog, deal: Deal) -> Plan {
-  listed = listed_products(offered, deal)
-  var products = List<Product>(), positions = Map<Text, Size>(), lines = List<List<Use>>()
-  for at in catalog.pricing_order(listed) {
-    product = listed[at]
-    order = deal.lines[at]
-    uses = match product.pricing {
-      :per_seat(pricing) => seat_line(pricing, order, deal.years)
-      :share(share) => share_line(share, order, positions, lines)
-    }
+pub spec fn names_of(products: [Product]) -> [Text] { products.map(product => Text(product.name)) }
 
-    positions[product.name] = lines.size
-    lines.push(uses)
-    products.push(product)
+// Whether a basis is the catalog's definition of the product at this position.
+pub spec fn is_basis_of(
+  basis: Basis,
+  names: [Text],
+  at: Int,
+  offered: Catalog,
+  orders: [Order],
+  year: Int,
+) -> Bool {
+  name = names.get(at) else return false
+  product = offered.product(name) else return false
+  match product.pricing {
+    :per_seat(pricing) => basis is :seats(prices)
+      and prices.are_from(pricing)
+      and rules.plans_seats(orders, name, year, prices.seats)
+    :share(share) => is_share_of(
+      basis,
+      share,
+      positions_in(share.of, names),
+      rules.has_seats(names, at, offered, orders, year),
+    ) and every source in positions_in(share.of, names) { source < at }
+  }
+}
+
+pub spec fn is_share_of(basis: Basis, share: Share, sources: [Int], is_in_use: Bool) -> Bool {
+  basis is :share(planned)
+    and planned.percent == share.percent
+    and planned.sources == sources
+    and planned.base == share.base
+    and planned.floor_percent == share.floor_percent
+    and planned.minimum.units == (if is_in_use { share.minimum.units } else { 0 })
+}
+
+// The positions in `names` of those that are `wanted` and there.
+pub spec fn positions_in(wanted: [Name], names: [Text]) -> [Int] {
+  claim every at in result {
+    0 <= at < names.size and any name in wanted { name == names[at] }
   }
 
+  claim every name in wanted {
+    if names.find(name) is some(at) { result.has(at) }
+  }
+
+  name = wanted.last() else return []
+  before = positions_in(wanted[..wanted.size - 1], names)
+  if names.find(name) is some(at) { before + [at] } else { before }
+}
+
+spec fn is_line_of(
+  uses: [Use],
+  names: [Text],
+  at: Int,
+  offered: Catalog,
+  orders: [Order],
+  years: Int,
+) -> Bool {
+  uses.size == years and every index, use in uses {
+    is_basis_of(use.basis, names, at, offered, orders, index + 1)
+      and use.is_in_use == rules.has_seats(names, at, offered, orders, index + 1)
+  }
+}
+
+pub spec fn is_year_of(
+  items: [Item],
+  products: [Product],
+  offered: Catalog,
+  deal: Deal,
+  year: Int,
+) -> Bool {
+  items.size == products.size and every at, item in items {
+    is_basis_of(item.basis, names_of(products), at, offered, deal.lines, year)
+      and item.is_discountable == products[at].discountable
+      and item.margin.units == rules.margin_on(products[at].name, offered, deal)
+  }
+}
+
+pub spec fn are_the_products(products: [Product], offered: Catalog, orders: [Order]) -> Bool {
+  rules.is_in_pricing_order(names_of(products), offered, orders)
+    and every product in products { offered.product(product.name) == product }
+}
+
+pub spec fn Plan.follows(self, offered: Catalog, deal: Deal) -> Bool {
+  are_the_products(@products, offered, deal.lines)
+    and @years.size == deal.years
+    and every index, items in @years { is_year_of(items, @products, offered, deal, index + 1) }
+}
+
+pub fn Plan.new(offered: Catalog, deal: Deal) -> Plan {
+  claim if succeeds { result.follows(offered, deal) }
+
+  Lineup { products, positions, lines } = Lineup.new(offered, deal.lines, deal.years)
   for concession in deal.concessions { check_scope(concession, products, positions, deal.years) }
   margins = margins_on(products, offered, deal)
-  years = List.filled_by(deal.years, year => List.filled_by(products.size, at => Item {
-    basis: lines[at][year].basis,
-    is_discountable: products[at].discountable,
-    discount: discount_on(products[at], year + 1, deal.concessions),
-    margin: margins[at],
-  }))
+  var years = List<List<Item>>()
+  for index in 0..deal.years {
+    var items = List<Item>()
+    for at, product in products {
+      items.push(Item {
+        basis: lines[at][index].basis,
+        is_discountable: product.discountable,
+        discount: discount_on(product, index + 1, deal.concessions),
+        margin: margins[at],
+      })
+    }
+
+    prove is_year_of(items, products, offered, deal, index + 1)
+    years.push(items)
+  }
 
   Plan { products, years }
 }
 
-fn listed_products(offered: Catalog, deal: Deal) -> List<Product> {
+fn Lineup.new(offered: Catalog, orders: [Order], years: Term) -> Lineup {
+  claim if succeeds { are_the_products(result.products, offered, orders) }
+  claim if succeeds {
+    result.lines.size == result.products.size and every at, uses in result.lines {
+      is_line_of(uses, names_of(result.products), at, offered, orders, years)
+    }
+  }
+
+  listed = listed_products(offered, orders)
+  turns = catalog.pricing_order(listed)
+  products = List.filled_by(turns.size, turn => listed[turns[turn]])
+  spec names = names_of(products)
+  prove are_the_products(products, offered, orders)
+  positions = catalog.positions_of(products)
+  prove every name: Text { positions.get(name) == names.find(name) }
+  var lines = List<List<Use>>()
+  for at, product in products {
+    invariant lines.size == at
+      and every done, uses in lines { is_line_of(uses, names, done, offered, orders, years) }
+
+    order = orders[turns[at]]
+    prove order.product == names[at] and offered.product(names[at]) == product
+    match product.pricing {
+      :per_seat(pricing) => {
+        uses = seat_line(pricing, order, years)
+        prove is_line_of(uses, names, at, offered, orders, years)
+        lines.push(uses)
+      }
+      :share(share) => {
+        sources = share.of.filter_map(name => positions.get(name))
+        proof finds_the_sources(share.of, positions, names)
+        prove sources == positions_in(share.of, names)
+        prove every source in sources { source < at and product.is_priced_from(names[source]) }
+        prove every source in 0..at {
+          if product.is_priced_from(names[source]) { sources.has(source) }
+        }
+
+        uses = share_line(share, order, sources, lines, years)
+        prove every index, use in uses {
+          use.is_in_use == rules.has_seats(names, at, offered, orders, index + 1)
+        }
+
+        prove is_line_of(uses, names, at, offered, orders, years)
+        lines.push(uses)
+      }
+    }
+  }
+
+  Lineup { products, positions, lines }
+}
+
+fn listed_products(offered: Catalog, orders: [Order]) -> List<Product> {
+  claim if succeeds {
+    result.size == orders.size
+      and orders.all_distinct(order => order.product)
+      and every at, order in orders { offered.product(order.product) == result[at] }
+  }
+
   var seen = Set<Text>(), products = List<Product>()
-  for order in deal.lines {
+  for order in orders {
     if seen.has(order.product) { fail DealError.repeated_product(order.product) }
     seen.add(order.product)
     products.push(offered.product(order.product) else fail DealError.unknown_product(order.product))
@@ -52,6 +200,18 @@ fn listed_products(offered: Catalog, deal: Deal) -> List<Product> {
 }
 
 fn seat_line(pricing: PerSeat, order: Order, years: Int) -> List<Use> {
+  claim if succeeds {
+    order.seats is some(counts)
+      and counts.size == years
+      and result.size == years
+      and every index, use in result {
+        use.basis is :seats(prices)
+          and prices.are_from(pricing)
+          and prices.seats == counts[index]
+          and use.is_in_use == (counts[index] > 0)
+      }
+  }
+
   seats = order.seats else fail DealError.needs_seats(order.product, years)
   if seats.size != years { fail DealError.needs_seats(order.product, years) }
   pricing.price_term(seats)
@@ -61,13 +221,22 @@ fn seat_line(pricing: PerSeat, order: Order, years: Int) -> List<Use> {
 fn share_line(
   share: Share,
   order: Order,
-  positions: Map<Text, Size>,
+  sources: [Size],
   lines: [List<Use>],
+  years: Term,
 ) -> List<Use> {
+  proved require every source in sources { source < lines.size and lines[source].size == years }
+
+  claim if succeeds {
+    result.size == years and every index, use in result {
+      use.is_in_use == (any source in sources { lines[source][index].is_in_use })
+        and is_share_of(use.basis, share, sources, use.is_in_use)
+    }
+  }
+
   if order.seats is not none { fail DealError.takes_no_seats(order.product) }
-  sources = share.of.filter_map(name => positions.get(name))
-  first = sources.first() else fail DealError.no_source(order.product)
-  List.filled_by(lines[first].size, year => {
+  if sources.is_empty() { fail DealError.no_source(order.product) }
+  List.filled_by(years, year => {
     is_in_use = sources.any(source => lines[source][year].is_in_use)
     this_year = YearShare {
       percent: share.percent,
@@ -79,6 +248,12 @@ fn share_line(
 
     Use { basis: :share(this_year), is_in_use }
   })
+}
+
+proof fn finds_the_sources(wanted: [Name], positions: Map<Text, Size>, names: [Text]) {
+  require every name in wanted { positions.get(name) == names.find(name) }
+
+  claim wanted.filter_map(name => positions.get(name)) == positions_in(wanted, names)
 }
 
 // A concession that names what it can't cover is refused, or the customer would silently lose it.
@@ -108,6 +283,12 @@ fn discount_on(product: Product, year: Int, offered: [Concession]) -> Discount {
 }
 
 fn margins_on(products: [Product], offered: Catalog, deal: Deal) -> List<Portion> {
+  claim if succeeds {
+    result.size == products.size and every at, product in products {
+      result[at].units == rules.margin_on(product.name, offered, deal)
+    }
+  }
+
   name = deal.reseller else return List.filled(products.size, 0)
   reseller = offered.reseller(name) else fail DealError.unknown_reseller(name)
   products.map(product => reseller.margin_on(product.name))

@@ -37,8 +37,19 @@ fn breaks_are_ordered(price: Money, breaks: [Break]) -> Bool {
 pub data SeatPrices { seats: Seats, list: Money, increased: Money, standard: Money, floor: Money }
   where floor <= standard
 
+// Whether the list price and the floor are this product's, for the number of seats.
+pub spec fn SeatPrices.are_from(self, pricing: PerSeat) -> Bool {
+  @list.units == pricing.price.units * @seats and @floor.units == pricing.floor.units * @seats
+}
+
 // Prices each year of a term, given the number of seats in each.
 pub fn PerSeat.price_term(self, seats_by_year: [Seats]) -> List<SeatPrices> {
+  claim if succeeds {
+    result.size == seats_by_year.size and every year, prices in result {
+      prices.seats == seats_by_year[year] and prices.are_from(self)
+    }
+  }
+
   var term = List<SeatPrices>(), price = @price, breaks = copy @breaks
   for year, seats in seats_by_year {
     if year > 0 {
