@@ -1,14 +1,17 @@
 // The library's entry point, which prices a deal from a catalog.
+part proofs/quote
+
 import json { Json }
 import ./approval { Approval }
-import ./catalog { Base, Catalog }
+import ./catalog { Base, Catalog, Name, Product, Share }
 import ./concessions { Concession, Discount }
 import ./deal { Deal, DealError }
-import ./money { Money }
+import ./money { Money, Rate }
 import ./plan { Plan }
+import ./rules
 import ./seats { Seats }
 import ./spread { Extras }
-import ./waterfall { Prices }
+import ./waterfall { Item, Prices, YearShare }
 
 pub data Quote { years: List<Year>, total: Prices, concessions: List<Granted>, approval: Approval }
 
@@ -33,6 +36,25 @@ spec fn lists_each_concession(granted: [Granted], deal: Deal) -> Bool {
 }
 
 pub fn price(offered: Catalog, deal: Deal) -> Quote {
+  // Each year of the term has each of the deal's lines, with every share after its sources.
+  claim if succeeds {
+    result.years.size == deal.years and every index, year in result.years {
+      year.year == index + 1
+        and rules.is_in_pricing_order(rules.names_in(year.lines), offered, deal.lines)
+    }
+  }
+
+  // Every line is sold on the catalog's terms, even if a requested total has changed its base.
+  claim if succeeds {
+    every year in result.years {
+      every at, line in year.lines {
+        rules.follows_its_definition(year, at, offered, deal)
+          and rules.keeps_its_floor(year, at, offered, deal)
+          and rules.pays_its_margin(line, offered, deal)
+      }
+    }
+  }
+
   // The totals alone decide the approval, for every concession.
   claim if succeeds {
     result.approval.is_right(offered.approvals, result.total.standard, result.total.net)
@@ -71,6 +93,7 @@ pub fn price(offered: Catalog, deal: Deal) -> Quote {
   }
 
   years = schedule(laid_out, priced)
+  proof schedule_follows_the_catalog(years, laid_out, priced, offered, deal)
   total = waterfall.total(years.map(year => year.total))
   if deal.requested_total is some(requested) and total.net != requested {
     panic("the spread missed the requested total")
@@ -94,7 +117,11 @@ pub fn price(offered: Catalog, deal: Deal) -> Quote {
 }
 
 fn price_years(laid_out: Plan, extras: Extras) -> List<List<Prices>> {
-  List.filled_by(extras.size, year => waterfall.price_year(laid_out.years[year], extras[year]))
+  claim if succeeds { are_prices_of(result, laid_out) }
+
+  var priced = List<List<Prices>>()
+  for index, items in laid_out.years { priced.push(waterfall.price_year(items, extras[index])) }
+  priced
 }
 
 // A share of net prices is rounded both before and after the discounts, so it can fall by up to a
@@ -136,9 +163,13 @@ fn concession_amounts(all: [Concession], laid_out: Plan, priced: [List<Prices>])
 }
 
 fn schedule(laid_out: Plan, priced: [List<Prices>]) -> List<Year> {
+  proved require has_the_shape_of(priced, laid_out)
+
   claim if succeeds {
     every year in result { year.adds_up() }
   }
+
+  claim if succeeds { is_schedule_of(result, laid_out, priced) }
 
   var years = List<Year>()
   for index, year_prices in priced {

@@ -1,7 +1,101 @@
 // What the catalog and the deal ask of a quote's lines, for the claims of `quote.price`. None of
 // this is built, and it has to stay apart from the code that it judges. Amounts are in cents.
-import ./catalog { Catalog, Share }
+import ./catalog { Base, Catalog, Share }
 import ./deal { Deal, Order }
+import ./money { Rate }
+import ./quote { Line, Year }
+import ./waterfall { Prices }
+
+pub spec fn names_in(lines: [Line]) -> [Text] { lines.map(line => line.product) }
+
+// Whether a line starts from the catalog's price: that of the deal's seats, or a percentage of its
+// sources' prices in the same year. A share follows them through each step, as far as its base.
+pub spec fn follows_its_definition(year: Year, at: Int, offered: Catalog, deal: Deal) -> Bool {
+  Line { product: name, seats, base, prices } = year.lines.get(at) else return false
+  product = offered.product(name) else return false
+  is_in_use = has_seats(names_in(year.lines), at, offered, deal.lines, year.year)
+  match product.pricing {
+    :per_seat(pricing) => base is none
+      and seats is some(count)
+      and plans_seats(deal.lines, name, year.year, count)
+      and prices.list.units == pricing.price.units * count
+      and prices.opening == prices.standard
+    :share(share) => seats is none
+      and base == share.base
+      and prices.list.units == share_cents(share, share.percent, :list, year.lines, is_in_use)
+      and prices.increased.units == share_cents(
+        share,
+        share.percent,
+        first_of(:increased, share.base),
+        year.lines,
+        is_in_use,
+      )
+      and prices.standard.units
+        == share_cents(share, share.percent, first_of(:standard, share.base), year.lines, is_in_use)
+      and prices.opening.units
+        == share_cents(share, share.percent, share.base, year.lines, is_in_use)
+  }
+}
+
+// Whether the customer pays at least the catalog's floor, and all of a line that isn't
+// discountable.
+pub spec fn keeps_its_floor(year: Year, at: Int, offered: Catalog, deal: Deal) -> Bool {
+  Line { product: name, seats, prices, .. } = year.lines.get(at) else return false
+  product = offered.product(name) else return false
+  is_in_use = has_seats(names_in(year.lines), at, offered, deal.lines, year.year)
+  floor = match product.pricing {
+    :per_seat(pricing) => pricing.floor.units * (seats else 0)
+    :share(share) => share_cents(share, share.floor_percent, share.base, year.lines, is_in_use)
+  }
+
+  prices.net.units >= floor
+    and if product.discountable {
+      prices.floor.units == floor
+    } else {
+      prices.net == prices.opening and prices.floor == prices.opening
+    }
+}
+
+pub spec fn pays_its_margin(line: Line, offered: Catalog, deal: Deal) -> Bool {
+  line.prices.margin.units
+    == (line.prices.net.units * margin_on(line.product, offered, deal) + 5_000) / 10_000
+}
+
+pub spec fn share_cents(
+  share: Share,
+  rate: Rate,
+  step: Base,
+  lines: [Line],
+  is_in_use: Bool,
+) -> Int {
+  opaque
+
+  base = share.of.sum(name => source_cents(name, step, lines))
+  max(money.exact_share(base, rate), if is_in_use { share.minimum.units } else { 0 })
+}
+
+// A source that the deal lacks counts as nothing.
+pub spec fn source_cents(name: Text, step: Base, lines: [Line]) -> Int {
+  at = names_in(lines).find(name) else return 0
+  cents_at(lines[at].prices, step)
+}
+
+pub spec fn cents_at(source: Prices?, step: Base) -> Int {
+  prices = source else return 0
+  match step {
+    :list => prices.list.units
+    :increased => prices.increased.units
+    :standard => prices.standard.units
+    :net => prices.net.units
+  }
+}
+
+pub spec fn first_of(a: Base, b: Base) -> Base {
+  if a is :list or b is :list { return :list }
+  if a is :increased or b is :increased { return :increased }
+  if a is :standard or b is :standard { return :standard }
+  :net
+}
 
 // Whether these are the deal's products, once each, with every share after its sources.
 pub spec fn is_in_pricing_order(names: [Text], offered: Catalog, orders: [Order]) -> Bool {

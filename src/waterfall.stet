@@ -3,6 +3,7 @@ import json { Json }
 import ./catalog { Base }
 import ./concessions { Discount }
 import ./money { Money, Portion, Rate }
+import ./rules
 import ./seats { SeatPrices, Seats }
 
 // One line of a deal in one year, with all that's needed to price it.
@@ -101,16 +102,7 @@ pub fn price_year(items: [Item], extras: [Money]) -> List<Prices> {
   require extras.size == items.size
   require every at in 0..items.size { has_sources_before(items[at], at) }
 
-  claim if succeeds { result.size == items.size }
-
-  // A share is priced from its sources' final prices, at the step that it names.
-  claim if succeeds {
-    every at in 0..items.size { follows_its_base(items[at], result[at], result[..at]) }
-  }
-
-  claim if succeeds {
-    every at in 0..items.size { keeps_its_floor(items[at], result[at], result[..at]) }
-  }
+  claim if succeeds { are_prices_of(result, items) }
 
   var year = List<Prices>()
   for at, item in items { year.push(price_item(item, extras[at], year)) }
@@ -127,6 +119,9 @@ fn price_item(item: Item, extra: Money, earlier: [Prices]) -> Prices {
 
   claim if succeeds { follows_its_base(item, result, earlier) }
   claim if succeeds { keeps_its_floor(item, result, earlier) }
+  claim if succeeds {
+    result.margin.units == money.exact_share(result.net.units, item.margin)
+  }
 
   start = item.basis.start(earlier)
   floor = if item.is_discountable { start.floor } else { start.opening }
@@ -172,6 +167,10 @@ fn Basis.start(self, earlier: [Prices]) -> Start {
 fn YearShare.price(self, rate: Rate, step: Base, earlier: [Prices]) -> Money {
   require @sources.all(source => source < earlier.size)
 
+  claim if succeeds {
+    result.units == share_cents(self, rate, rules.first_of(step, @base), earlier)
+  }
+
   followed = if Int(step) < Int(@base) { step } else { @base }
   base = money.total(@sources.map(source => earlier[source].after(followed)))
   max(money.share(base, rate), @minimum)
@@ -186,31 +185,43 @@ fn Prices.after(self, step: Base) -> Money {
   }
 }
 
-spec fn follows_its_base(item: Item, prices: Prices, earlier: [Prices]) -> Bool {
-  :share(share) = item.basis else return true
-  prices.opening.units
-    == max(money.exact_share(base_cents(share, earlier), share.percent), share.minimum.units)
+// Whether each of these is what the item's basis and margin call for.
+pub spec fn are_prices_of(year: [Prices], items: [Item]) -> Bool {
+  year.size == items.size and every at in 0..items.size {
+    follows_its_base(items[at], year[at], year[..at])
+      and keeps_its_floor(items[at], year[at], year[..at])
+      and year[at].margin.units == money.exact_share(year[at].net.units, items[at].margin)
+  }
 }
 
-spec fn keeps_its_floor(item: Item, prices: Prices, earlier: [Prices]) -> Bool {
-  if not item.is_discountable and prices.net != prices.opening { return false }
+pub spec fn follows_its_base(item: Item, prices: Prices, earlier: [Prices]) -> Bool {
   match item.basis {
-    :seats(seats) => prices.opening == seats.standard and prices.net >= seats.floor
-    :share(share) => prices.net >= share.minimum
-      and prices.net.units >= money.exact_share(base_cents(share, earlier), share.floor_percent)
+    :seats(seats) => prices.list == seats.list
+      and prices.increased == seats.increased
+      and prices.standard == seats.standard
+      and prices.opening == seats.standard
+    :share(share) => prices.list.units == share_cents(share, share.percent, :list, earlier)
+      and prices.increased.units
+        == share_cents(share, share.percent, rules.first_of(:increased, share.base), earlier)
+      and prices.standard.units
+        == share_cents(share, share.percent, rules.first_of(:standard, share.base), earlier)
+      and prices.opening.units == share_cents(share, share.percent, share.base, earlier)
   }
 }
 
-spec fn base_cents(share: YearShare, earlier: [Prices]) -> Int {
-  share.sources.sum(source => named_cents(earlier.get(source), share.base))
+pub spec fn keeps_its_floor(item: Item, prices: Prices, earlier: [Prices]) -> Bool {
+  floor = match item.basis {
+    :seats(seats) => seats.floor.units
+    :share(share) => share_cents(share, share.floor_percent, share.base, earlier)
+  }
+
+  prices.net.units >= floor
+    and prices.floor.units == (if item.is_discountable { floor } else { prices.opening.units })
 }
 
-spec fn named_cents(source: Prices?, base: Base) -> Int {
-  prices = source else return 0
-  match base {
-    :list => prices.list.units
-    :increased => prices.increased.units
-    :standard => prices.standard.units
-    :net => prices.net.units
-  }
+pub spec fn share_cents(share: YearShare, rate: Rate, step: Base, earlier: [Prices]) -> Int {
+  opaque
+
+  base = share.sources.sum(source => rules.cents_at(earlier.get(source), step))
+  max(money.exact_share(base, rate), share.minimum.units)
 }

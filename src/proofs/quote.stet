@@ -1,0 +1,157 @@
+// Carries what's known of a plan and of its prices over to the rules about a quote's lines.
+part of quote
+
+spec fn are_prices_of(priced: [List<Prices>], laid_out: Plan) -> Bool {
+  priced.size == laid_out.years.size
+    and every index, items in laid_out.years { waterfall.are_prices_of(priced[index], items) }
+}
+
+spec fn has_the_shape_of(priced: [List<Prices>], laid_out: Plan) -> Bool {
+  priced.size == laid_out.years.size and every index, items in laid_out.years {
+    items.size == laid_out.products.size and priced[index].size == items.size
+  }
+}
+
+spec fn is_schedule_of(years: [Year], laid_out: Plan, priced: [List<Prices>]) -> Bool {
+  years.size == priced.size and years.size == laid_out.years.size and every index, year in years {
+    year.year == index + 1
+      and are_lines_of(year.lines, laid_out.products, laid_out.years[index], priced[index])
+  }
+}
+
+spec fn are_lines_of(lines: [Line], products: [Product], items: [Item], priced: [Prices]) -> Bool {
+  lines.size == products.size
+    and lines.size == items.size
+    and lines.size == priced.size
+    and every at, line in lines {
+      line.product == products[at].name
+        and line.seats == items[at].seats()
+        and line.base == items[at].base()
+        and line.prices == priced[at]
+    }
+}
+
+proof fn schedule_follows_the_catalog(
+  years: [Year],
+  laid_out: Plan,
+  priced: [List<Prices>],
+  offered: Catalog,
+  deal: Deal,
+) {
+  require laid_out.follows(offered, deal),
+    are_prices_of(priced, laid_out),
+    is_schedule_of(years, laid_out, priced)
+
+  claim every year in years {
+    rules.is_in_pricing_order(rules.names_in(year.lines), offered, deal.lines)
+  }
+
+  claim every year in years {
+    every at, line in year.lines {
+      rules.follows_its_definition(year, at, offered, deal)
+        and rules.keeps_its_floor(year, at, offered, deal)
+        and rules.pays_its_margin(line, offered, deal)
+    }
+  }
+
+  prove every year in years {
+    rules.names_in(year.lines) == plan.names_of(laid_out.products)
+  }
+
+  prove every index, year in years {
+    every at, line in year.lines {
+      rules.follows_its_definition(year, at, offered, deal)
+        and rules.keeps_its_floor(year, at, offered, deal)
+        and rules.pays_its_margin(line, offered, deal)
+    }
+  } by {
+    year_follows_the_catalog(
+      year,
+      laid_out.products,
+      laid_out.years[index],
+      priced[index],
+      offered,
+      deal,
+    )
+  }
+}
+
+proof fn year_follows_the_catalog(
+  year: Year,
+  products: [Product],
+  items: [Item],
+  priced: [Prices],
+  offered: Catalog,
+  deal: Deal,
+) {
+  require plan.are_the_products(products, offered, deal.lines)
+  require plan.is_year_of(items, products, offered, deal, year.year)
+  require waterfall.are_prices_of(priced, items), are_lines_of(year.lines, products, items, priced)
+
+  claim every at, line in year.lines {
+    rules.follows_its_definition(year, at, offered, deal)
+      and rules.keeps_its_floor(year, at, offered, deal)
+      and rules.pays_its_margin(line, offered, deal)
+  } by {
+    line_follows_the_catalog(year, at, products, items, priced, offered, deal)
+  }
+}
+
+proof fn line_follows_the_catalog(
+  year: Year,
+  at: Int,
+  products: [Product],
+  items: [Item],
+  priced: [Prices],
+  offered: Catalog,
+  deal: Deal,
+) {
+  require plan.are_the_products(products, offered, deal.lines)
+  require plan.is_year_of(items, products, offered, deal, year.year)
+  require waterfall.are_prices_of(priced, items), are_lines_of(year.lines, products, items, priced)
+  require 0 <= at < year.lines.size
+
+  claim rules.follows_its_definition(year, at, offered, deal)
+  claim rules.keeps_its_floor(year, at, offered, deal)
+  claim rules.pays_its_margin(year.lines[at], offered, deal)
+
+  names = rules.names_in(year.lines)
+  prove names == plan.names_of(products)
+  prove offered.product(year.lines[at].product) == products[at]
+  prove plan.is_basis_of(items[at].basis, names, at, offered, deal.lines, year.year)
+  if products[at].pricing is :share(share) and items[at].basis is :share(planned) {
+    is_in_use = rules.has_seats(names, at, offered, deal.lines, year.year)
+    prove every step: Base {
+      waterfall.share_cents(planned, planned.percent, step, priced[..at])
+        == rules.share_cents(share, share.percent, step, year.lines, is_in_use)
+    } by {
+      sources_add_up(share.of, planned.sources, step, year.lines, priced[..at])
+    }
+
+    prove waterfall.share_cents(planned, planned.floor_percent, planned.base, priced[..at])
+        == rules.share_cents(share, share.floor_percent, share.base, year.lines, is_in_use) by {
+      sources_add_up(share.of, planned.sources, share.base, year.lines, priced[..at])
+    }
+  }
+}
+
+// A base is the same whether its sources are found by position or by name.
+proof fn sources_add_up(
+  wanted: [Name],
+  sources: [Size],
+  step: Base,
+  lines: [Line],
+  earlier: [Prices],
+) {
+  require sources == plan.positions_in(wanted, rules.names_in(lines))
+  require every source in sources { source < earlier.size }
+  require earlier.size <= lines.size, every at, prices in earlier { lines[at].prices == prices }
+
+  claim sources.sum(source => rules.cents_at(earlier.get(source), step))
+    == wanted.sum(name => rules.source_cents(name, step, lines))
+
+  if wanted.last() is some(name) {
+    before = if rules.names_in(lines).has(name) { sources[..sources.size - 1] } else { sources }
+    sources_add_up(wanted[..wanted.size - 1], before, step, lines, earlier)
+  }
+}
