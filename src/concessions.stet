@@ -31,8 +31,14 @@ pub fn Discount.plus(self, off: Off) -> Discount {
   }
 }
 
+pub spec fn Discount.cents_off(self, cents: Int) -> Int {
+  cents * @percent.units / 10_000 + @amount.units
+}
+
 // What this takes off a price. It's rounded down, so that 10% never comes to more than 10%.
 pub fn Discount.off(self, price: Money) -> Money {
+  claim if succeeds { result.units == @cents_off(price.units) }
+
   cents = price.units.mul_div(@percent.units, money.whole, :down) else fail TooLarge {}
   money.add(Usd.units(cents), @amount)
 }

@@ -91,8 +91,19 @@ pub spec fn is_year_of(
   items.size == products.size and every at, item in items {
     is_basis_of(item.basis, names_of(products), at, offered, deal.lines, year)
       and item.is_discountable == products[at].discountable
+      and is_discount_on(item.discount, products[at], year, deal.concessions)
       and item.margin.units == rules.margin_on(products[at].name, offered, deal)
   }
+}
+
+pub spec fn is_discount_on(
+  discount: Discount,
+  product: Product,
+  year: Int,
+  all: [Concession],
+) -> Bool {
+  discount.percent.units == rules.percent_on(product, year, all)
+    and discount.amount.units == rules.amount_on(product, year, all)
 }
 
 pub spec fn are_the_products(products: [Product], offered: Catalog, orders: [Order]) -> Bool {
@@ -274,6 +285,8 @@ fn check_scope(
 }
 
 fn discount_on(product: Product, year: Int, offered: [Concession]) -> Discount {
+  claim if succeeds { is_discount_on(result, product, year, offered) }
+
   var discount = Discount {}
   for concession in offered {
     if concession.covers(product, year) { discount = discount.plus(concession.off) }

@@ -55,6 +55,13 @@ pub fn price(offered: Catalog, deal: Deal) -> Quote {
     }
   }
 
+  // No concession is left out of the prices, and none is made up.
+  claim if succeeds {
+    every year in result.years {
+      every line in year.lines { rules.gets_its_concessions(line, year.year, offered, deal) }
+    }
+  }
+
   // The totals alone decide the approval, for every concession.
   claim if succeeds {
     result.approval.is_right(offered.approvals, result.total.standard, result.total.net)
@@ -94,6 +101,7 @@ pub fn price(offered: Catalog, deal: Deal) -> Quote {
 
   years = schedule(laid_out, priced)
   proof schedule_follows_the_catalog(years, laid_out, priced, offered, deal)
+  proof schedule_gets_the_concessions(years, laid_out, priced, offered, deal)
   total = waterfall.total(years.map(year => year.total))
   if deal.requested_total is some(requested) and total.net != requested {
     panic("the spread missed the requested total")
@@ -118,6 +126,11 @@ pub fn price(offered: Catalog, deal: Deal) -> Quote {
 
 fn price_years(laid_out: Plan, extras: Extras) -> List<List<Prices>> {
   claim if succeeds { are_prices_of(result, laid_out) }
+  claim if succeeds {
+    every index, year in result {
+      every at, prices in year { waterfall.takes_its_extra(prices, extras[index][at]) }
+    }
+  }
 
   var priced = List<List<Prices>>()
   for index, items in laid_out.years { priced.push(waterfall.price_year(items, extras[index])) }
@@ -132,6 +145,14 @@ fn rounding_allowance(years: [Year]) -> Money {
 
 // The waterfall holds a line at its floor, which would quietly give less than was negotiated.
 fn refuse_broken_floors(laid_out: Plan, priced: [List<Prices>]) {
+  proved require has_the_shape_of(priced, laid_out)
+
+  claim if succeeds {
+    every index, items in laid_out.years {
+      every at, item in items { fits_its_discount(item, priced[index][at]) }
+    }
+  }
+
   for index, items in laid_out.years {
     for at, item in items {
       prices = priced[index][at]

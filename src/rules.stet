@@ -1,6 +1,7 @@
 // What the catalog and the deal ask of a quote's lines, for the claims of `quote.price`. None of
 // this is built, and it has to stay apart from the code that it judges. Amounts are in cents.
-import ./catalog { Base, Catalog, Share }
+import ./catalog { Base, Catalog, Product, Share }
+import ./concessions { Concession }
 import ./deal { Deal, Order }
 import ./money { Rate }
 import ./quote { Line, Year }
@@ -54,6 +55,41 @@ pub spec fn keeps_its_floor(year: Year, at: Int, offered: Catalog, deal: Deal) -
     } else {
       prices.net == prices.opening and prices.floor == prices.opening
     }
+}
+
+// Whether a line gets all that the deal concedes on it. Only a requested total can take it lower,
+// or shrink a share's base until its floor cuts the concessions short.
+pub spec fn gets_its_concessions(line: Line, year: Int, offered: Catalog, deal: Deal) -> Bool {
+  product = offered.product(line.product) else return false
+  opening = line.prices.opening.units
+  asked = opening
+    - opening * percent_on(product, year, deal.concessions) / 10_000
+    - amount_on(product, year, deal.concessions)
+  line.prices.conceded.units == max(asked, line.prices.floor.units)
+    and (deal.requested_total is not none or line.prices.net.units == asked)
+}
+
+// The hundredths of a percent that are conceded on a product in a year.
+pub spec fn percent_on(product: Product, year: Int, all: [Concession]) -> Int {
+  all.sum(one => if applies(one, product, year) and one.off is :percent(percent) {
+    percent.units
+  } else {
+    0
+  })
+}
+
+pub spec fn amount_on(product: Product, year: Int, all: [Concession]) -> Int {
+  all.sum(one => if applies(one, product, year) and one.off is :amount(amount) {
+    amount.units
+  } else {
+    0
+  })
+}
+
+pub spec fn applies(concession: Concession, product: Product, year: Int) -> Bool {
+  if concession.products is some(names) and not names.has(product.name) { return false }
+  if concession.years is some(years) and not years.has(year) { return false }
+  product.discountable
 }
 
 pub spec fn pays_its_margin(line: Line, offered: Catalog, deal: Deal) -> Bool {

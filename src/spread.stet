@@ -25,7 +25,13 @@ pub SpreadError is Shown {
   }
 }
 
-pub fn nothing(years: [List<Item>]) -> Extras { years.map(items => List.filled(items.size, 0)) }
+pub fn nothing(years: [List<Item>]) -> Extras {
+  claim every extras in result {
+    every extra in extras { extra == 0 }
+  }
+
+  years.map(items => List.filled(items.size, 0))
+}
 
 // Returns extras that bring what the customer pays to exactly `requested`.
 pub fn meet(years: [List<Item>], requested: Money) -> Extras {

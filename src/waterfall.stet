@@ -103,6 +103,9 @@ pub fn price_year(items: [Item], extras: [Money]) -> List<Prices> {
   require every at in 0..items.size { has_sources_before(items[at], at) }
 
   claim if succeeds { are_prices_of(result, items) }
+  claim if succeeds {
+    every at, prices in result { takes_its_extra(prices, extras[at]) }
+  }
 
   var year = List<Prices>()
   for at, item in items { year.push(price_item(item, extras[at], year)) }
@@ -119,6 +122,10 @@ fn price_item(item: Item, extra: Money, earlier: [Prices]) -> Prices {
 
   claim if succeeds { follows_its_base(item, result, earlier) }
   claim if succeeds { keeps_its_floor(item, result, earlier) }
+  claim if succeeds {
+    takes_its_discount(item, result) and takes_its_extra(result, extra)
+  }
+
   claim if succeeds {
     result.margin.units == money.exact_share(result.net.units, item.margin)
   }
@@ -185,11 +192,12 @@ fn Prices.after(self, step: Base) -> Money {
   }
 }
 
-// Whether each of these is what the item's basis and margin call for.
+// Whether each of these is what the item's basis, discount and margin call for.
 pub spec fn are_prices_of(year: [Prices], items: [Item]) -> Bool {
   year.size == items.size and every at in 0..items.size {
     follows_its_base(items[at], year[at], year[..at])
       and keeps_its_floor(items[at], year[at], year[..at])
+      and takes_its_discount(items[at], year[at])
       and year[at].margin.units == money.exact_share(year[at].net.units, items[at].margin)
   }
 }
@@ -217,6 +225,15 @@ pub spec fn keeps_its_floor(item: Item, prices: Prices, earlier: [Prices]) -> Bo
 
   prices.net.units >= floor
     and prices.floor.units == (if item.is_discountable { floor } else { prices.opening.units })
+}
+
+pub spec fn takes_its_discount(item: Item, prices: Prices) -> Bool {
+  opening = prices.opening.units
+  prices.conceded.units == max(opening - item.discount.cents_off(opening), prices.floor.units)
+}
+
+pub spec fn takes_its_extra(prices: Prices, extra: Money) -> Bool {
+  prices.net.units == max(prices.conceded.units - extra.units, prices.floor.units)
 }
 
 pub spec fn share_cents(share: YearShare, rate: Rate, step: Base, earlier: [Prices]) -> Int {

@@ -155,3 +155,29 @@ proof fn sources_add_up(
     sources_add_up(wanted[..wanted.size - 1], before, step, lines, earlier)
   }
 }
+
+spec fn fits_its_discount(item: Item, prices: Prices) -> Bool {
+  prices.opening.units - item.discount.cents_off(prices.opening.units) >= prices.floor.units
+}
+
+proof fn schedule_gets_the_concessions(
+  years: [Year],
+  laid_out: Plan,
+  priced: [List<Prices>],
+  offered: Catalog,
+  deal: Deal,
+) {
+  require laid_out.follows(offered, deal),
+    are_prices_of(priced, laid_out),
+    is_schedule_of(years, laid_out, priced)
+  require deal.requested_total is not none or every index, items in laid_out.years {
+    every at, item in items {
+      fits_its_discount(item, priced[index][at])
+        and priced[index][at].net == priced[index][at].conceded
+    }
+  }
+
+  claim every year in years {
+    every line in year.lines { rules.gets_its_concessions(line, year.year, offered, deal) }
+  }
+}
