@@ -119,6 +119,9 @@ pub spec fn Plan.follows(self, offered: Catalog, deal: Deal) -> Bool {
 
 pub fn Plan.new(offered: Catalog, deal: Deal) -> Plan {
   claim if succeeds { result.follows(offered, deal) }
+  claim if succeeds {
+    result.has_the_bases_of(Lineup.new(offered, deal.lines, deal.years))
+  }
 
   Lineup { products, positions, lines } = Lineup.new(offered, deal.lines, deal.years)
   for concession in deal.concessions { check_scope(concession, products, positions, deal.years) }
@@ -140,6 +143,25 @@ pub fn Plan.new(offered: Catalog, deal: Deal) -> Plan {
   }
 
   Plan { products, years }
+}
+
+spec fn Plan.has_the_bases_of(self, lineup: Lineup) -> Bool {
+  @products == lineup.products and every index, items in @years {
+    every at, item in items {
+      lineup.lines.get(at) is some(uses)
+        and uses.get(index) is some(use)
+        and item.basis == use.basis
+    }
+  }
+}
+
+pub proof fn is_the_same_for(offered: Catalog, a: Deal, b: Deal) {
+  require a.years == b.years, a.lines == b.lines, a.reseller == b.reseller
+  require rules.concede_the_same(a, b, offered)
+
+  claim if Plan.new(offered, a) returns first and Plan.new(offered, b) returns second {
+    first == second
+  }
 }
 
 fn Lineup.new(offered: Catalog, orders: [Order], years: Term) -> Lineup {

@@ -92,13 +92,16 @@ pub fn price(offered: Catalog, deal: Deal) -> Quote {
       and every year in result.years { year.adds_up() }
   }
 
-  laid_out = Plan.new(offered, deal)
-  var priced = price_years(laid_out, spread.nothing(laid_out.years))
-  refuse_broken_floors(laid_out, priced)
-  if deal.requested_total is some(requested) {
-    priced = price_years(laid_out, spread.meet(laid_out.years, requested))
+  // The concessions reach the schedule only through the plan. division.stet builds on this.
+  claim if succeeds {
+    result.years == schedule(
+      Plan.new(offered, deal),
+      final_prices(Plan.new(offered, deal), deal.requested_total),
+    )
   }
 
+  laid_out = Plan.new(offered, deal)
+  priced = final_prices(laid_out, deal.requested_total)
   years = schedule(laid_out, priced)
   proof schedule_follows_the_catalog(years, laid_out, priced, offered, deal)
   proof schedule_gets_the_concessions(years, laid_out, priced, offered, deal)
@@ -122,6 +125,15 @@ pub fn price(offered: Catalog, deal: Deal) -> Quote {
   }
 
   Quote { years, total, concessions: granted, approval: needed }
+}
+
+fn final_prices(laid_out: Plan, requested_total: Money?) -> List<List<Prices>> {
+  proved require every items in laid_out.years { items.size == laid_out.products.size }
+
+  conceded = price_years(laid_out, spread.nothing(laid_out.years))
+  refuse_broken_floors(laid_out, conceded)
+  requested = requested_total else return conceded
+  price_years(laid_out, spread.meet(laid_out.years, requested))
 }
 
 fn price_years(laid_out: Plan, extras: Extras) -> List<List<Prices>> {

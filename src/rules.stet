@@ -69,6 +69,17 @@ pub spec fn gets_its_concessions(line: Line, year: Int, offered: Catalog, deal: 
     and (deal.requested_total is not none or line.prices.net.units == asked)
 }
 
+// Whether two deals concede the same percentage and amount on each of the first's lines in each
+// year.
+pub spec fn concede_the_same(a: Deal, b: Deal, offered: Catalog) -> Bool {
+  every order in a.lines {
+    offered.product(order.product) is not some(product) or every year in 1..=a.years {
+      percent_on(product, year, a.concessions) == percent_on(product, year, b.concessions)
+        and amount_on(product, year, a.concessions) == amount_on(product, year, b.concessions)
+    }
+  }
+}
+
 // The hundredths of a percent that are conceded on a product in a year.
 pub spec fn percent_on(product: Product, year: Int, all: [Concession]) -> Int {
   all.sum(one => if applies(one, product, year) and one.off is :percent(percent) {
@@ -138,6 +149,9 @@ pub spec fn is_in_pricing_order(names: [Text], offered: Catalog, orders: [Order]
   names.size == orders.size
     and names.all_distinct(name => name)
     and (every order in orders { names.has(order.product) })
+    and (every name in names {
+      any order in orders { order.product == name }
+    })
     and every at, name in names {
       offered.product(name) is some(product)
         and every later in at..names.size { not product.is_priced_from(names[later]) }

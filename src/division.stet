@@ -1,0 +1,86 @@
+// Rule 4 of NOTES.md, which compares two quotes: how a discount is divided changes no price and no
+// approval. None of this is built.
+import ./catalog { Catalog, Product }
+import ./concessions { Concession }
+import ./deal { Deal }
+import ./plan { Plan }
+import ./quote { Quote }
+import ./rules
+
+spec fn differ_only_in_concessions(a: Deal, b: Deal) -> Bool {
+  a.years == b.years
+    and a.lines == b.lines
+    and a.requested_total == b.requested_total
+    and a.reseller == b.reseller
+}
+
+spec fn have_the_same_prices_and_approval(a: Quote, b: Quote) -> Bool {
+  a.years == b.years and a.total == b.total and a.approval == b.approval
+}
+
+// Only the sum of what's conceded on each line in each year matters.
+pub proof fn only_sums_matter(offered: Catalog, a: Deal, b: Deal) {
+  require differ_only_in_concessions(a, b), rules.concede_the_same(a, b, offered)
+
+  claim if quote.price(offered, a) returns first and quote.price(offered, b) returns second {
+    have_the_same_prices_and_approval(first, second)
+  }
+
+  plan.is_the_same_for(offered, a, b)
+}
+
+pub proof fn order_does_not_matter(offered: Catalog, a: Deal, b: Deal) {
+  require differ_only_in_concessions(a, b), is_permutation(a.concessions, b.concessions)
+
+  claim if quote.price(offered, a) returns first and quote.price(offered, b) returns second {
+    have_the_same_prices_and_approval(first, second)
+  }
+
+  prove every product: Product {
+    every year in 1..=a.years {
+      rules.percent_on(product, year, a.concessions)
+          == rules.percent_on(product, year, b.concessions)
+        and rules.amount_on(product, year, a.concessions)
+          == rules.amount_on(product, year, b.concessions)
+    }
+  }
+
+  only_sums_matter(offered, a, b)
+}
+
+// Whether these percentages add up to the whole, each on the same products and years as it.
+spec fn divides(parts: [Concession], whole: Concession) -> Bool {
+  whole.off is :percent(percent)
+    and percent.units == parts.sum(one => if one.off is :percent(piece) { piece.units } else { 0 })
+    and every one in parts {
+      one.off is :percent(_) and one.products == whole.products and one.years == whole.years
+    }
+}
+
+// One percentage may be replaced by any number of smaller ones.
+pub proof fn dividing_does_not_matter(
+  offered: Catalog,
+  a: Deal,
+  b: Deal,
+  at: Int,
+  parts: [Concession],
+) {
+  require differ_only_in_concessions(a, b), 0 <= at < a.concessions.size
+  require divides(parts, a.concessions[at])
+  require identical(b.concessions, a.concessions[..at] + parts + a.concessions[at + 1..])
+
+  claim if quote.price(offered, a) returns first and quote.price(offered, b) returns second {
+    have_the_same_prices_and_approval(first, second)
+  }
+
+  prove every product: Product {
+    every year in 1..=a.years {
+      rules.percent_on(product, year, a.concessions)
+          == rules.percent_on(product, year, b.concessions)
+        and rules.amount_on(product, year, a.concessions)
+          == rules.amount_on(product, year, b.concessions)
+    }
+  }
+
+  only_sums_matter(offered, a, b)
+}
