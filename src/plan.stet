@@ -32,7 +32,7 @@ pub spec fn is_basis_of(
   product = offered.product(name) else return false
   match product.pricing {
     :per_seat(pricing) => basis is :seats(prices)
-      and prices.are_from(pricing)
+      and prices.are_from(pricing, year - 1)
       and rules.plans_seats(orders, name, year, prices.seats)
     :share(share) => is_share_of(
       basis,
@@ -239,7 +239,7 @@ fn seat_line(pricing: PerSeat, order: Order, years: Int) -> List<Use> {
       and result.size == years
       and every index, use in result {
         use.basis is :seats(prices)
-          and prices.are_from(pricing)
+          and prices.are_from(pricing, index)
           and prices.seats == counts[index]
           and use.is_in_use == (counts[index] > 0)
       }

@@ -19,7 +19,7 @@ pub spec fn follows_its_definition(year: Year, at: Int, offered: Catalog, deal: 
     :per_seat(pricing) => base is none
       and seats is some(count)
       and plans_seats(deal.lines, name, year.year, count)
-      and prices.list.units == pricing.price.units * count
+      and pricing.charges(count, year.year - 1, prices.list, prices.increased, prices.standard)
       and prices.opening == prices.standard
     :share(share) => seats is none
       and base == share.base

@@ -1,5 +1,7 @@
 // Prices a year of a product that's sold by the seat, through its yearly increases and its volume
 // breaks.
+part proofs/seats
+
 import json { Json }
 import ./money { Money, Rate }
 
@@ -24,6 +26,10 @@ pub data PerSeat {
 pub PerSeat is Json
 
 fn breaks_are_ordered(price: Money, breaks: [Break]) -> Bool {
+  claim if result {
+    every tier in breaks { tier.from >= 1 }
+  }
+
   var before = Break { from: 0, price }
   for tier in breaks {
     if tier.from <= before.from or tier.price > before.price { return false }
@@ -37,24 +43,74 @@ fn breaks_are_ordered(price: Money, breaks: [Break]) -> Bool {
 pub data SeatPrices { seats: Seats, list: Money, increased: Money, standard: Money, floor: Money }
   where floor <= standard
 
-// Whether the list price and the floor are this product's, for the number of seats.
-pub spec fn SeatPrices.are_from(self, pricing: PerSeat) -> Bool {
-  @list.units == pricing.price.units * @seats and @floor.units == pricing.floor.units * @seats
+pub spec fn SeatPrices.are_from(self, pricing: PerSeat, increases: Int) -> Bool {
+  pricing.charges(@seats, increases, @list, @increased, @standard)
+    and @floor.units == pricing.floor.units * @seats
+}
+
+// Whether these are the prices of some seats, after this many yearly increases.
+pub spec fn PerSeat.charges(
+  self,
+  seats: Int,
+  increases: Int,
+  list: Money,
+  increased: Money,
+  standard: Money,
+) -> Bool {
+  opaque
+
+  list.units == @price.units * seats
+    and increased.units == @raised(@price.units, increases) * seats
+    and standard.units == match @break_mode {
+      :all_seats => @seat_cents(seats, increases) * seats
+      :graduated => range_list(1, seats + 1).sum(seat => @seat_cents(seat, increases))
+    }
+}
+
+spec fn PerSeat.seat_cents(self, count: Int, increases: Int) -> Int {
+  @raised(cents_at(@price, @breaks, count), increases)
+}
+
+// The price of the last break that this count of seats has reached.
+spec fn cents_at(price: Money, breaks: [Break], count: Int) -> Int {
+  tier = breaks.last() else return price.units
+  if tier.from <= count {
+    tier.price.units
+  } else {
+    cents_at(price, breaks[..breaks.size - 1], count)
+  }
+}
+
+spec fn PerSeat.raised(self, cents: Int, increases: Int) -> Int {
+  decreases increases
+
+  if increases <= 0 { return cents }
+  before = @raised(cents, increases - 1)
+  before + money.exact_share(before, @yearly_increase)
 }
 
 // Prices each year of a term, given the number of seats in each.
 pub fn PerSeat.price_term(self, seats_by_year: [Seats]) -> List<SeatPrices> {
   claim if succeeds {
     result.size == seats_by_year.size and every year, prices in result {
-      prices.seats == seats_by_year[year] and prices.are_from(self)
+      prices.seats == seats_by_year[year] and prices.are_from(self, year)
     }
   }
 
   var term = List<SeatPrices>(), price = @price, breaks = copy @breaks
   for year, seats in seats_by_year {
+    invariant @has_risen_to(price, breaks, year - 1)
+
     if year > 0 {
       price = increase(price, @yearly_increase)
       for edit tier in breaks { tier.price = increase(tier.price, @yearly_increase) }
+    }
+
+    prove @has_risen_to(price, breaks, year)
+    prove every count in 0..=seats {
+      cents_at(price, breaks, count) == @seat_cents(count, year)
+    } by {
+      breaks_rise_together(self, price, breaks, year, breaks.size, count)
     }
 
     standard = match @break_mode {
@@ -77,12 +133,22 @@ pub fn PerSeat.price_term(self, seats_by_year: [Seats]) -> List<SeatPrices> {
 fn increase(price: Money, rate: Rate) -> Money { money.add(price, money.share(price, rate)) }
 
 fn at_deepest_break(price: Money, breaks: [Break], seats: Seats) -> Money {
+  claim if succeeds { result.units == cents_at(price, breaks, seats) * seats }
+
   money.times(breaks.last_where(tier => tier.from <= seats)?.price else price, seats)
 }
 
 fn break_by_break(price: Money, breaks: [Break], seats: Seats) -> Money {
+  proved require every tier in breaks { tier.from >= 1 }
+
+  claim if succeeds { result.units == graduated_cents(price, breaks, seats) }
+
   var total: Money = 0, unpriced = seats
-  for tier in reverse breaks {
+  for at, tier in reverse breaks {
+    invariant total.units + graduated_cents(price, breaks[..at], unpriced)
+      == graduated_cents(price, breaks, seats)
+
+    proof last_break_prices_the_rest(price, breaks[..at + 1], unpriced)
     if tier.from > unpriced { continue }
     total = money.add(total, money.times(tier.price, unpriced - (tier.from - 1)))
     unpriced = tier.from - 1
