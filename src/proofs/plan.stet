@@ -1,0 +1,128 @@
+// What a plan holds, in the catalog's terms. These are stepping stones to the claims of
+// `quote.price`, which don't mention them.
+part of plan
+
+pub spec fn Plan.follows(self, offered: Catalog, deal: Deal) -> Bool {
+  are_the_products(@products, offered, deal.lines)
+    and @years.size == deal.years
+    and every index, items in @years { is_year_of(items, @products, offered, deal, index + 1) }
+}
+
+pub spec fn are_the_products(products: [Product], offered: Catalog, orders: [Order]) -> Bool {
+  rules.is_in_pricing_order(names_of(products), offered, orders)
+    and every product in products { offered.product(product.name) == product }
+}
+
+pub spec fn names_of(products: [Product]) -> [Text] { products.map(product => Text(product.name)) }
+
+pub spec fn is_year_of(
+  items: [Item],
+  products: [Product],
+  offered: Catalog,
+  deal: Deal,
+  year: Int,
+) -> Bool {
+  items.size == products.size and every at, item in items {
+    is_basis_of(item.basis, names_of(products), at, offered, deal.lines, year)
+      and item.is_discountable == products[at].discountable
+      and is_discount_on(item.discount, products[at], year, deal.concessions)
+      and item.margin.units == rules.margin_on(products[at].name, offered, deal)
+  }
+}
+
+pub spec fn is_discount_on(
+  discount: Discount,
+  product: Product,
+  year: Int,
+  all: [Concession],
+) -> Bool {
+  discount.percent.units == rules.percent_on(product, year, all)
+    and discount.amount.units == rules.amount_on(product, year, all)
+}
+
+spec fn is_line_of(
+  uses: [Use],
+  names: [Text],
+  at: Int,
+  offered: Catalog,
+  orders: [Order],
+  years: Int,
+) -> Bool {
+  uses.size == years and every index, use in uses {
+    is_basis_of(use.basis, names, at, offered, orders, index + 1)
+      and use.is_in_use == rules.has_seats(names, at, offered, orders, index + 1)
+  }
+}
+
+// Whether a basis is the catalog's definition of the product at this position.
+pub spec fn is_basis_of(
+  basis: Basis,
+  names: [Text],
+  at: Int,
+  offered: Catalog,
+  orders: [Order],
+  year: Int,
+) -> Bool {
+  name = names.get(at) else return false
+  product = offered.product(name) else return false
+  match product.pricing {
+    :per_seat(pricing) => basis is :seats(prices)
+      and prices.are_from(pricing, year - 1)
+      and rules.plans_seats(orders, name, year, prices.seats)
+    :share(share) => is_share_of(
+      basis,
+      share,
+      positions_in(share.of, names),
+      rules.has_seats(names, at, offered, orders, year),
+    ) and every source in positions_in(share.of, names) { source < at }
+  }
+}
+
+pub spec fn is_share_of(basis: Basis, share: Share, sources: [Int], is_in_use: Bool) -> Bool {
+  basis is :share(planned)
+    and planned.percent == share.percent
+    and planned.sources == sources
+    and planned.base == share.base
+    and planned.floor_percent == share.floor_percent
+    and planned.minimum.units == (if is_in_use { share.minimum.units } else { 0 })
+}
+
+// The positions in `names` of those that are `wanted` and there.
+pub spec fn positions_in(wanted: [Name], names: [Text]) -> [Int] {
+  claim every at in result {
+    0 <= at < names.size and any name in wanted { name == names[at] }
+  }
+
+  claim every name in wanted {
+    if names.find(name) is some(at) { result.has(at) }
+  }
+
+  name = wanted.last() else return []
+  before = positions_in(wanted[..wanted.size - 1], names)
+  if names.find(name) is some(at) { before + [at] } else { before }
+}
+
+proof fn finds_the_sources(wanted: [Name], positions: Map<Text, Size>, names: [Text]) {
+  require every name in wanted { positions.get(name) == names.find(name) }
+
+  claim wanted.filter_map(name => positions.get(name)) == positions_in(wanted, names)
+}
+
+spec fn Plan.has_the_bases_of(self, lineup: Lineup) -> Bool {
+  @products == lineup.products and every index, items in @years {
+    every at, item in items {
+      lineup.lines.get(at) is some(uses)
+        and uses.get(index) is some(use)
+        and item.basis == use.basis
+    }
+  }
+}
+
+pub proof fn is_the_same_for(offered: Catalog, a: Deal, b: Deal) {
+  require a.years == b.years, a.lines == b.lines, a.reseller == b.reseller
+  require rules.concede_the_same(a, b, offered)
+
+  claim if Plan.new(offered, a) returns first and Plan.new(offered, b) returns second {
+    first == second
+  }
+}
