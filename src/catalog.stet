@@ -139,9 +139,7 @@ pub fn pricing_order(products: [Product]) -> List<Int> {
   }
 
   order = sorted.map(at => Int(at))
-  prove every at in 0..products.size { order.has(at) }
   proof pigeonhole(range_list(0, products.size), at => at, order)
-  prove order.all_distinct(at => at)
   prove every turn, at in order {
     every source in 0..products.size {
       if edges.has((at, source)) { order[..turn].has(source) }

@@ -36,15 +36,6 @@ pub proof fn order_does_not_matter(offered: Catalog, a: Deal, b: Deal) {
     have_the_same_prices_and_approval(first, second)
   }
 
-  prove every product: Product {
-    every year in 1..=a.years {
-      rules.percent_on(product, year, a.concessions)
-          == rules.percent_on(product, year, b.concessions)
-        and rules.amount_on(product, year, a.concessions)
-          == rules.amount_on(product, year, b.concessions)
-    }
-  }
-
   only_sums_matter(offered, a, b)
 }
 

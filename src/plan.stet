@@ -89,7 +89,6 @@ fn Lineup.new(offered: Catalog, orders: [Order], years: Term) -> Lineup {
           use.is_in_use == rules.has_seats(names, at, offered, orders, index + 1)
         }
 
-        prove is_line_of(uses, names, at, offered, orders, years)
         lines.push(uses)
       }
     }

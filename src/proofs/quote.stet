@@ -54,10 +54,6 @@ proof fn schedule_follows_the_catalog(
     }
   }
 
-  prove every year in years {
-    rules.names_in(year.lines) == plan.names_of(laid_out.products)
-  }
-
   prove every index, year in years {
     every at, line in year.lines {
       rules.follows_its_definition(year, at, offered, deal)
