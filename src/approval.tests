@@ -11,6 +11,15 @@ test "a limit covers its own figure, and not a cent more" {
   }
 }
 
+test "a refusal names the discount and the highest limit" {
+  _ = decide(ladder, 100, 70, 0) catch e {
+    expect "{e}" == "the combined discount is 30.00%, and director may approve only 25.00%"
+    return
+  }
+
+  panic("30% off was approved")
+}
+
 test "a deal that costs nothing has no discount" { expect decide(ladder, 0, 0, 0).level == "rep" }
 
 test "a ladder has to rise" {

@@ -34,6 +34,40 @@ test "a refused deal exits with 1" with scenarios {
   })
 }
 
+fn example_with(terms: Str) -> Text {
+  example_deal.utf8_lossy().replace(`"years": 3,`, "\"years\": 3, {terms},")
+}
+
+test "a requested total is printed with the approval that it needs" with scenarios {
+  with_tool(() => {
+    printed = run_on(example_with(`"requested_total": 600000`)).stdout
+
+    // These add up to 129,893.09, which is how far 600,000 is below the standard total.
+    expect printed.lines().last_items(7).join("\n") == """
+      Concession                            Amount  Approval
+      competitive                        48,467.32  director
+      signing credit                      5,000.00  director
+      requested total                    56,611.57  director
+      (passed on to dependent products)  19,814.20
+
+      Combined discount: 17.80%. Approval: director.
+      """
+  })
+}
+
+test "a refused total's message says what would be accepted" with scenarios {
+  with_tool(() => {
+    expect run_on(example_with(`"requested_total": 700000`)).stderr
+      == "quote: refused: the requested total is above 666801.65, which the deal already costs\n"
+    expect run_on(example_with(`"requested_total": 1`)).stderr
+      == "quote: refused: the requested total is below 528536.00, the least that the floors allow\n"
+    crm_and_support =
+      `{"years": 1, "lines": [{"product": "crm", "seats": [80]}, {"product": "support"}]`
+    expect run_on(crm_and_support + `, "requested_total": 113279.97}`).stderr
+      == "quote: refused: found no spread that meets the requested total to the cent; 113279.96 or 113279.98 can be met\n"
+  })
+}
+
 test "input that can't be read exits with 2" with scenarios {
   with_tool(() => {
     expect run_command("missing deal") == CommandResult {

@@ -198,6 +198,27 @@ test "rounding a share doesn't push a discount over its limit" {
   expect quote.approval.combined_discount == 10
 }
 
+test "a share of a share can round by more than its cent, which only raises the approval" {
+  items = `
+    {"approvals": [{"name": "rep", "up_to": 10}, {"name": "manager", "up_to": 20}], "products": [
+      {"name": "a", "pricing": {"per_seat": {"price": 101.20}}},
+      {"name": "b", "discountable": false, "pricing": {"share": {
+        "percent": 18, "of": ["a"], "base": "net"}}},
+      {"name": "c", "discountable": false, "pricing": {"share": {
+        "percent": 75, "of": ["b"], "base": "net"}}}]}
+    `
+
+  text = `
+    {"years": 1, "lines": [{"product": "a", "seats": [1]}, {"product": "b"}, {"product": "c"}],
+     "concessions": [{"name": "offer", "off": {"percent": 10}}]}
+    `
+
+  // 10% of the standard price is 13.309, and the discount is 13.33.
+  quote = price(Catalog.read(items), Deal.read(text))
+  expect quote.total.standard == 133.09 and quote.total.net == 119.76
+  expect quote.approval == Approval { level: "manager", combined_discount: 10.01, allowance: 0.02 }
+}
+
 fn requesting(total: Money) -> Text { "\"requested_total\": {total}" }
 
 test "a requested total is shared in proportion, among the discountable lines" {
