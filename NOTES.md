@@ -14,6 +14,9 @@ SPEC.md leaves these open. Each says what the program does today.
 4. **Can a deal negotiate its yearly increase or its reseller's margin?** No. Both come from the
    catalog, or they would be discounts that nobody approves. To waive an increase, concede it as a
    discount in those years.
+5. **Should approval ignore more rounding when a share of `net` prices is priced from another?** It
+   ignores one cent for each, and the first's rounding can carry into the second. So, rarely, exactly
+   10% off shows as 10.01% and needs the next level. Ignoring more would let a larger discount pass.
 
 ## Rules that must always hold
 1. A product priced from other products is calculated after them, on the base that its definition

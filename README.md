@@ -76,21 +76,40 @@ an unknown field is an error. A field with a `?` may be left out.
 [NOTES.md](NOTES.md) has the finer rules, and the questions that the spec leaves open.
 
 ## How far it's checked
-Proved:
-- When a year is priced, each share is its percentage of its sources' final prices at the step that
-  it names, or its minimum if that's more. No line is below its floor, and a line that isn't
-  discountable gets no discount of its own. Looking up those sources, floors and percentages in the
-  catalog is only tested.
-- Every concession needs the lowest level that covers the fall from the quote's `standard` total to
-  its `net` total, allowing at most a cent a line in each year for rounding.
-- Margin and proceeds add up to what the customer pays. Each of a total's nine prices is the sum of
-  its lines'.
+Proved of every quote that `quote.price` returns, against the catalog and the deal that it was given:
+- Each year has each of the deal's lines once, and every share comes after its sources.
+- A line that's sold by the seat has the deal's seats, at the catalog's price, increases and breaks.
+- A share is the catalog's percentage of its sources' final prices on the base that it names, or its
+  minimum if that's more and any seats are behind it.
+- No line is below the catalog's floor, and one that isn't discountable gets no discount of its own.
+- Each line's `conceded` price has exactly the concessions that cover it. Only in a deal with a
+  requested total can a floor cut them short, or `net` be lower still.
+- Every concession is listed, and needs the lowest level that covers the fall from the `standard`
+  total to the `net` total. That fall ignores one cent for each share of `net` prices in each year.
+  Rounded up to 0.01%, it's the quote's combined discount.
+- Each margin is the reseller's percentage for that product, and margin and proceeds add up to what
+  the customer pays. Each of a total's nine prices is the sum of its lines'.
 
-Checked on every call: a quote's total equals the requested total, and each share comes after its
-sources.
+Also proved:
+- Two quotes have the same prices and approval if their deals differ only in their concessions, and
+  those add up to the same percentage and the same amount on each line in each year. So reordering
+  concessions, or dividing a percentage among several, changes neither.
+- A catalog finds each product and reseller as it was listed, and keeps the listed approval levels.
 
-Only tested, by examples and against a slow model: yearly increases, volume breaks, the size of each
-discount and margin, the refusal of concessions that break a floor, and the search for a spread.
+The claims are on `price` in src/quote.stet, in src/division.stet and on `Catalog.new`, and
+src/rules.stet defines their terms. They start after the JSON is read, and stop before the quote is
+printed. They don't say that a deal gets a quote, or that a call can't panic.
+
+Checked on every call: a quote's total equals the requested total.
+
+Only tested, by examples and by comparing random deals with a slow model:
+- That a valid deal is quoted, which refusal any other gets, and the figures in it. That dividing or
+  reordering concessions doesn't change a refusal is tested on random deals too.
+- That a spread is found, that it's in proportion to within a cent, and that at most two lines move
+  by up to 1.00 more.
+- The amount that's listed for each concession, and that lines otherwise keep the deal's order.
+
+Only tested by examples: reading JSON, refusing a bad catalog, and what the command prints.
 
 In a deal with a share of `net` prices, some totals can't be made, since one cent off a license can
 take two off the total. The refusal then offers a total on either side. Rarely, the search also
