@@ -198,6 +198,15 @@ test "rounding a share doesn't push a discount over its limit" {
   expect quote.approval.combined_discount == 10
 }
 
+test "a year with no seats doesn't lower the approval" {
+  one_year = `{"product": "crm", "seats": [1, 0]}`
+
+  // This is 12.02 off 120.00, and only the first year's support can have been rounded.
+  credit = conceding([`{"amount": 10.02}, "products": ["crm"], "years": [1]`])
+  expect quote_for([one_year, support], credit).approval
+    == Approval { level: "manager", combined_discount: 10.01, allowance: 0.01 }
+}
+
 test "a share of a share can round by more than its cent, which only raises the approval" {
   items = `
     {"approvals": [{"name": "rep", "up_to": 10}, {"name": "manager", "up_to": 20}], "products": [
