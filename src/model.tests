@@ -447,3 +447,17 @@ test "dividing and reordering the concessions changes no price, approval or refu
     }
   }
 }
+
+fn Model.approval(self) -> approval.Approval? {
+  priced = quote.price(Catalog.new(@listing), @deal) catch _ { return none }
+  priced.approval
+}
+
+test "adding a year with no seats changes no approval" (seed: u32) {
+  var rng = random.new(seed), model = random_model(edit rng)
+  unpadded = model.approval()
+  model.deal.years += 1
+  model.deal.lines =
+    model.deal.lines.map(line => Order { ..line, seats: line.seats.map(counts => counts + [0]) })
+  expect model.approval() == unpadded
+}

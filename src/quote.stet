@@ -82,6 +82,12 @@ pub fn price(offered: Catalog, deal: Deal) -> Quote {
       == result.years.sum(year => year.lines.count(line => line.base is some(:net)))
   }
 
+  // Padding a deal with lines or years that cost nothing can't hide any of its discount.
+  claim if succeeds {
+    result.approval.allowance.units
+      <= result.years.sum(year => year.lines.count(line => line.prices.standard > 0))
+  }
+
   // Every concession is listed for approval, and after them any requested total.
   claim if succeeds { lists_each_concession(result.concessions, deal) }
 
