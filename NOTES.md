@@ -50,7 +50,8 @@ SPEC.md leaves these open. Each says what the program does today.
 - It's spread in proportion to the lines' conceded prices, and a line that reaches its floor leaves
   the rest to the others. To land on the cent, one or two lines may move by up to 1.00 more.
 - The combined discount is rounded up to 0.01%, after ignoring a cent for each share of `net` prices
-  in each year. Otherwise rounding could make exactly 10% off need the level above 10%.
+  in each year that it has a price. Otherwise rounding could make exactly 10% off need the level
+  above 10%.
 - A deal with no discount gets the lowest level, and one beyond the highest level is refused.
 - A product may be on only one line of a deal. Lines keep the deal's order, except that a share's
   sources are moved ahead of it.

@@ -85,8 +85,8 @@ Proved of every quote that `quote.price` returns, against the catalog and the de
 - Each line's `conceded` price has exactly the concessions that cover it. Only in a deal with a
   requested total can a floor cut them short, or `net` be lower still.
 - Every concession is listed, and needs the lowest level that covers the fall from the `standard`
-  total to the `net` total. That fall ignores one cent for each share of `net` prices in each year.
-  Rounded up to 0.01%, it's the quote's combined discount.
+  total to the `net` total. That fall ignores one cent for each share of `net` prices in each year
+  that it has a price. Rounded up to 0.01%, it's the quote's combined discount.
 - Each margin is the reseller's percentage for that product, and margin and proceeds add up to what
   the customer pays. Each of a total's nine prices is the sum of its lines'.
 

@@ -121,7 +121,11 @@ fn Model.cells(self) -> List<(Text, Int)> {
 fn Model.total(self, step: Base) -> Int { @cells().sum(((name, year)) => @price(name, year, step)) }
 
 fn Model.rounded_lines(self) -> Int {
-  @cells().count(((name, _)) => @product(name).pricing is :share(share) and share.base is :net)
+  @cells().count(((name, year)) => {
+    @product(name).pricing is :share(share)
+      and share.base is :net
+      and @price(name, year, :standard) > 0
+  })
 }
 
 // The position of the lowest level that may approve this total, if any may.

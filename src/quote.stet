@@ -76,10 +76,11 @@ pub fn price(offered: Catalog, deal: Deal) -> Quote {
     )
   }
 
-  // Rounding excuses a cent for each share of net prices in each year, and nothing else.
+  // Rounding excuses a cent for each share of net prices in each year that it has a price.
   claim if succeeds {
-    result.approval.allowance.units
-      == result.years.sum(year => year.lines.count(line => line.base is some(:net)))
+    result.approval.allowance.units == result.years.sum(year => {
+      year.lines.count(line => line.base is some(:net) and line.prices.standard > 0)
+    })
   }
 
   // Padding a deal with lines or years that cost nothing can't hide any of its discount.
@@ -158,7 +159,9 @@ fn price_years(laid_out: Plan, extras: Extras) -> List<List<Prices>> {
 // A share of net prices is rounded both before and after the discounts, so it can fall by up to a
 // cent more than they do. Without this, exactly 10% off could need the level above 10%.
 fn rounding_allowance(years: [Year]) -> Money {
-  Money.units(years.sum(year => year.lines.count(line => line.base is some(:net))))
+  Money.units(years.sum(year => {
+    year.lines.count(line => line.base is some(:net) and line.prices.standard > 0)
+  }))
 }
 
 // The waterfall holds a line at its floor, which would quietly give less than was negotiated.
