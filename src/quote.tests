@@ -264,6 +264,32 @@ test "a total that falls between two prices is refused, with both of them" {
   expect quote_for(lines, requesting(1199.97)) fails :not_exact(1199.96, 1199.98)
 }
 
+test "a refusal offers no total that's beyond approval" {
+  items = Catalog.read(`
+    {"approvals": [{"name": "rep", "up_to": 10}], "products": [
+      {"name": "a", "pricing": {"per_seat": {"price": 103}}},
+      {"name": "b", "discountable": false, "pricing": {"share": {
+        "percent": 18, "of": ["a"], "base": "net"}}}]}
+    `)
+
+  // Neither total can be made. The second is the least that rep may approve.
+  (requested, refusal) = each(
+    (Money.units(10_931), "the combined discount is 10.06%, and rep may approve only 10.00%"),
+    (
+      Money.units(10_938),
+      "found no spread that meets the requested total to the cent; 109.39 can be met",
+    ),
+  )
+
+  wanted = Deal.read(`{"years": 1, "lines": [{"product": "a", "seats": [1]}, {"product": "b"}]}`)
+  _ = price(items, Deal { ..wanted, requested_total: requested }) catch e {
+    expect "{e}" == refusal
+    return
+  }
+
+  panic("a total that can't be made was quoted")
+}
+
 test "a share's floor holds when a requested total shrinks its base" {
   credit = conceding([`{"amount": 20}, "products": ["hotline"], "years": [1]`])
   lines = [`{"product": "crm", "seats": [10, 0]}`, support, hotline]
