@@ -465,3 +465,26 @@ test "adding a year with no seats changes no approval" (seed: u32) {
     model.deal.lines.map(line => Order { ..line, seats: line.seats.map(counts => counts + [0]) })
   expect model.approval() == unpadded
 }
+
+fn Model.quote_at(self, total: Usd) -> Quote {
+  quote.price(Catalog.new(@listing), Deal { ..@deal, requested_total: total })
+}
+
+test "every total that a refusal offers gets a quote, on either side of the highest limit" {
+  var rng = random.new(1), offers = 0
+  for _ in 0..500 {
+    var model = random_model(edit rng)
+    model.listing.approvals = [Level { name: "rep", up_to: 10 }]
+    limit = model.total(:standard) * 9 / 10
+    for cents in max(limit - 15, 0)..limit + 5 {
+      _ = model.quote_at(Usd.units(cents)) catch e {
+        SpreadError(:not_exact(below, above)) = e else continue
+        offers += 1
+        expect model.quote_at(above).total.net == above
+        expect model.quote_at(below).total.net == below
+      }
+    }
+  }
+
+  expect offers > 0
+}
