@@ -49,6 +49,9 @@ SPEC.md leaves these open. Each says what the program does today.
   the last concession, named "requested total".
 - It's spread in proportion to the lines' conceded prices, and a line that reaches its floor leaves
   the rest to the others. To land on the cent, one or two lines may move by up to 1.00 more.
+- A total that can't be made to the cent is refused with one on either side that would get a quote.
+  The lower is left out if it's beyond approval. If the requested total is too, that's the refusal.
+- The refusal of a total below the floors gives the least that they allow, whoever may approve it.
 - The combined discount is rounded up to 0.01%, after ignoring a cent for each share of `net` prices
   in each year that it has a price. Otherwise rounding could make exactly 10% off need the level
   above 10%.

@@ -342,7 +342,12 @@ fn compare(seed: Int) -> Str {
       SpreadError(:too_high(most)) => expect wanted > highest and most.units == highest
       SpreadError(:not_exact(below, above)) => {
         expect lowest <= below.units < wanted < above.units <= highest
-        expect model.rounded_lines() > 0
+        expect model.rounded_lines() > 0 and model.level(below.units) is not none
+        return "not exact"
+      }
+      SpreadError(:not_exact_at_limit(above)) => {
+        expect lowest < wanted < above.units <= highest
+        expect model.rounded_lines() > 0 and model.level(wanted) is not none
         return "not exact"
       }
       BeyondApproval(beyond) => {
@@ -471,20 +476,34 @@ fn Model.quote_at(self, total: Usd) -> Quote {
 }
 
 test "every total that a refusal offers gets a quote, on either side of the highest limit" {
-  var rng = random.new(1), offers = 0
-  for _ in 0..500 {
+  var rng = random.new(1), offer_counts = Set<Int>()
+  for _ in 0..200 {
     var model = random_model(edit rng)
     model.listing.approvals = [Level { name: "rep", up_to: 10 }]
+
+    // A share of every line leaves gaps between the totals that can be made.
+    care = Share { percent: 50, of: model.deal.lines.map(line => line.product), base: :net }
+    model.listing.products.push(Product {
+      name: "care",
+      pricing: :share(care),
+      discountable: false,
+    })
+
+    model.deal.lines.push(Order { product: "care" })
     limit = model.total(:standard) * 9 / 10
     for cents in max(limit - 15, 0)..limit + 5 {
       _ = model.quote_at(Usd.units(cents)) catch e {
-        SpreadError(:not_exact(below, above)) = e else continue
-        offers += 1
-        expect model.quote_at(above).total.net == above
-        expect model.quote_at(below).total.net == below
+        offers: List<Usd> = match e {
+          SpreadError(:not_exact(below, above)) => [below, above]
+          SpreadError(:not_exact_at_limit(above)) => [above]
+          else => continue
+        }
+
+        offer_counts.add(offers.size)
+        for offer in offers { expect model.quote_at(offer).total.net == offer }
       }
     }
   }
 
-  expect offers > 0
+  expect offer_counts == Set.of([1, 2])
 }

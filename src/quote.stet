@@ -2,7 +2,7 @@
 part proofs/quote
 
 import json { Json }
-import ./approval { Approval }
+import ./approval { Approval, BeyondApproval, Ladder }
 import ./catalog { Base, Catalog, Name, Product, Share }
 import ./concessions { Concession, Discount }
 import ./deal { Deal, DealError }
@@ -10,7 +10,7 @@ import ./money { Money, Rate }
 import ./plan { Plan }
 import ./rules
 import ./seats { Seats }
-import ./spread { Extras }
+import ./spread { Extras, SpreadError }
 import ./waterfall { Item, Prices, YearShare }
 
 pub data Quote { years: List<Year>, total: Prices, concessions: List<Granted>, approval: Approval }
@@ -103,12 +103,12 @@ pub fn price(offered: Catalog, deal: Deal) -> Quote {
   claim if succeeds {
     result.years == schedule(
       Plan.new(offered, deal),
-      final_prices(Plan.new(offered, deal), deal.requested_total),
+      final_prices(Plan.new(offered, deal), deal.requested_total, offered.approvals),
     )
   }
 
   laid_out = Plan.new(offered, deal)
-  priced = final_prices(laid_out, deal.requested_total)
+  priced = final_prices(laid_out, deal.requested_total, offered.approvals)
   years = schedule(laid_out, priced)
   proof schedule_follows_the_catalog(years, laid_out, priced, offered, deal)
   proof schedule_gets_the_concessions(years, laid_out, priced, offered, deal)
@@ -117,8 +117,7 @@ pub fn price(offered: Catalog, deal: Deal) -> Quote {
     panic("the spread missed the requested total")
   }
 
-  allowance = rounding_allowance(years)
-  needed = approval.decide(offered.approvals, total.standard, total.net, allowance)
+  needed = approve(offered.approvals, years, total.net)
   amounts = concession_amounts(deal.concessions, laid_out, priced)
   var granted = List.filled_by(amounts.size, at => Granted {
     name: deal.concessions[at].name,
@@ -134,13 +133,24 @@ pub fn price(offered: Catalog, deal: Deal) -> Quote {
   Quote { years, total, concessions: granted, approval: needed }
 }
 
-fn final_prices(laid_out: Plan, requested_total: Money?) -> List<List<Prices>> {
+fn final_prices(laid_out: Plan, requested_total: Money?, ladder: Ladder) -> List<List<Prices>> {
   proved require every items in laid_out.years { items.size == laid_out.products.size }
 
   conceded = price_years(laid_out, spread.nothing(laid_out.years))
   refuse_broken_floors(laid_out, conceded)
   requested = requested_total else return conceded
-  price_years(laid_out, spread.meet(laid_out.years, requested))
+  extras = spread.meet(laid_out.years, requested) catch SpreadError(:not_exact(below, above)) {
+    // The spread knows only the floors, and a total is no use unless someone may approve it.
+    years = schedule(laid_out, conceded)
+    _ = approve(ladder, years, requested)
+    _ = approve(ladder, years, below) catch BeyondApproval(_) {
+      fail SpreadError.not_exact_at_limit(above)
+    }
+
+    fail SpreadError.not_exact(below, above)
+  }
+
+  price_years(laid_out, extras)
 }
 
 fn price_years(laid_out: Plan, extras: Extras) -> List<List<Prices>> {
@@ -154,6 +164,12 @@ fn price_years(laid_out: Plan, extras: Extras) -> List<List<Prices>> {
   var priced = List<List<Prices>>()
   for index, items in laid_out.years { priced.push(waterfall.price_year(items, extras[index])) }
   priced
+}
+
+// The approval that it takes to sell these years for `net`.
+fn approve(ladder: Ladder, years: [Year], net: Money) -> Approval {
+  standard = money.total(years.map(year => year.total.standard))
+  approval.decide(ladder, standard, net, rounding_allowance(years))
 }
 
 // A share of net prices is rounded both before and after the discounts, so it can fall by up to a

@@ -13,6 +13,7 @@ pub type SpreadError =
   | too_high(highest: Money)
   | too_low(lowest: Money)
   | not_exact(below: Money, above: Money)
+  | not_exact_at_limit(above: Money)  // the total below is beyond approval
 
 pub SpreadError is Shown {
   fn text(self) -> Text {
@@ -21,6 +22,8 @@ pub SpreadError is Shown {
       :too_low(lowest) => "the requested total is below {lowest}, the least that the floors allow"
       :not_exact(below, above) =>
         "found no spread that meets the requested total to the cent; {below} or {above} can be met"
+      :not_exact_at_limit(above) =>
+        "found no spread that meets the requested total to the cent; {above} can be met"
     }
   }
 }

@@ -112,6 +112,7 @@ test "a spread is exact, and a refusal tells the truth" (
         expect total(years, meet(years, below)) == below
         expect total(years, meet(years, above)) == above
       }
+      :not_exact_at_limit(_) => panic("a spread knows nothing of approval")
     }
 
     return
