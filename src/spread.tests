@@ -53,6 +53,20 @@ test "a line moves by up to 1.00 to land on the cent, and no further" {
   expect meet(years, 3998.47) fails :not_exact(3998.46, 3998.48)
 }
 
+test "a deal of the largest amount can be refused" {
+  years: List<List<Item>> = [
+    [
+      licenses(0.07, 0.07),
+      support(100_000_000_000, [0]),
+      support(131_762_457_500, [1]),
+      support(69_353_940_000, [0]),
+    ],
+  ]
+
+  expect total(years, nothing(years)).units == Int.max_value()
+  expect meet(years, 0.01) fails :not_exact(0, 13_176_245_766_935_394.01)
+}
+
 type Few = Int where 0 <= it <= 12
 type Cents = Int where 12 <= it <= 5000
 type WholePercent = Int where 0 <= it <= 150
