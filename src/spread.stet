@@ -89,7 +89,8 @@ fn settle(years: [List<Item>], near: Extras, gap: Money) -> Extras? {
 
         // Two moves in one year may round the same share, so their falls only roughly add up.
         for slip in [0, -1, 1, -2, 2] {
-          other = in_this_year.get(gap - fall + Usd.units(slip)) else continue
+          rest = (gap - fall).checked_add(Usd.units(slip)) else continue
+          other = in_this_year.get(rest) else continue
           paired = with_moves(start, [move, other])
           if year_total(items, paired[year]) == goal { return paired }
         }
