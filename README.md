@@ -7,34 +7,32 @@ total across the discountable lines.
 
 ## Running it
 
-    stet build
-    tmp/main examples/catalog.json examples/deal.json
-    tmp/main examples/catalog.json examples/deal.json --json
+    stet build src/quote/main.stet -o tmp/quote
+    tmp/quote examples/catalog.json examples/deal.json
+    tmp/quote examples/catalog.json examples/deal.json --json
 
 The first prints [examples/quote.txt](examples/quote.txt). A deal named `-` is read from standard
 input, as in this one, which asks for a total:
 
     sed 's/"years": 3,/"years": 3, "requested_total": 600000,/' examples/deal.json |
-      tmp/main examples/catalog.json -
+      tmp/quote examples/catalog.json -
 
 It exits with 1 if the deal is refused, 2 if an input can't be read or isn't valid, and 3 if the
 output was lost.
 
 ## Calling the library
-The library is all of src/ but main.stet, and does no input or output. From a module in src/:
+The library does no input or output, and [deal_quote.stet](deal_quote.stet) lists all that it offers.
+In your own project, run `stet add DIR vendor/deal_quote`, where DIR is this folder. Then:
 
 ```stet
-import ./catalog { Catalog }
-import ./deal { Deal }
-import ./money { Money }
-import ./quote
+import vendor/deal_quote { Catalog, Deal, Money }
 
 pub fn proceeds(catalog_json: Str, deal_json: Str) -> Money {
-  quote.price(Catalog.read(catalog_json), Deal.read(deal_json)).total.proceeds
+  deal_quote.price(Catalog.read(catalog_json), Deal.read(deal_json)).total.proceeds
 }
 ```
 
-To skip JSON, build a `Deal` and a `Listing`, and call `Catalog.new`. `quote.price` fails with a
+To skip JSON, build a `Deal` and a `Listing`, and call `Catalog.new`. `price` fails with a
 `DealError`, a `SpreadError`, `BeyondApproval` or `TooLarge`, each of which prints as a message.
 
 ## The steps
@@ -76,7 +74,7 @@ an unknown field is an error. A field with a `?` may be left out.
 [NOTES.md](NOTES.md) has the finer rules, and the questions that the spec leaves open.
 
 ## How far it's checked
-Proved of every quote that `quote.price` returns, against the catalog and the deal that it was given:
+Proved of every quote that `price` returns, against the catalog and the deal that it was given:
 - Each year has each of the deal's lines once, and every share comes after its sources.
 - A line that's sold by the seat has the deal's seats, at the catalog's price, increases and breaks.
 - A share is the catalog's percentage of its sources' final prices on the base that it names, or its

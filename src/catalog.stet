@@ -56,7 +56,7 @@ pub type Catalog {
 }
   claim every name, product in @products { product.name == name }
 
-pub fn Catalog.new(listing: Listing) -> Catalog {
+pub fn Catalog.new(listing: Listing) -> Catalog fails CatalogError {
   // A name finds the product or the reseller that was listed under it.
   claim if succeeds {
     result.approvals == listing.approvals
@@ -88,7 +88,9 @@ pub fn Catalog.new(listing: Listing) -> Catalog {
   Catalog { products, approvals: listing.approvals, resellers: listing.resellers }
 }
 
-pub fn Catalog.read(text: [u8]) -> Catalog { Catalog.new(json.decode_strict<Listing>(text)) }
+pub fn Catalog.read(text: [u8]) -> Catalog fails CatalogError | json.Error {
+  Catalog.new(json.decode_strict<Listing>(text))
+}
 
 pub fn Catalog.product(self, name: Str) -> read Product? {
   claim if result is some(product) { product.name == name }

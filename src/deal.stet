@@ -22,7 +22,7 @@ pub data Deal {
 
 pub Deal is Json
 
-pub fn Deal.read(text: [u8]) -> Deal { json.decode_strict<Deal>(text) }
+pub fn Deal.read(text: [u8]) -> Deal fails json.Error { json.decode_strict<Deal>(text) }
 
 pub type DealError =
   | unknown_product(name: Text)

@@ -56,7 +56,7 @@ fn Lineup.new(offered: Catalog, orders: [Order], years: Term) -> Lineup {
   }
 
   listed = listed_products(offered, orders)
-  turns = catalog.pricing_order(listed)
+  turns = catalog.pricing_order(listed) catch _ { panic("a catalog has no cycles") }
   products = List.filled_by(turns.size, turn => listed[turns[turn]])
   spec names = names_of(products)
   prove are_the_products(products, offered, orders)

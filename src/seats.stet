@@ -90,7 +90,7 @@ spec fn PerSeat.raised(self, cents: Int, increases: Int) -> Int {
 }
 
 // Prices each year of a term, given the number of seats in each.
-pub fn PerSeat.price_term(self, seats_by_year: [Seats]) -> List<SeatPrices> {
+internal fn PerSeat.price_term(self, seats_by_year: [Seats]) -> List<SeatPrices> {
   claim if succeeds {
     result.size == seats_by_year.size and every year, prices in result {
       prices.seats == seats_by_year[year] and prices.are_from(self, year)

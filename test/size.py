@@ -5,11 +5,14 @@ import json
 import os
 import subprocess
 import sys
+import tempfile
 import time
 from decimal import Decimal
 
 PAIRS = int(sys.argv[1]) if len(sys.argv) > 1 else 100
 YEARS = 10
+SCRATCH = tempfile.TemporaryDirectory()
+CATALOG = os.path.join(SCRATCH.name, "catalog.json")
 
 
 def quote(support_percent, requested_total=None):
@@ -22,11 +25,11 @@ def quote(support_percent, requested_total=None):
         lines.append({"product": f"help{n}"})
         lines.append({"product": f"app{n}", "seats": [50 + 7 * year for year in range(YEARS)]})
 
-    with open("catalog.json", "w") as file:
+    with open(CATALOG, "w") as file:
         json.dump({"products": products, "approvals": [{"name": "cfo", "up_to": 50}]}, file)
 
     deal = {"years": YEARS, "lines": lines, "requested_total": requested_total}
-    command = [os.environ["PROGRAM"], "catalog.json", "-", "--json"]
+    command = [os.environ["PROGRAM"], CATALOG, "-", "--json"]
     started = time.monotonic()
     run = subprocess.run(command, input=json.dumps(deal), capture_output=True, text=True)
     print(f"exit code {run.returncode} after {time.monotonic() - started:.2f} s")

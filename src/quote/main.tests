@@ -1,8 +1,8 @@
 import server/scenarios { CommandResult, run_command }
 
-const example_catalog: [u8] = embed "../examples/catalog.json"
-const example_deal: [u8] = embed "../examples/deal.json"
-const example_quote: [u8] = embed "../examples/quote.txt"
+const example_catalog: [u8] = embed "../../examples/catalog.json"
+const example_deal: [u8] = embed "../../examples/deal.json"
+const example_quote: [u8] = embed "../../examples/quote.txt"
 
 fn with_tool(scene: fn()) {
   files = [("catalog", example_catalog.utf8_lossy()), ("deal", example_deal.utf8_lossy())]
@@ -19,7 +19,7 @@ test "the example prints its schedule" with scenarios {
 
 test "--json prints the library's quote" with scenarios {
   with_tool(() => {
-    expected = quote.price(Catalog.read(example_catalog), Deal.read(example_deal))
+    expected = deal_quote.price(Catalog.read(example_catalog), Deal.read(example_deal))
     expect run_command("catalog deal --json").stdout == json.pretty(json.encode(expected)) + "\n"
   })
 }

@@ -2,12 +2,10 @@
 //
 // Exits with 1 if the deal is refused, 2 if an input can't be read, and 3 if the output was lost.
 import cli
+import deal_quote { Catalog, Deal }
 import io
 import json
 import system
-import ./catalog { Catalog }
-import ./deal { Deal }
-import ./quote
 import ./report
 
 // Prices a multiyear deal from a catalog. Both are JSON files.
@@ -29,7 +27,7 @@ fn main() -> u8 {
     return stop(2, "can't read the deal: {e}")
   }
 
-  priced = quote.price(offered, wanted) catch e { return stop(1, "refused: {e}") }
+  priced = deal_quote.price(offered, wanted) catch e { return stop(1, "refused: {e}") }
   output = if options.json { json.pretty(json.encode(priced)) + "\n" } else { report.text(priced) }
   io.write_stdout(output) catch e { return stop(3, "the output is incomplete: {e}") }
 

@@ -1,9 +1,7 @@
 // Lays a quote out for a person to read.
+import deal_quote { Prices, Quote, Usd }
 import printf
 import unicode
-import ./money { Usd }
-import ./quote { Quote }
-import ./waterfall { Prices }
 
 pub fn text(priced: Quote) -> Text {
   [schedule(priced), discounts(priced), verdict(priced)]
