@@ -82,6 +82,8 @@ Proved of every quote that `price` returns, against the catalog and the deal tha
 - No line is below the catalog's floor, and one that isn't discountable gets no discount of its own.
 - Each line's `conceded` price has exactly the concessions that cover it. Only in a deal with a
   requested total can a floor cut them short, or `net` be lower still.
+- The deal's reseller is in the catalog, and its concessions name only years of the term and
+  discountable products that are in the deal.
 - Every concession is listed, and needs the lowest level that covers the fall from the `standard`
   total to the `net` total. That fall ignores one cent for each share of `net` prices in each year
   that it has a price. Rounded up to 0.01%, it's the quote's combined discount.

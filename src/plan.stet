@@ -25,6 +25,11 @@ pub fn Plan.new(offered: Catalog, deal: Deal) -> Plan {
     result.has_the_bases_of(Lineup.new(offered, deal.lines, deal.years))
   }
 
+  claim if succeeds {
+    rules.has_a_known_reseller(deal, offered)
+      and every concession in deal.concessions { rules.is_in_scope(concession, offered, deal) }
+  }
+
   Lineup { products, positions, lines } = Lineup.new(offered, deal.lines, deal.years)
   for concession in deal.concessions { check_scope(concession, products, positions, deal.years) }
   margins = margins_on(products, offered, deal)
@@ -52,6 +57,12 @@ fn Lineup.new(offered: Catalog, orders: [Order], years: Term) -> Lineup {
   claim if succeeds {
     result.lines.size == result.products.size and every at, uses in result.lines {
       is_line_of(uses, names_of(result.products), at, offered, orders, years)
+    }
+  }
+
+  claim if succeeds {
+    every name, at in result.positions {
+      at < result.products.size and result.products[at].name == name
     }
   }
 
@@ -172,6 +183,16 @@ fn check_scope(
   positions: Map<Text, Size>,
   years: Int,
 ) {
+  claim if succeeds {
+    every name in concession.products else [] {
+      positions.get(name) is some(at) and at < products.size and products[at].discountable
+    }
+  }
+
+  claim if succeeds {
+    every year in concession.years else [] { 1 <= year <= years }
+  }
+
   for name in concession.products else [] {
     at = positions.get(name) else fail DealError.not_in_deal(concession.name, name)
     if not products[at].discountable { fail DealError.not_discountable(concession.name, name) }

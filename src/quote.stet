@@ -62,6 +62,12 @@ pub fn price(offered: Catalog, deal: Deal) -> Quote {
     }
   }
 
+  // A wrong name or year can't silently lose a concession, or a reseller's margin.
+  claim if succeeds {
+    rules.has_a_known_reseller(deal, offered)
+      and every concession in deal.concessions { rules.is_in_scope(concession, offered, deal) }
+  }
+
   // The totals alone decide the approval, for every concession.
   claim if succeeds {
     result.approval.is_right(offered.approvals, result.total.standard, result.total.net)

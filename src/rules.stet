@@ -69,6 +69,19 @@ pub spec fn gets_its_concessions(line: Line, year: Int, offered: Catalog, deal: 
     and (deal.requested_total is not none or line.prices.net.units == asked)
 }
 
+// Whether all that a concession names is in the deal, and can be discounted.
+pub spec fn is_in_scope(concession: Concession, offered: Catalog, deal: Deal) -> Bool {
+  (every name in concession.products else [] {
+    (any order in deal.lines { order.product == name })
+      and offered.product(name) is some(product)
+      and product.discountable
+  }) and every year in concession.years else [] { 1 <= year <= deal.years }
+}
+
+pub spec fn has_a_known_reseller(deal: Deal, offered: Catalog) -> Bool {
+  deal.reseller is not some(name) or offered.reseller(name)?.name == name
+}
+
 // Whether two deals concede the same percentage and amount on each of the first's lines in each
 // year.
 pub spec fn concede_the_same(a: Deal, b: Deal, offered: Catalog) -> Bool {
