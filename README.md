@@ -81,7 +81,7 @@ Proved of every quote that `price` returns, against the catalog and the deal tha
   minimum if that's more and any seats are behind it.
 - No line is below the catalog's floor, and one that isn't discountable gets no discount of its own.
 - Each line's `conceded` price has exactly the concessions that cover it. Only in a deal with a
-  requested total can a floor cut them short, or `net` be lower still.
+  requested total can `net` be lower still, or a floor cut short those on a share of `net` prices.
 - The deal's reseller is in the catalog, and its concessions name only years of the term and
   discountable products that are in the deal.
 - Every concession is listed, and needs the lowest level that covers the fall from the `standard`

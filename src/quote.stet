@@ -142,6 +142,8 @@ pub fn price(offered: Catalog, deal: Deal) -> Quote {
 fn final_prices(laid_out: Plan, requested_total: Money?, ladder: Ladder) -> List<List<Prices>> {
   proved require every items in laid_out.years { items.size == laid_out.products.size }
 
+  claim if succeeds { cuts_only_net_shares_short(result, laid_out) }
+
   conceded = price_years(laid_out, spread.nothing(laid_out.years))
   refuse_broken_floors(laid_out, conceded)
   requested = requested_total else return conceded
@@ -156,7 +158,16 @@ fn final_prices(laid_out: Plan, requested_total: Money?, ladder: Ladder) -> List
     fail SpreadError.not_exact(below, above)
   }
 
-  price_years(laid_out, extras)
+  priced = price_years(laid_out, extras)
+  prove every index, items in laid_out.years {
+    every at, item in items {
+      item.base() is some(:net) or fits_its_discount(item, priced[index][at])
+    }
+  } by {
+    spread_moves_only_net_bases(items, conceded[index], priced[index], items.size)
+  }
+
+  priced
 }
 
 fn price_years(laid_out: Plan, extras: Extras) -> List<List<Prices>> {

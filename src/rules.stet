@@ -58,7 +58,7 @@ pub spec fn keeps_its_floor(year: Year, at: Int, offered: Catalog, deal: Deal) -
 }
 
 // Whether a line gets all that the deal concedes on it. Only a requested total can take it lower,
-// or shrink a share's base until its floor cuts the concessions short.
+// or shrink a base of net prices until its floor cuts the concessions short.
 pub spec fn gets_its_concessions(line: Line, year: Int, offered: Catalog, deal: Deal) -> Bool {
   product = offered.product(line.product) else return false
   opening = line.prices.opening.units
@@ -66,6 +66,7 @@ pub spec fn gets_its_concessions(line: Line, year: Int, offered: Catalog, deal: 
     - opening * percent_on(product, year, deal.concessions) / 10_000
     - amount_on(product, year, deal.concessions)
   line.prices.conceded.units == max(asked, line.prices.floor.units)
+    and (line.base is some(:net) or line.prices.conceded.units == asked)
     and (deal.requested_total is not none or line.prices.net.units == asked)
 }
 

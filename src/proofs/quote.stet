@@ -156,6 +156,49 @@ spec fn fits_its_discount(item: Item, prices: Prices) -> Bool {
   prices.opening.units - item.discount.cents_off(prices.opening.units) >= prices.floor.units
 }
 
+spec fn cuts_only_net_shares_short(priced: [List<Prices>], laid_out: Plan) -> Bool {
+  has_the_shape_of(priced, laid_out) and every index, items in laid_out.years {
+    every at, item in items {
+      item.base() is some(:net) or fits_its_discount(item, priced[index][at])
+    }
+  }
+}
+
+// However a total is spread, only a share of net prices gets another opening price or floor.
+proof fn spread_moves_only_net_bases(items: [Item], a: [Prices], b: [Prices], count: Int) {
+  require waterfall.are_prices_of(a, items), waterfall.are_prices_of(b, items)
+  require 0 <= count <= items.size
+  decreases count
+
+  claim every at in 0..count {
+    a[at].list == b[at].list
+      and a[at].increased == b[at].increased
+      and a[at].standard == b[at].standard
+      and (items[at].base() is some(:net)
+        or (a[at].opening == b[at].opening and a[at].floor == b[at].floor))
+  }
+
+  if count > 0 {
+    last = count - 1
+    spread_moves_only_net_bases(items, a, b, last)
+    if items[last].basis is :share(share) {
+      prove every step: Base {
+        step is :net
+          or share.sources.sum(source => rules.cents_at(a[..last].get(source), step))
+            == share.sources.sum(source => rules.cents_at(b[..last].get(source), step))
+      }
+
+      prove every step: Base {
+        every rate: Rate {
+          step is :net
+            or waterfall.share_cents(share, rate, step, a[..last])
+              == waterfall.share_cents(share, rate, step, b[..last])
+        }
+      }
+    }
+  }
+}
+
 proof fn schedule_gets_the_concessions(
   years: [Year],
   laid_out: Plan,
@@ -166,6 +209,7 @@ proof fn schedule_gets_the_concessions(
   require laid_out.follows(offered, deal),
     are_prices_of(priced, laid_out),
     is_schedule_of(years, laid_out, priced)
+  require cuts_only_net_shares_short(priced, laid_out)
   require deal.requested_total is not none or every index, items in laid_out.years {
     every at, item in items {
       fits_its_discount(item, priced[index][at])
