@@ -6,9 +6,11 @@ SPEC.md leaves these open. Each says what the program does today.
 1. **Is the "combined discretionary discount" the whole deal's, or each line's?** The whole deal's,
    over the whole term, since only that stays the same when a discount is moved between lines or
    years. So all of a deal's concessions need the same level, and only its floor limits a deep
-   discount on one small line.
+   discount on one small line. Lines that aren't discountable count too, so giving away a 100.00
+   license beside a 900.00 fee is 10% off. The alternative is to leave such lines out.
 2. **Do two discounts on a line add up, or compound?** They add up, so 10% and 10% is exactly 20%,
-   in either order.
+   in either order. But 10% off everything takes 19% off a discountable share of `net` prices, since
+   its base falls too. The alternative is to skip such a share unless the concession names it.
 3. **Are requested totals and floors about what the customer pays, or what the vendor keeps?** What
    the customer pays. The reseller's margin comes off afterward.
 4. **Can a deal negotiate its yearly increase or its reseller's margin?** No. Both come from the
@@ -17,6 +19,11 @@ SPEC.md leaves these open. Each says what the program does today.
 5. **Should approval ignore more rounding when a share of `net` prices is priced from another?** It
    ignores one cent for each, and the first's rounding can carry into the second. So, rarely, exactly
    10% off shows as 10.01% and needs the next level. Ignoring more would let a larger discount pass.
+   As it is, a discount can pass a limit by those cents even if no share fell. Counting only shares
+   that fell would make approval depend on which line has the discount.
+6. **How hard should it search for a requested total?** It moves at most two lines by up to 1.00, and
+   then refuses. So it can miss a total that takes three, and a refusal can take many seconds for
+   hundreds of lines. Searching more would be slower, and a cap would refuse more totals.
 
 ## Rules that must always hold
 1. A product priced from other products is calculated after them, on the base that its definition
@@ -24,7 +31,7 @@ SPEC.md leaves these open. Each says what the program does today.
 2. A requested total is met to the cent, or refused.
 3. No line is sold below its floor, and a line that isn't discountable is never discounted.
 4. Approval depends on the combined discretionary discount, however it's divided, and nobody is
-   asked to approve more than their limit.
+   asked to approve more than their limit, apart from the cents in question 5.
 5. Every cent is accounted for: what the customer pays is the reseller's margin plus the vendor's
    proceeds, and each total is the sum of its lines.
 

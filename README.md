@@ -107,13 +107,18 @@ Only tested, by examples and by comparing random deals with a slow model:
   reordering concessions doesn't change a refusal is tested on random deals too.
 - That a spread is found, that it's in proportion to within a cent, and that at most two lines move
   by up to 1.00 more.
+- That each total that's offered in place of one that can't be made gets a quote.
 - The amount that's listed for each concession, and that lines otherwise keep the deal's order.
 
-Only tested by examples: reading JSON, refusing a bad catalog, and what the command prints.
+Only tested by examples: reading JSON, refusing a bad catalog, what the command prints, and that
+another project can add the library.
 
 In a deal with a share of `net` prices, some totals can't be made, since one cent off a license can
-take two off the total. The refusal then offers a total on either side. Rarely, the search also
-misses one that's possible: against brute force on tight deals, it missed 2 of 47,009.
+take two off the total. The refusal then offers a total on either side, if it may be approved.
+Rarely, the search also misses one that's possible: against brute force on tight deals, it missed 2
+of 47,009.
 
-A deal of 200 lines over 10 years is quoted in about 10 ms. The slowest refusal that we could make
-for one takes 4 s, and for 1,000 lines, about 100 s.
+A deal of 200 lines over 10 years is quoted in about 10 ms. Refusing a total that can't be made is
+far slower, and grows with the square of the lines, or faster if shares have many sources. For that
+deal it takes 4 s if each share has one source, and 14 s if each has 100. For 1,000 lines it takes
+about 100 s, or 18 s for a single year with one share of them all.
