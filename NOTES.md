@@ -1,41 +1,39 @@
 # Notes
 
 ## Open questions
-SPEC.md leaves these open. Each says what the program does today.
+Each says what the program does today.
 
-1. **Is the "combined discretionary discount" the whole deal's, or each line's?** The whole deal's,
-   over the whole term, since only that stays the same when a discount is moved between lines or
-   years. So all of a deal's concessions need the same level, and only its floor limits a deep
-   discount on one small line. Lines that aren't discountable count too, so giving away a 100.00
-   license beside a 900.00 fee is 10% off. The alternative is to leave such lines out.
-2. **Do two discounts on a line add up, or compound?** They add up, so 10% and 10% is exactly 20%,
-   in either order. But 10% off everything takes 19% off a discountable share of `net` prices, since
-   its base falls too. The alternative is to skip such a share unless the concession names it.
-3. **Are requested totals and floors about what the customer pays, or what the vendor keeps?** What
-   the customer pays. The reseller's margin comes off afterward.
-4. **Can a deal negotiate its yearly increase or its reseller's margin?** No. Both come from the
-   catalog, or they would be discounts that nobody approves. To waive an increase, concede it as a
-   discount in those years.
-5. **Should approval ignore more rounding when a share of `net` prices is priced from another?** It
-   ignores one cent for each, and the first's rounding can carry into the second. So, rarely, exactly
-   10% off shows as 10.01% and needs the next level. Ignoring more would let a larger discount pass.
-   As it is, a discount can pass a limit by those cents even if no share fell. Counting only shares
-   that fell would make approval depend on which line has the discount.
-6. **How hard should it search for a requested total?** It moves at most two lines by up to 1.00, and
-   then refuses. So it can miss a total that takes three, and a refusal can take many seconds for
-   hundreds of lines. Searching more would be slower, and a cap would refuse more totals.
+1. **Should the last printed line show the cents that were excused?** It shows only the two totals,
+   and the cents are the `allowance` in the library and in JSON. So an approver who works out 13.42
+   off 118.00 gets 11.38%, where the line says 11.37%.
+2. **Is the bound in the refusal of a total that's too low or too high an offer?** No. It's the least
+   that the floors allow, or what the deal already costs, and it may be beyond approval.
+3. **Should a discountable share count the part of its price that comes from a line that isn't
+   discountable?** It counts in full. So if a catalog has such a share, as the example doesn't, more
+   of that line raises the share's price, and can lower the combined discount.
 
 ## Rules that must always hold
 1. A product priced from other products is calculated after them, on the base that its definition
    names, even when a requested total changes that base.
 2. A requested total is met to the cent, or refused.
 3. No line is sold below its floor, and a line that isn't discountable is never discounted.
-4. Approval depends on the combined discretionary discount, however it's divided, and nobody is
-   asked to approve more than their limit, apart from the cents in question 5.
+4. Approval depends on the combined discount, however it's divided among concessions, discountable
+   lines and years. Nobody is asked to approve more than their limit, apart from the excused cents.
 5. Every cent is accounted for: what the customer pays is the reseller's margin plus the vendor's
    proceeds, and each total is the sum of its lines.
+6. Two quotes from one catalog whose discountable lines have the same prices need the same approval,
+   whatever other lines they have.
+7. Every total that a refusal offers gets a quote.
 
 ## Other rules
+- The combined discount is one figure for the deal: how far the `net` total of its discountable lines
+  is below their `standard` total, over the whole term, rounded up to 0.01%. It's 0.00% if that
+  `standard` total is nothing, or there are no such lines.
+- A cent of it is excused for each discountable share of `net` prices in each year that it has a
+  price, whether or not it fell. A deal with no such share is held to the limits exactly.
+- Percentages on a line add up, so 10% and 10% is exactly 20%, in either order.
+- Floors and requested totals are about what the customer pays. The margin comes off afterward.
+- Increases and margins come from the catalog. To waive an increase, concede it as a discount.
 - An increase compounds on the year before's seat price, rounded to the cent. Breaks' prices rise in
   the same way, and floors don't.
 - Each year's own seat count chooses its break. With `all_seats`, one more seat can lower the price.
@@ -46,7 +44,8 @@ SPEC.md leaves these open. Each says what the program does today.
 - A share has no increase or breaks of its own. Its minimum isn't charged in a year with no seats
   behind it.
 - A share of `net` prices falls when its sources are discounted, even if it isn't discountable. That
-  fall counts toward the combined discount. If it's discountable, its own discounts come on top.
+  fall counts toward the combined discount only if the share is discountable. Then its own discounts
+  come on top, so 10% off everything takes 19% off it.
 - A concession that names no products skips those that aren't discountable. One that names such a
   product, a product that isn't in the deal, or a year outside the term is refused.
 - Concessions that would take a line below its floor are refused, and not trimmed. But if a
@@ -56,12 +55,9 @@ SPEC.md leaves these open. Each says what the program does today.
   the last concession, named "requested total".
 - It's spread in proportion to the lines' conceded prices, and a line that reaches its floor leaves
   the rest to the others. To land on the cent, one or two lines may move by up to 1.00 more.
-- A total that can't be made to the cent is refused with one on either side that would get a quote.
-  The lower is left out if it's beyond approval. If the requested total is too, that's the refusal.
-- The refusal of a total below the floors gives the least that they allow, whoever may approve it.
-- The combined discount is rounded up to 0.01%, after ignoring a cent for each share of `net` prices
-  in each year that it has a price. Otherwise rounding could make exactly 10% off need the level
-  above 10%.
+- A requested total is for the whole deal, and its approval comes from the prices that it's spread to.
+- A total that can't be made to the cent is refused with one on either side. The lower is left out if
+  it's beyond approval. If both are, that's the refusal, with the discount of the higher.
 - A deal with no discount gets the lowest level, and one beyond the highest level is refused.
 - A product may be on only one line of a deal. Lines keep the deal's order, except that a share's
   sources are moved ahead of it.
