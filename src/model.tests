@@ -128,6 +128,26 @@ fn Model.rounded_lines(self) -> Int {
   })
 }
 
+fn Model.quote_at(self, total: Usd) -> Quote {
+  quote.price(Catalog.new(@listing), Deal { ..@deal, requested_total: total })
+}
+
+fn Model.without_limits(self) -> Model {
+  Model {
+    ..self,
+    listing: Listing { ..@listing, approvals: [Level { name: "owner", up_to: 100 }] },
+  }
+}
+
+// The totals that the library can make on either side of this one, or this one twice if it can.
+fn Model.totals_around(self, total: Int) -> (Int, Int) {
+  _ = @without_limits().quote_at(Usd.units(total)) catch SpreadError(:not_exact(below, above)) {
+    return (below.units, above.units)
+  }
+
+  (total, total)
+}
+
 // The position of the lowest level that may approve this total, if any may.
 fn Model.level(self, net: Int) -> Int? {
   standard = @total(:standard)
@@ -347,12 +367,16 @@ fn compare(seed: Int) -> Str {
       }
       SpreadError(:not_exact_at_limit(above)) => {
         expect lowest < wanted < above.units <= highest
-        expect model.rounded_lines() > 0 and model.level(wanted) is not none
+        expect model.rounded_lines() > 0 and model.level(above.units) is not none
+        (lower, higher) = model.totals_around(wanted)
+        expect model.level(lower) is none and higher == above.units
         return "not exact"
       }
       BeyondApproval(beyond) => {
-        expect model.level(wanted) is none and beyond.highest.name == "cfo"
-        expect beyond.combined_discount.units == model.combined_discount(wanted)
+        (lower, higher) = model.totals_around(wanted)
+        expect model.level(lower) is none and model.level(higher) is none
+        expect beyond.highest.name == "cfo"
+        expect beyond.combined_discount.units == model.combined_discount(higher)
       }
       else => panic("the deal is valid, but: {e}")
     }
@@ -469,10 +493,6 @@ test "adding a year with no seats changes no approval" (seed: u32) {
   model.deal.lines =
     model.deal.lines.map(line => Order { ..line, seats: line.seats.map(counts => counts + [0]) })
   expect model.approval() == unpadded
-}
-
-fn Model.quote_at(self, total: Usd) -> Quote {
-  quote.price(Catalog.new(@listing), Deal { ..@deal, requested_total: total })
 }
 
 test "every total that a refusal offers gets a quote, on either side of the highest limit" {

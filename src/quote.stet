@@ -109,12 +109,32 @@ pub fn price(offered: Catalog, deal: Deal) -> Quote {
   claim if succeeds {
     result.years == schedule(
       Plan.new(offered, deal),
-      final_prices(Plan.new(offered, deal), deal.requested_total, offered.approvals),
+      final_prices(Plan.new(offered, deal), deal.requested_total),
     )
   }
 
+  price_as_asked(offered, deal) catch SpreadError(:not_exact(below, above)) {
+    // The spread knows only the floors, so each total is quoted before it's offered. No line costs
+    // more at the lower total, so if the higher is beyond approval, both are.
+    check_offer(offered, deal, above)
+    check_offer(offered, deal, below) catch BeyondApproval(_) {
+      fail SpreadError.not_exact_at_limit(above)
+    }
+
+    fail SpreadError.not_exact(below, above)
+  }
+}
+
+// Fails as the deal would if it asked for this total, which the spread has already reached.
+fn check_offer(offered: Catalog, deal: Deal, total: Money) {
+  _ = price_as_asked(offered, Deal { ..deal, requested_total: total }) catch SpreadError(_) {
+    panic("the spread missed a total that it had reached")
+  }
+}
+
+fn price_as_asked(offered: Catalog, deal: Deal) -> Quote {
   laid_out = Plan.new(offered, deal)
-  priced = final_prices(laid_out, deal.requested_total, offered.approvals)
+  priced = final_prices(laid_out, deal.requested_total)
   years = schedule(laid_out, priced)
   proof schedule_follows_the_catalog(years, laid_out, priced, offered, deal)
   proof schedule_gets_the_concessions(years, laid_out, priced, offered, deal)
@@ -139,7 +159,7 @@ pub fn price(offered: Catalog, deal: Deal) -> Quote {
   Quote { years, total, concessions: granted, approval: needed }
 }
 
-fn final_prices(laid_out: Plan, requested_total: Money?, ladder: Ladder) -> List<List<Prices>> {
+fn final_prices(laid_out: Plan, requested_total: Money?) -> List<List<Prices>> {
   proved require every items in laid_out.years { items.size == laid_out.products.size }
 
   claim if succeeds { cuts_only_net_shares_short(result, laid_out) }
@@ -147,18 +167,7 @@ fn final_prices(laid_out: Plan, requested_total: Money?, ladder: Ladder) -> List
   conceded = price_years(laid_out, spread.nothing(laid_out.years))
   refuse_broken_floors(laid_out, conceded)
   requested = requested_total else return conceded
-  extras = spread.meet(laid_out.years, requested) catch SpreadError(:not_exact(below, above)) {
-    // The spread knows only the floors, and a total is no use unless someone may approve it.
-    years = schedule(laid_out, conceded)
-    _ = approve(ladder, years, requested)
-    _ = approve(ladder, years, below) catch BeyondApproval(_) {
-      fail SpreadError.not_exact_at_limit(above)
-    }
-
-    fail SpreadError.not_exact(below, above)
-  }
-
-  priced = price_years(laid_out, extras)
+  priced = price_years(laid_out, spread.meet(laid_out.years, requested))
   prove every index, items in laid_out.years {
     every at, item in items {
       item.base() is some(:net) or fits_its_discount(item, priced[index][at])

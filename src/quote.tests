@@ -272,9 +272,9 @@ test "a refusal offers no total that's beyond approval" {
         "percent": 18, "of": ["a"], "base": "net"}}}]}
     `)
 
-  // Neither total can be made. The second is the least that rep may approve.
+  // Neither total can be made. The first is refused with the discount of 109.32.
   (requested, refusal) = each(
-    (Money.units(10_931), "the combined discount is 10.06%, and rep may approve only 10.00%"),
+    (Money.units(10_931), "the combined discount is 10.05%, and rep may approve only 10.00%"),
     (
       Money.units(10_938),
       "found no spread that meets the requested total to the cent; 109.39 can be met",
@@ -288,6 +288,20 @@ test "a refusal offers no total that's beyond approval" {
   }
 
   panic("a total that can't be made was quoted")
+}
+
+test "a refusal offers no total if the deal's list price is too large to quote" {
+  items = Catalog.read(`
+    {"approvals": [{"name": "rep", "up_to": 10}], "products": [
+      {"name": "a", "pricing": {"per_seat": {
+        "price": 30000000000000000, "breaks": [{"from": 1, "price": 100}]}}},
+      {"name": "b", "discountable": false, "pricing": {"share": {
+        "percent": 100, "of": ["a"], "base": "net"}}}]}
+    `)
+
+  wanted = Deal.read(`{"years": 2, "lines": [{"product": "a", "seats": [1, 1]}, {"product": "b"}]}`)
+  requested = Money.units(each(39_998, 39_999, 40_000))
+  expect price(items, Deal { ..wanted, requested_total: requested }) fails TooLarge {}
 }
 
 test "a share's floor holds when a requested total shrinks its base" {
