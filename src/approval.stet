@@ -1,5 +1,5 @@
-// Who has to approve a deal. It's decided from the deal's totals alone, so it can't depend on how
-// the discount is divided among concessions, lines or years.
+// Who has to approve a deal. It's decided from the totals of the discountable lines alone, so it
+// can't depend on the other lines, or on how the discount is divided.
 import json { Json }
 import ./catalog { Name }
 import ./money { Money, Portion }
@@ -12,8 +12,13 @@ pub type Ladder = List<Level>
     every at in 1..it.size { it[at - 1].up_to < it[at].up_to },
     "each limit has to be higher than the last"
 
-// `allowance` is the part of the discount that may be only rounding, which doesn't count.
-pub data Approval { level: Text, combined_discount: Portion, allowance: Money }
+pub data Approval {
+  level: Text,
+  combined_discount: Portion,
+  allowance: Money,  // the part of the discount that may be only rounding, which doesn't count
+  discountable_standard: Money,  // the discountable lines' `standard` prices, over the whole term
+  discountable_net: Money,  // and their `net` prices
+}
 
 pub Level is Json
 pub Approval is Json
@@ -59,12 +64,22 @@ pub fn decide(ladder: Ladder, standard: Money, net: Money, allowance: Money) -> 
     is_the_fall(result.combined_discount, standard, net, allowance)
   }
 
+  claim if succeeds {
+    result.discountable_standard == standard and result.discountable_net == net
+  }
+
   claim fails == every level in ladder { not is_within(level, standard, net, allowance) }
 
   combined_discount = percent_off(standard, net, allowance)
   at = ladder.find_where(level => combined_discount <= level.up_to)
     else fail BeyondApproval { combined_discount, highest: ladder[ladder.size - 1] }
-  Approval { level: ladder[at].name, combined_discount, allowance }
+  Approval {
+    level: ladder[at].name,
+    combined_discount,
+    allowance,
+    discountable_standard: standard,
+    discountable_net: net,
+  }
 }
 
 // It's rounded up, so a discount that's over a limit by any amount shows as over it.

@@ -1,10 +1,22 @@
 const ladder: Ladder = [Level { name: "rep", up_to: 10 }, Level { name: "director", up_to: 25 }]
 
 test "a limit covers its own figure, and not a cent more" {
-  expect decide(ladder, 1_000_000, 900_000, 0)
-    == Approval { level: "rep", combined_discount: 10, allowance: 0 }
-  expect decide(ladder, 1_000_000, 899_999.99, 0)
-    == Approval { level: "director", combined_discount: 10.01, allowance: 0 }
+  expect decide(ladder, 1_000_000, 900_000, 0) == Approval {
+    level: "rep",
+    combined_discount: 10,
+    allowance: 0,
+    discountable_standard: 1_000_000,
+    discountable_net: 900_000,
+  }
+
+  expect decide(ladder, 1_000_000, 899_999.99, 0) == Approval {
+    level: "director",
+    combined_discount: 10.01,
+    allowance: 0,
+    discountable_standard: 1_000_000,
+    discountable_net: 899_999.99,
+  }
+
   expect decide(ladder, 1_000_000, 749_999.99, 0) fails BeyondApproval {
     combined_discount: 25.01,
     ..,

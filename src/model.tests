@@ -120,12 +120,34 @@ fn Model.cells(self) -> List<(Text, Int)> {
 
 fn Model.total(self, step: Base) -> Int { @cells().sum(((name, year)) => @price(name, year, step)) }
 
-fn Model.rounded_lines(self) -> Int {
-  @cells().count(((name, year)) => {
+fn Model.rounded_lines(self) -> List<(Text, Int)> {
+  @cells().filter(((name, year)) => {
     @product(name).pricing is :share(share)
       and share.base is :net
       and @price(name, year, :standard) > 0
   })
+}
+
+fn Model.allowance(self) -> Int {
+  @rounded_lines().count(((name, _)) => @product(name).discountable)
+}
+
+fn Model.discountable_total(self, step: Base) -> Int {
+  @cells()
+    .filter(((name, _)) => @product(name).discountable)
+    .sum(((name, year)) => @price(name, year, step))
+}
+
+// Which lines take the odd cents is the library's choice, and the model checks all that follows.
+fn Model.spread_as(self, priced: Quote) -> Model {
+  var extras = Map<(Text, Int), Int>()
+  for year in priced.years {
+    for line in year.lines {
+      extras[(line.product, year.year)] = (line.prices.conceded - line.prices.net).units
+    }
+  }
+
+  Model { ..self, extras }
 }
 
 fn Model.quote_at(self, total: Usd) -> Quote {
@@ -148,17 +170,26 @@ fn Model.totals_around(self, total: Int) -> (Int, Int) {
   (total, total)
 }
 
-// The position of the lowest level that may approve this total, if any may.
-fn Model.level(self, net: Int) -> Int? {
-  standard = @total(:standard)
-  counted = standard - net - @rounded_lines()
+// The prices that this total is spread to, whoever may approve them.
+fn Model.at_total(self, total: Int) -> Model {
+  priced = @without_limits().quote_at(Usd.units(total))
+  spread_out = @spread_as(priced)
+  spread_out.expect_lines(priced)
+  expect spread_out.total(:net) == total
+  spread_out
+}
+
+// The position of the lowest level that may approve these prices, if any may.
+fn Model.level(self) -> Int? {
+  standard = @discountable_total(:standard)
+  counted = standard - @discountable_total(:net) - @allowance()
   @listing.approvals.find_where(level => counted * 10_000 <= standard * level.up_to.units)
 }
 
 // The fewest hundredths of a percent that cover the discount.
-fn Model.combined_discount(self, net: Int) -> Int {
-  standard = @total(:standard)
-  counted = standard - net - @rounded_lines()
+fn Model.combined_discount(self) -> Int {
+  standard = @discountable_total(:standard)
+  counted = standard - @discountable_total(:net) - @allowance()
   var hundredths = 0
   while counted * 10_000 > standard * hundredths { hundredths += 1 }
   hundredths
@@ -224,15 +255,20 @@ fn Model.in_proportion(self, billionths: Int) -> Model {
   Model { ..self, extras }
 }
 
-// For each line that's more than a cent from its proportional part of the spread, how many more.
-fn Model.moves(self, wanted: Int) -> List<Int> {
+// The deepest spread in proportion that passes.
+fn Model.furthest(self, passes: fn(Model) -> Bool) -> Model {
   var billionths = 0
   for bit in reverse 0..30 {
     tried = min(billionths + (1 << bit), billion)
-    if @in_proportion(tried).total(:net) >= wanted { billionths = tried }
+    if passes(@in_proportion(tried)) { billionths = tried }
   }
 
-  fair = @in_proportion(billionths).extras
+  @in_proportion(billionths)
+}
+
+// For each line that's more than a cent from its proportional part of the spread, how many more.
+fn Model.moves(self, wanted: Int) -> List<Int> {
+  fair = @furthest(tried => tried.total(:net) >= wanted).extras
   @cells()
     .map(((name, year)) => {
       part = min(fair[(name, year)], @conceded(name, year) - @floor(name, year))
@@ -362,21 +398,22 @@ fn compare(seed: Int) -> Str {
       SpreadError(:too_high(most)) => expect wanted > highest and most.units == highest
       SpreadError(:not_exact(below, above)) => {
         expect lowest <= below.units < wanted < above.units <= highest
-        expect model.rounded_lines() > 0 and model.level(below.units) is not none
+        expect model.rounded_lines().size > 0
+        expect [below, above].all(offer => model.at_total(offer.units).level() is not none)
         return "not exact"
       }
       SpreadError(:not_exact_at_limit(above)) => {
         expect lowest < wanted < above.units <= highest
-        expect model.rounded_lines() > 0 and model.level(above.units) is not none
+        expect model.rounded_lines().size > 0 and model.at_total(above.units).level() is not none
         (lower, higher) = model.totals_around(wanted)
-        expect model.level(lower) is none and higher == above.units
+        expect model.at_total(lower).level() is none and higher == above.units
         return "not exact"
       }
       BeyondApproval(beyond) => {
         (lower, higher) = model.totals_around(wanted)
-        expect model.level(lower) is none and model.level(higher) is none
+        expect [lower, higher].all(total => model.at_total(total).level() is none)
         expect beyond.highest.name == "cfo"
-        expect beyond.combined_discount.units == model.combined_discount(higher)
+        expect beyond.combined_discount.units == model.at_total(higher).combined_discount()
       }
       else => panic("the deal is valid, but: {e}")
     }
@@ -384,20 +421,15 @@ fn compare(seed: Int) -> Str {
     return "refused"
   }
 
-  // Which lines take the odd cents is the library's choice, and the model checks all that follows.
-  for year in priced.years {
-    for line in year.lines {
-      model.extras[(line.product, year.year)] = (line.prices.conceded - line.prices.net).units
-    }
-  }
-
+  model = model.spread_as(priced)
   expect not breaks_a_floor
   model.expect_lines(priced)
   expect priced.total.net.units == wanted and model.total(:net) == wanted
-  expect model.level(wanted) is some(at)
-    and model.listing.approvals[at].name == priced.approval.level
-  expect priced.approval.combined_discount.units == model.combined_discount(wanted)
-  expect priced.approval.allowance.units == model.rounded_lines()
+  expect model.level() is some(at) and model.listing.approvals[at].name == priced.approval.level
+  expect priced.approval.combined_discount.units == model.combined_discount()
+  expect priced.approval.allowance.units == model.allowance()
+  expect priced.approval.discountable_standard.units == model.discountable_total(:standard)
+  expect priced.approval.discountable_net.units == model.discountable_total(:net)
   model.expect_concessions(priced)
   expect priced.concessions.sum(granted => granted.amount)
     == priced.total.opening - priced.total.net
@@ -405,7 +437,7 @@ fn compare(seed: Int) -> Str {
   // Only a share of net prices can make the spread jump past a total, and so call for a move.
   moves = model.moves(wanted)
   expect moves.size <= 2 and moves.all(cents => cents <= 100)
-  expect moves.is_empty() or model.rounded_lines() > 0
+  expect moves.is_empty() or model.rounded_lines().size > 0
   if not moves.is_empty() { return "quoted with a move" }
   if model.deal.lines.any(line => model.lacks_a_source(line.product)) {
     "quoted without a source"
@@ -421,10 +453,10 @@ test "most of the model's deals get a quote" {
   var endings = Map<Text, Int>()
   for seed in 0..3000 { endings.increment(compare(seed)) }
   expect endings == Map.of_pairs([
-    ("quoted", 1760),
-    ("quoted without a source", 416),
+    ("quoted", 1683),
+    ("quoted without a source", 389),
     ("quoted with a move", 7),
-    ("refused", 738),
+    ("refused", 842),
     ("no source", 69),
     ("not exact", 10),
   ])
@@ -510,7 +542,7 @@ test "every total that a refusal offers gets a quote, on either side of the high
     })
 
     model.deal.lines.push(Order { product: "care" })
-    limit = model.total(:standard) * 9 / 10
+    limit = model.furthest(tried => tried.level() is not none).total(:net)
     for cents in max(limit - 15, 0)..limit + 5 {
       _ = model.quote_at(Usd.units(cents)) catch e {
         offers: List<Usd> = match e {

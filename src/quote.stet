@@ -2,7 +2,7 @@
 part proofs/quote
 
 import json { Json }
-import ./approval { Approval, BeyondApproval, Ladder }
+import ./approval { Approval, BeyondApproval }
 import ./catalog { Base, Catalog, Name, Product, Share }
 import ./concessions { Concession, Discount }
 import ./deal { Deal, DealError }
@@ -68,31 +68,40 @@ pub fn price(offered: Catalog, deal: Deal) -> Quote {
       and every concession in deal.concessions { rules.is_in_scope(concession, offered, deal) }
   }
 
-  // The totals alone decide the approval, for every concession.
+  // The approval's two totals are those of the discountable lines, and of no others.
   claim if succeeds {
-    result.approval.is_right(offered.approvals, result.total.standard, result.total.net)
-      and every granted in result.concessions { granted.needs == result.approval.level }
+    result.approval.discountable_standard.units
+        == rules.discountable_lines(result.years, offered).sum(line => line.prices.standard.units)
+      and result.approval.discountable_net.units
+        == rules.discountable_lines(result.years, offered).sum(line => line.prices.net.units)
+  }
+
+  // Those totals alone decide the approval, for every concession.
+  claim if succeeds {
+    result.approval.is_right(
+      offered.approvals, result.approval.discountable_standard, result.approval.discountable_net,
+    ) and every granted in result.concessions { granted.needs == result.approval.level }
   }
 
   // The combined discount that's shown is the one that was approved.
   claim if succeeds {
     approval.is_the_fall(
-      result.approval.combined_discount, result.total.standard, result.total.net,
-      result.approval.allowance,
+      result.approval.combined_discount, result.approval.discountable_standard,
+      result.approval.discountable_net, result.approval.allowance,
     )
   }
 
-  // Rounding excuses a cent for each share of net prices in each year that it has a price.
+  // Rounding excuses a cent for each discountable share of net prices in each year that it has a
+  // price.
   claim if succeeds {
-    result.approval.allowance.units == result.years.sum(year => {
-      year.lines.count(line => line.base is some(:net) and line.prices.standard > 0)
-    })
+    result.approval.allowance.units == rules.discountable_lines(result.years, offered)
+      .count(line => line.base is some(:net) and line.prices.standard > 0)
   }
 
   // Padding a deal with lines or years that cost nothing can't hide any of its discount.
   claim if succeeds {
     result.approval.allowance.units
-      <= result.years.sum(year => year.lines.count(line => line.prices.standard > 0))
+      <= rules.discountable_lines(result.years, offered).count(line => line.prices.standard > 0)
   }
 
   // Every concession is listed for approval, and after them any requested total.
@@ -143,7 +152,7 @@ fn price_as_asked(offered: Catalog, deal: Deal) -> Quote {
     panic("the spread missed the requested total")
   }
 
-  needed = approve(offered.approvals, years, total.net)
+  needed = approve(offered, years)
   amounts = concession_amounts(deal.concessions, laid_out, priced)
   var granted = List.filled_by(amounts.size, at => Granted {
     name: deal.concessions[at].name,
@@ -192,18 +201,23 @@ fn price_years(laid_out: Plan, extras: Extras) -> List<List<Prices>> {
   priced
 }
 
-// The approval that it takes to sell these years for `net`.
-fn approve(ladder: Ladder, years: [Year], net: Money) -> Approval {
-  standard = money.total(years.map(year => year.total.standard))
-  approval.decide(ladder, standard, net, rounding_allowance(years))
+// Only the discountable lines count, or padding a deal with services would dilute its discount.
+fn approve(offered: Catalog, years: [Year]) -> Approval {
+  counted = years.flat_map(year => year.lines.filter(line => line.is_discountable(offered)))
+  standard = money.total(counted.map(line => line.prices.standard))
+  net = money.total(counted.map(line => line.prices.net))
+  approval.decide(offered.approvals, standard, net, rounding_allowance(counted))
+}
+
+fn Line.is_discountable(self, offered: Catalog) -> Bool {
+  product = offered.product(@product) else panic("a plan has only the catalog's products")
+  product.discountable
 }
 
 // A share of net prices is rounded both before and after the discounts, so it can fall by up to a
 // cent more than they do. Without this, exactly 10% off could need the level above 10%.
-fn rounding_allowance(years: [Year]) -> Money {
-  Money.units(years.sum(year => {
-    year.lines.count(line => line.base is some(:net) and line.prices.standard > 0)
-  }))
+fn rounding_allowance(counted: [Line]) -> Money {
+  Money.units(counted.count(line => line.base is some(:net) and line.prices.standard > 0))
 }
 
 // The waterfall holds a line at its floor, which would quietly give less than was negotiated.

@@ -28,9 +28,9 @@ const support = `{"product": "support"}`
 const hotline = `{"product": "hotline"}`
 
 // Prices two years of these lines. `terms` is the rest of the deal's JSON.
-fn quote_for(lines: [Str], terms: Str = "") -> Quote {
+fn quote_for(lines: [Str], terms: Str = "", items: Str = listing) -> Quote {
   rest = if terms.is_empty() { "" } else { ", {terms}" }
-  price(Catalog.read(listing), Deal.read("\{\"years\": 2, \"lines\": [{lines.join(", ")}]{rest}}"))
+  price(Catalog.read(items), Deal.read("\{\"years\": 2, \"lines\": [{lines.join(", ")}]{rest}}"))
 }
 
 fn Quote.nets(self, product: Str) -> List<Money> {
@@ -156,6 +156,13 @@ test "a direct deal has no margin, and an unknown reseller is refused" {
   expect quote_for([crm], `"reseller": "south"`) fails :unknown_reseller("south")
 }
 
+fn Quote.verdict(self) -> Text {
+  Approval { level, combined_discount, allowance, discountable_standard, discountable_net } =
+    @approval
+  totals = "from {discountable_standard} to {discountable_net}"
+  "{level}: {combined_discount}%, {totals} with {allowance} excused"
+}
+
 test "dividing a discount doesn't lower its approval" {
   divided = each(
     conceding([`{"percent": 18}`]),
@@ -183,13 +190,12 @@ test "rounding a share doesn't push a discount over its limit" {
   items = `
     {"approvals": [{"name": "rep", "up_to": 10}], "products": [
       {"name": "a", "pricing": {"per_seat": {"price": 99.90}}},
-      {"name": "b", "discountable": false, "pricing": {"share": {
-        "percent": 22, "of": ["a"], "base": "net"}}}]}
+      {"name": "b", "pricing": {"share": {"percent": 22, "of": ["a"], "base": "net"}}}]}
     `
 
   text = `
     {"years": 1, "lines": [{"product": "a", "seats": [1]}, {"product": "b"}],
-     "concessions": [{"name": "offer", "off": {"percent": 10}}]}
+     "concessions": [{"name": "offer", "off": {"percent": 10}, "products": ["a"]}]}
     `
 
   // 10% of the standard price is 12.188, and the discount is 12.19.
@@ -203,11 +209,14 @@ test "a year with no seats doesn't lower the approval" {
 
   // This is 12.02 off 120.00, and only the first year's support can have been rounded.
   credit = conceding([`{"amount": 10.02}, "products": ["crm"], "years": [1]`])
-  expect quote_for([one_year, support], credit).approval
-    == Approval { level: "manager", combined_discount: 10.01, allowance: 0.01 }
+  all_discountable = listing.replace("false", "true")
+  expect quote_for([one_year, support], credit, all_discountable).verdict()
+    == "manager: 10.01%, from 120.00 to 107.98 with 0.01 excused"
+  expect quote_for([one_year, support], credit).verdict()
+    == "manager: 10.02%, from 100.00 to 89.98 with 0.00 excused"
 }
 
-test "a share of a share can round by more than its cent, which only raises the approval" {
+test "a share of a share can round by more than its cent, which matters only if it's discountable" {
   items = `
     {"approvals": [{"name": "rep", "up_to": 10}, {"name": "manager", "up_to": 20}], "products": [
       {"name": "a", "pricing": {"per_seat": {"price": 101.20}}},
@@ -219,13 +228,16 @@ test "a share of a share can round by more than its cent, which only raises the 
 
   text = `
     {"years": 1, "lines": [{"product": "a", "seats": [1]}, {"product": "b"}, {"product": "c"}],
-     "concessions": [{"name": "offer", "off": {"percent": 10}}]}
+     "concessions": [{"name": "offer", "off": {"percent": 10}, "products": ["a"]}]}
     `
 
   // 10% of the standard price is 13.309, and the discount is 13.33.
-  quote = price(Catalog.read(items), Deal.read(text))
-  expect quote.total.standard == 133.09 and quote.total.net == 119.76
-  expect quote.approval == Approval { level: "manager", combined_discount: 10.01, allowance: 0.02 }
+  fixed = price(Catalog.read(items), Deal.read(text))
+  expect fixed.total.standard == 133.09 and fixed.total.net == 119.76
+  expect fixed.verdict() == "rep: 10.00%, from 101.20 to 91.08 with 0.00 excused"
+
+  discountable = price(Catalog.read(items.replace("false", "true")), Deal.read(text))
+  expect discountable.verdict() == "manager: 10.01%, from 133.09 to 119.76 with 0.02 excused"
 }
 
 fn requesting(total: Money) -> Text { "\"requested_total\": {total}" }
@@ -272,9 +284,10 @@ test "a refusal offers no total that's beyond approval" {
         "percent": 18, "of": ["a"], "base": "net"}}}]}
     `)
 
-  // Neither total can be made. The first is refused with the discount of 109.32.
+  // Neither total can be made. The first is refused with the discount of 109.32, which is 10.36 off
+  // 103.00. The second is a cent below the least that rep may approve.
   (requested, refusal) = each(
-    (Money.units(10_931), "the combined discount is 10.05%, and rep may approve only 10.00%"),
+    (Money.units(10_931), "the combined discount is 10.06%, and rep may approve only 10.00%"),
     (
       Money.units(10_938),
       "found no spread that meets the requested total to the cent; 109.39 can be met",
@@ -310,4 +323,87 @@ test "a share's floor holds when a requested total shrinks its base" {
   quote = quote_for(lines, credit + ", " + requesting(1160))
   expect quote.nets("crm") == [900, 0] and quote.nets("hotline") == [80, 0]
   expect quote.concessions.map(granted => granted.amount) == [10, 100]
+}
+
+const example_catalog: [u8] = embed "../examples/catalog.json"
+const example_deal: [u8] = embed "../examples/deal.json"
+
+test "the example's discount is measured on its crm and analytics" {
+  expect price(Catalog.read(example_catalog), Deal.read(example_deal)).verdict()
+    == "rep: 8.83%, from 605841.60 to 552374.28 with 0.00 excused"
+}
+
+fn one_year_of(items: [u8], lines: [Str], terms: Str) -> Quote {
+  price(Catalog.read(items), Deal.read("\{\"years\": 1, \"lines\": [{lines.join(", ")}], {terms}}"))
+}
+
+const twenty_crm = `{"product": "crm", "seats": [20]}`
+const four_onboardings = `{"product": "onboarding", "seats": [4]}`
+
+test "padding a deal with services doesn't lower its approval" {
+  lines = [twenty_crm, four_onboardings, support]
+  expect one_year_of(example_catalog, lines[..each(1, 2, 3)], conceding([`{"percent": 30}`]))
+      .verdict()
+    == "cfo: 30.00%, from 24000.00 to 16800.00 with 0.00 excused"
+}
+
+test "a requested total is for the whole deal, and is approved on the discountable lines" {
+  lines = [twenty_crm, four_onboardings]
+  expect one_year_of(example_catalog, lines, requesting(81_600)).verdict()
+    == "rep: 10.00%, from 24000.00 to 21600.00 with 0.00 excused"
+  expect one_year_of(example_catalog, lines, requesting(81_599.99)).verdict()
+    == "director: 10.01%, from 24000.00 to 21599.99 with 0.00 excused"
+}
+
+test "there's no discount if the discountable lines cost nothing, or there are none" {
+  lines = [four_onboardings, `{"product": "crm", "seats": [0]}`]
+  expect one_year_of(example_catalog, lines[..each(1, 2)], conceding([`{"percent": 30}`])).verdict()
+    == "rep: 0.00%, from 0.00 to 0.00 with 0.00 excused"
+}
+
+const without_floors = `
+  {
+    "products": [
+      {"name": "license", "pricing": {"per_seat": {"price": 100}}},
+      {"name": "fee", "discountable": false, "pricing": {"per_seat": {"price": 900}}},
+      {"name": "support", "discountable": false, "pricing": {"share": {
+        "percent": 18, "of": ["license"], "base": "net"}}},
+      {"name": "care", "pricing": {"share": {"percent": 18, "of": ["license"], "base": "net"}}}
+    ],
+    "approvals": [
+      {"name": "rep", "up_to": 10}, {"name": "director", "up_to": 20}, {"name": "cfo", "up_to": 35}]
+  }
+  `
+
+// Prices a license and one other line, and returns the verdict or else the refusal.
+fn license_with(line: Str, terms: Str) -> Text {
+  lines = [`{"product": "license", "seats": [1]}`, line]
+  quote = one_year_of(without_floors, lines, terms) catch e { return "{e}" }
+  quote.verdict()
+}
+
+test "a license can't be given away beside a fee" {
+  expect license_with(`{"product": "fee", "seats": [1]}`, conceding([`{"percent": 100}`]))
+    == "the combined discount is 100.00%, and cfo may approve only 35.00%"
+}
+
+test "a discountable share counts in full, with what's passed on to it" {
+  care = `{"product": "care"}`
+  expect license_with(care, conceding([`{"percent": 10}, "products": ["license"]`]))
+    == "rep: 10.00%, from 118.00 to 106.20 with 0.01 excused"
+  expect license_with(care, conceding([`{"percent": 10}`]))
+    == "director: 11.37%, from 118.00 to 104.58 with 0.01 excused"
+}
+
+test "support that isn't discountable excuses nothing of a requested total" {
+  expect license_with(support, requesting(76.70))
+    == "cfo: 35.00%, from 100.00 to 65.00 with 0.00 excused"
+  expect license_with(support, requesting(76.69))
+    == "the combined discount is 35.01%, and cfo may approve only 35.00%"
+  expect license_with(support, requesting(76.73))
+    == "found no spread that meets the requested total to the cent; 76.72 or 76.74 can be met"
+
+  // This can't be made either. 60.01 would be 49.14% off, and 60.03 is 49.13%.
+  expect license_with(support, requesting(60.02))
+    == "the combined discount is 49.13%, and cfo may approve only 35.00%"
 }

@@ -70,6 +70,13 @@ pub spec fn gets_its_concessions(line: Line, year: Int, offered: Catalog, deal: 
     and (deal.requested_total is not none or line.prices.net.units == asked)
 }
 
+// The lines of every year that count toward the combined discount.
+pub spec fn discountable_lines(years: [Year], offered: Catalog) -> [Line] {
+  years.flat_map(year => year.lines.filter(line => {
+    offered.product(line.product) is some(product) and product.discountable
+  }))
+}
+
 // Whether all that a concession names is in the deal, and can be discounted.
 pub spec fn is_in_scope(concession: Concession, offered: Catalog, deal: Deal) -> Bool {
   (every name in concession.products else [] {

@@ -50,7 +50,7 @@ test "a requested total is printed with the approval that it needs" with scenari
       requested total                    56,611.57  director
       (passed on to dependent products)  19,814.20
 
-      Combined discount: 17.80%. Approval: director.
+      Combined discount: 18.17%. Approval: director.
       """
   })
 }
