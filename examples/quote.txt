@@ -24,4 +24,4 @@ competitive                        48,467.32  rep
 signing credit                      5,000.00  rep
 (passed on to dependent products)   9,624.12
 
-Combined discount: 8.83%. Approval: rep.
+Combined discount: 8.83% (53,467.32 off 605,841.60 discountable). Approval: rep.

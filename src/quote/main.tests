@@ -24,6 +24,22 @@ test "--json prints the library's quote" with scenarios {
   })
 }
 
+test "--json gives the two totals behind the approval" with scenarios {
+  with_tool(() => {
+    printed = run_command("catalog deal --json").stdout
+    expect printed.contains(`"discountable_standard": 605841.60`)
+    expect printed.contains(`"discountable_net": 552374.28`)
+  })
+}
+
+test "a deal with nothing discountable shows no discount" with scenarios {
+  with_tool(() => {
+    printed = run_on(`{"years": 1, "lines": [{"product": "onboarding", "seats": [1]}]}`).stdout
+    expect printed.lines().last()
+      == "Combined discount: 0.00% (0.00 off 0.00 discountable). Approval: rep."
+  })
+}
+
 test "a refused deal exits with 1" with scenarios {
   with_tool(() => {
     expect run_on(example_deal.utf8_lossy().replace(`"percent": 8`, `"percent": 11`))
@@ -50,7 +66,7 @@ test "a requested total is printed with the approval that it needs" with scenari
       requested total                    56,611.57  director
       (passed on to dependent products)  19,814.20
 
-      Combined discount: 18.17%. Approval: director.
+      Combined discount: 18.17% (110,078.89 off 605,841.60 discountable). Approval: director.
       """
   })
 }

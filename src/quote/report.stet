@@ -1,10 +1,10 @@
 // Lays a quote out for a person to read.
-import deal_quote { Prices, Quote, Usd }
+import deal_quote { Approval, Prices, Quote, Usd }
 import printf
 import unicode
 
 pub fn text(priced: Quote) -> Text {
-  [schedule(priced), discounts(priced), verdict(priced)]
+  [schedule(priced), discounts(priced), verdict(priced.approval)]
     .filter(part => not part.is_empty())
     .join("\n")
 }
@@ -61,9 +61,11 @@ fn discounts(priced: Quote) -> Text {
   unicode.format_table(rows, [:left, :right])
 }
 
-fn verdict(priced: Quote) -> Text {
-  level = printf.replace_control_chars(priced.approval.level)
-  "Combined discount: {priced.approval.combined_discount}%. Approval: {level}.\n"
+fn verdict(approval: Approval) -> Text {
+  off = money_text(approval.discountable_standard - approval.discountable_net)
+  working = "{off} off {money_text(approval.discountable_standard)} discountable"
+  level = printf.replace_control_chars(approval.level)
+  "Combined discount: {approval.combined_discount}% ({working}). Approval: {level}.\n"
 }
 
 fn money_text(amount: Usd) -> Text { amount.text().with_commas() }
