@@ -243,6 +243,8 @@ fn refuse_broken_floors(laid_out: Plan, priced: [List<Prices>]) {
 // Each concession gets what it adds to those before it on a line, so the cents add up. If a
 // requested total has shrunk a share's base, its floor may cut the later concessions short.
 fn concession_amounts(all: [Concession], laid_out: Plan, priced: [List<Prices>]) -> List<Money> {
+  claim if succeeds { result.size == all.size }
+
   var amounts = List<Money>.filled(all.size, 0)
   for index, year_prices in priced {
     for line, prices in year_prices {
