@@ -18,6 +18,15 @@ spec fn have_the_same_prices_and_approval(a: Quote, b: Quote) -> Bool {
   a.years == b.years and a.total == b.total and a.approval == b.approval
 }
 
+// It doesn't matter which concessions, lines or years the combined discount comes from.
+pub proof fn only_the_combined_discount_matters(offered: Catalog, a: Deal, b: Deal) {
+  claim if quote.price(offered, a) returns first
+      and quote.price(offered, b) returns second
+      and first.approval.combined_discount == second.approval.combined_discount {
+    first.approval.level == second.approval.level
+  }
+}
+
 // Only the sum of what's conceded on each line in each year matters.
 pub proof fn only_sums_matter(offered: Catalog, a: Deal, b: Deal) {
   require differ_only_in_concessions(a, b), rules.concede_the_same(a, b, offered)

@@ -527,6 +527,21 @@ test "adding a year with no seats changes no approval" (seed: u32) {
   expect model.approval() == unpadded
 }
 
+test "adding a fee and a share that aren't discountable changes no approval" (seed: u32) {
+  var rng = random.new(seed), model = random_model(edit rng)
+  unpadded = model.approval()
+  fee = PerSeat { price: 900 }
+  care = Share { percent: 18, of: model.deal.lines.map(line => line.product), base: :net }
+  model.listing.products += [
+    Product { name: "fee", pricing: :per_seat(fee), discountable: false },
+    Product { name: "care", pricing: :share(care), discountable: false },
+  ]
+
+  model.deal.lines.push(Order { product: "fee", seats: List.filled(model.deal.years, 1) })
+  model.deal.lines.insert(0, Order { product: "care" })
+  expect model.approval() == unpadded
+}
+
 test "every total that a refusal offers gets a quote, on either side of the highest limit" {
   var rng = random.new(1), offer_counts = Set<Int>()
   for _ in 0..200 {
