@@ -48,8 +48,22 @@ Each line has these prices in each year.
 | `net` | after its part of a requested total: what the customer pays, and never below `floor` |
 | `proceeds` | after the reseller's `margin` |
 
-The *combined discount* is how far the deal's `net` total is below its `standard` total. Every
-concession needs the lowest level whose limit covers it.
+## Approval
+The *combined discount* is how far the `net` total of the deal's discountable lines is below their
+`standard` total, over the whole term, rounded up to 0.01%. Every concession needs the lowest level
+whose limit covers it. A line that isn't discountable counts on neither side, even if it's a share
+that falls with its sources.
+
+The quote's `approval` gives the two totals as `discountable_standard` and `discountable_net`, and
+the last printed line shows their difference and the first of them:
+
+    Combined discount: 8.83% (53,467.32 off 605,841.60 discountable). Approval: rep.
+
+Before the percentage is worked out, an `allowance` for rounding comes off that difference: one cent
+for each discountable share of `net` prices, in each year that it has a price. So a discount can pass
+a limit by that many cents and no more, and a deal with no such share is held to the limits exactly.
+If such a share is priced from another share, it can round by more than its cent, so that exactly 10%
+off shows as 10.01% and needs the next level.
 
 ## The inputs
 [examples/](examples) has one of each. Amounts and percentages have at most two decimal places, and
@@ -84,30 +98,36 @@ Proved of every quote that `price` returns, against the catalog and the deal tha
   requested total can `net` be lower still, or a floor cut short those on a share of `net` prices.
 - The deal's reseller is in the catalog, and its concessions name only years of the term and
   discountable products that are in the deal.
-- Every concession is listed, and needs the lowest level that covers the fall from the `standard`
-  total to the `net` total. That fall ignores one cent for each share of `net` prices in each year
-  that it has a price. Rounded up to 0.01%, it's the quote's combined discount.
+- The approval's two totals are those of the lines that the catalog calls discountable, and its
+  allowance and combined discount are as described above.
+- Every concession is listed, and needs the lowest level that covers the combined discount.
 - Each margin is the reseller's percentage for that product, and margin and proceeds add up to what
   the customer pays. Each of a total's nine prices is the sum of its lines'.
 
 Also proved:
+- Two quotes from one catalog have the same approval if they have the same discountable lines at the
+  same `standard` and `net` prices, in any order, whatever other lines they have.
+- Two quotes from one catalog with the same combined discount need the same level.
 - Two quotes have the same prices and approval if their deals differ only in their concessions, and
   those add up to the same percentage and the same amount on each line in each year. So reordering
   concessions, or dividing a percentage among several, changes neither.
 - A catalog finds each product and reseller as it was listed, and keeps the listed approval levels.
 
-The claims are on `price` in src/quote.stet, in src/division.stet and on `Catalog.new`, and
-src/rules.stet defines their terms. They start after the JSON is read, and stop before the quote is
-printed. They don't say that a deal gets a quote, or that a call can't panic.
+The claims are on `price` in src/quote.stet, in src/division.stet and src/padding.stet, and on
+`Catalog.new`, and src/rules.stet defines their terms. They start after the JSON is read, and stop
+before the quote is printed. They don't say that a deal gets a quote, or that a call can't panic.
 
-Checked on every call: a quote's total equals the requested total.
+Checked on every call:
+- A quote's total equals the requested total.
+- Each total that's offered in place of one that can't be made gets a quote. It's quoted before it's
+  offered, and src/offers.stet proves that no offer skips that.
 
 Only tested, by examples and by comparing random deals with a slow model:
 - That a valid deal is quoted, which refusal any other gets, and the figures in it. That dividing or
   reordering concessions doesn't change a refusal is tested on random deals too.
 - That a spread is found, that it's in proportion to within a cent, and that at most two lines move
   by up to 1.00 more.
-- That each total that's offered in place of one that can't be made gets a quote.
+- That a total that can't be made is refused as beyond approval only if both of its offers would be.
 - The amount that's listed for each concession, and that lines otherwise keep the deal's order.
 
 Only tested by examples: reading JSON, refusing a bad catalog, what the command prints, and that
@@ -115,8 +135,8 @@ another project can add the library.
 
 In a deal with a share of `net` prices, some totals can't be made, since one cent off a license can
 take two off the total. The refusal then offers a total on either side, if it may be approved.
-Rarely, the search also misses one that's possible: against brute force on tight deals, it missed 2
-of 47,009.
+The search moves at most two lines, by up to 1.00 each, so rarely it also misses a total that's
+possible: against brute force on tight deals, it missed 2 of 47,009.
 
 A deal of 200 lines over 10 years is quoted in about 10 ms. Refusing a total that can't be made is
 far slower, and grows with the square of the lines, or faster if shares have many sources. For that
