@@ -3,14 +3,9 @@
 ## Open questions
 Each says what the program does today.
 
-1. **Should the last printed line show the cents that were excused?** It shows only the two totals,
-   and the cents are the `allowance` in the library and in JSON. So an approver who works out 13.42
-   off 118.00 gets 11.38%, where the line says 11.37%.
-2. **Is the bound in the refusal of a total that's too low or too high an offer?** No. It's the least
-   that the floors allow, or what the deal already costs, and it may be beyond approval.
-3. **Should a discountable share count the part of its price that comes from a line that isn't
-   discountable?** It counts in full. So if a catalog has such a share, as the example doesn't, more
-   of that line raises the share's price, and can lower the combined discount.
+1. **May a cap raise a line's `net` price in a deal with a requested total?** It may. The total is
+   fixed, and is spread as before, so what a cap saves in later years leaves less to take off the
+   other lines and years. The customer pays the same in all, and no `capped` price rises.
 
 ## Rules that must always hold
 1. A product priced from other products is calculated after them, on the base that its definition
@@ -24,21 +19,39 @@ Each says what the program does today.
 6. Two quotes from one catalog whose discountable lines have the same prices need the same approval,
    whatever other lines they have.
 7. Every total that a refusal offers gets a quote.
+8. Whatever a deal gives away, by price, cap or margin, counts toward one combined discount.
+   Reordering concessions, or dividing points among several, changes no price and no approval.
+9. A cap never raises a price, and extra margin never changes what the customer pays.
+10. A deal with no cap has `capped` prices equal to its `opening` ones, and a deal with no extra
+    margin pays only the catalog's.
 
 ## Other rules
 - The combined discount is one figure for the deal: how far the `net` total of its discountable lines
-  is below their `standard` total, over the whole term, rounded up to 0.01%. It's 0.00% if that
-  `standard` total is nothing, or there are no such lines.
+  is below their `standard` total, plus the extra margin, over the whole term, rounded up to 0.01%.
+  It's 0.00% if that `standard` total is nothing, or there are no such lines.
 - A cent of it is excused for each discountable share of `net` prices in each year that it has a
   price, whether or not it fell. A deal with no such share is held to the limits exactly.
+- The last printed line shows the extra margin and then the excused cents, each unless it's zero.
 - Percentages on a line add up, so 10% and 10% is exactly 20%, in either order.
 - Floors and requested totals are about what the customer pays. The margin comes off afterward.
-- Increases and margins come from the catalog. To waive an increase, concede it as a discount.
 - An increase compounds on the year before's seat price, rounded to the cent. Breaks' prices rise in
   the same way, and floors don't.
+- Going into a year, capped prices rise by the lowest of the catalog's increase and the caps that
+  cover that year. They compound in the same way, even through a year with no seats, so a saving
+  carries into years that no cap covers. A cap on year 1 changes nothing.
+- Percentages and amounts come off the `capped` price, wherever the cap is in the deal's order.
+- A cap that names a share is refused, and one that names no products skips shares. A share falls
+  with capped sources only if its base is `net`.
+- Extra margin is points of `net`, after any requested total. Points on a line add up, and the amount
+  rounds down, once for each line in each year, apart from the catalog's margin.
+- Extra margin is refused if the deal has no reseller, even at 0 points. It's also refused if the
+  reseller's percentage and the points on a line pass 100 in any year, even one with no seats.
+- A cap is listed at what it saves beyond the caps before it, without what it passes on to shares.
+  Extra margin is listed at what it adds to the extra margin before it. Only in print is its name
+  followed by " (extra margin)".
 - Each year's own seat count chooses its break. With `all_seats`, one more seat can lower the price.
-- Increases, shares and margins round to the nearest cent, with half a cent going up. A percentage
-  discount rounds down, once for each line in each year.
+- Increases, shares and the catalog's margins round to the nearest cent, with half a cent going up. A
+  percentage discount rounds down, once for each line in each year.
 - A share is charged only if the deal has a line for it, and at least one of its sources. Sources
   that the deal lacks count as nothing.
 - A share has no increase or breaks of its own. Its minimum isn't charged in a year with no seats
@@ -58,6 +71,8 @@ Each says what the program does today.
 - A requested total is for the whole deal, and its approval comes from the prices that it's spread to.
 - A total that can't be made to the cent is refused with one on either side. The lower is left out if
   it's beyond approval. If both are, that's the refusal, with the discount of the higher.
+- The bound in the refusal of a total that's too low or too high isn't an offer, and may be beyond
+  approval.
 - A deal with no discount gets the lowest level, and one beyond the highest level is refused.
 - A product may be on only one line of a deal. Lines keep the deal's order, except that a share's
   sources are moved ahead of it.
