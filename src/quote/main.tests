@@ -4,8 +4,25 @@ const example_catalog: [u8] = embed "../../examples/catalog.json"
 const example_deal: [u8] = embed "../../examples/deal.json"
 const example_quote: [u8] = embed "../../examples/quote.txt"
 
+const with_discountable_support = `
+  {
+    "products": [
+      {"name": "license", "pricing": {"per_seat": {"price": 100}}},
+      {"name": "support", "pricing": {"share": {"percent": 18, "of": ["license"], "base": "net"}}}
+    ],
+    "approvals": [
+      {"name": "rep", "up_to": 10}, {"name": "director", "up_to": 20}, {"name": "cfo", "up_to": 35}],
+    "resellers": [{"name": "northwind", "margin": 15}]
+  }
+  `
+
 fn with_tool(scene: fn()) {
-  files = [("catalog", example_catalog.utf8_lossy()), ("deal", example_deal.utf8_lossy())]
+  files = [
+    ("catalog", example_catalog.utf8_lossy()),
+    ("deal", example_deal.utf8_lossy()),
+    ("supported", Text(with_discountable_support)),
+  ]
+
   scenarios.run(main, autostart: false, files: files.map(((name, text)) => (name, text[..])), scene)
 }
 
@@ -37,6 +54,18 @@ test "a deal with nothing discountable shows no discount" with scenarios {
     printed = run_on(`{"years": 1, "lines": [{"product": "onboarding", "seats": [1]}]}`).stdout
     expect printed.lines().last()
       == "Combined discount: 0.00% (0.00 off 0.00 discountable). Approval: rep."
+  })
+}
+
+test "the last line shows the cents that were excused" with scenarios {
+  with_tool(() => {
+    ten_off = `
+      {"years": 1, "lines": [{"product": "license", "seats": [1]}, {"product": "support"}],
+       "concessions": [{"name": "offer", "off": {"percent": 10}}]}
+      `
+
+    expect run_command("supported -", input: ten_off).stdout.lines().last()
+      == "Combined discount: 11.37% (13.42 off 118.00 discountable, less 0.01 for rounding). Approval: director."
   })
 }
 

@@ -63,7 +63,11 @@ fn discounts(priced: Quote) -> Text {
 
 fn verdict(approval: Approval) -> Text {
   off = money_text(approval.discountable_standard - approval.discountable_net)
-  working = "{off} off {money_text(approval.discountable_standard)} discountable"
+  var working = "{off} off {money_text(approval.discountable_standard)} discountable"
+  if approval.allowance > 0 {
+    working += ", less {money_text(approval.allowance)} for rounding"
+  }
+
   level = printf.replace_control_chars(approval.level)
   "Combined discount: {approval.combined_discount}% ({working}). Approval: {level}.\n"
 }
