@@ -3,12 +3,15 @@
 part proofs/seats
 
 import json { Json }
-import ./money { Money, Rate }
+import ./money { Money, Portion, Rate }
 
 pub type Seats = Int where it >= 0
 
 // The first year's price for a seat, once there are `from` of them.
 pub data Break { from: Seats, price: Money }
+
+// The most that prices may rise going into one year, or none if nothing limits them.
+pub type Cap = Portion?
 
 // Whether a break's price is for every seat, or just for the seats from that break on.
 pub type BreakMode = all_seats | graduated
@@ -60,15 +63,22 @@ pub spec fn PerSeat.charges(
   opaque
 
   list.units == @price.units * seats
-    and increased.units == @raised(@price.units, increases) * seats
-    and standard.units == match @break_mode {
-      :all_seats => @seat_cents(seats, increases) * seats
-      :graduated => range_list(1, seats + 1).sum(seat => @seat_cents(seat, increases))
-    }
+    and increased.units == @raised(@price.units, increases, []) * seats
+    and standard.units == @cents_for(seats, increases, [])
 }
 
-spec fn PerSeat.seat_cents(self, count: Int, increases: Int) -> Int {
-  @raised(cents_at(@price, @breaks, count), increases)
+// What some seats cost after their breaks, and this many increases under each year's cap.
+pub spec fn PerSeat.cents_for(self, seats: Int, increases: Int, caps: [Cap]) -> Int {
+  opaque
+
+  match @break_mode {
+    :all_seats => @seat_cents(seats, increases, caps) * seats
+    :graduated => range_list(1, seats + 1).sum(seat => @seat_cents(seat, increases, caps))
+  }
+}
+
+spec fn PerSeat.seat_cents(self, count: Int, increases: Int, caps: [Cap]) -> Int {
+  @raised(cents_at(@price, @breaks, count), increases, caps)
 }
 
 // The price of the last break that this count of seats has reached.
@@ -81,12 +91,16 @@ spec fn cents_at(price: Money, breaks: [Break], count: Int) -> Int {
   }
 }
 
-spec fn PerSeat.raised(self, cents: Int, increases: Int) -> Int {
+spec fn PerSeat.raised(self, cents: Int, increases: Int, caps: [Cap]) -> Int {
   decreases increases
 
   if increases <= 0 { return cents }
-  before = @raised(cents, increases - 1)
-  before + money.exact_share(before, @yearly_increase)
+  before = @raised(cents, increases - 1, caps)
+  if caps.get(increases) is some(some(cap)) and cap < @yearly_increase {
+    before + money.exact_share(before, cap)
+  } else {
+    before + money.exact_share(before, @yearly_increase)
+  }
 }
 
 // Prices each year of a term, given the number of seats in each.
@@ -97,20 +111,44 @@ internal fn PerSeat.price_term(self, seats_by_year: [Seats]) -> List<SeatPrices>
     }
   }
 
+  @price_under([], seats_by_year)
+}
+
+// How much less each year of a term costs under these caps, of which the first year's is unused.
+internal fn PerSeat.savings(self, seats_by_year: [Seats], caps: [Cap]) -> List<Money> {
+  claim if succeeds {
+    result.size == seats_by_year.size and every year, seats in seats_by_year {
+      result[year].units == @cents_for(seats, year, []) - @cents_for(seats, year, caps)
+    }
+  }
+
+  uncapped = @price_under([], seats_by_year)
+  capped = @price_under(caps, seats_by_year)
+  List.filled_by(capped.size, year => uncapped[year].standard - capped[year].standard)
+}
+
+fn PerSeat.price_under(self, caps: [Cap], seats_by_year: [Seats]) -> List<SeatPrices> {
+  claim if succeeds {
+    result.size == seats_by_year.size and every year, prices in result {
+      prices.seats == seats_by_year[year] and prices.are_under(caps, self, year)
+    }
+  }
+
   var term = List<SeatPrices>(), price = @price, breaks = copy @breaks
   for year, seats in seats_by_year {
-    invariant @has_risen_to(price, breaks, year - 1)
+    invariant @has_risen_to(price, breaks, year - 1, caps)
 
     if year > 0 {
-      price = increase(price, @yearly_increase)
-      for edit tier in breaks { tier.price = increase(tier.price, @yearly_increase) }
+      rate = @increase_into(year, caps)
+      price = increase(price, rate)
+      for edit tier in breaks { tier.price = increase(tier.price, rate) }
     }
 
-    prove @has_risen_to(price, breaks, year)
+    prove @has_risen_to(price, breaks, year, caps)
     prove every count in 0..=seats {
-      cents_at(price, breaks, count) == @seat_cents(count, year)
+      cents_at(price, breaks, count) == @seat_cents(count, year, caps)
     } by {
-      breaks_rise_together(self, price, breaks, year, breaks.size, count)
+      breaks_rise_together(self, price, breaks, year, caps, breaks.size, count)
     }
 
     standard = match @break_mode {
@@ -128,6 +166,10 @@ internal fn PerSeat.price_term(self, seats_by_year: [Seats]) -> List<SeatPrices>
   }
 
   term
+}
+
+fn PerSeat.increase_into(self, year: Int, caps: [Cap]) -> Rate {
+  if caps.get(year) is some(some(cap)) { min(cap, @yearly_increase) } else { @yearly_increase }
 }
 
 fn increase(price: Money, rate: Rate) -> Money { money.add(price, money.share(price, rate)) }

@@ -31,6 +31,27 @@ test "each year's seats choose its break, which rises as the floor stays put" {
     == SeatPrices { seats: 20, list: 2000, increased: 2200, standard: 1760, floor: 1000 }
 }
 
+test "a cap's saving carries into later years, even through one with no seats" {
+  // Under the cap a seat costs 100.00, 102.00 and 112.20, and without it 100.00, 110.00 and 121.00.
+  product = with_breaks(:all_seats)
+  expect product.savings([1, 1, 1], [none, 2, none]) == [0, 8, 8.80]
+  expect product.savings([1, 0, 1], [none, 2, none]) == [0, 0, 8.80]
+}
+
+test "a cap holds back each break's price" {
+  expect with_breaks(:all_seats).savings([1, 20], [none, 0]) == [0, 160]
+  expect with_breaks(:graduated).savings([1, 20], [none, 0]) == [0, 188]
+}
+
+test "a cap saves nothing in the first year, or if the increase is within it" {
+  expect with_breaks(:all_seats).savings([5, 5, 5, 5], [0, 10, 100, none]) == [0, 0, 0, 0]
+}
+
+test "an increase of over 100% is held back only by a cap" {
+  product = PerSeat { price: 10, yearly_increase: 150 }
+  expect product.savings([1, 1, 1], [none, none, 100]) == [0, 0, 12.50]
+}
+
 test "breaks out of order, and prices below the floor, are refused" {
   text = each(
     `{"price": 9, "breaks": [{"from": 5, "price": 8}, {"from": 5, "price": 7}]}`,

@@ -1,12 +1,25 @@
 // Why the loops over years and breaks give each seat its own price.
 part of seats
 
-spec fn PerSeat.has_risen_to(self, price: Money, breaks: [Break], increases: Int) -> Bool {
-  price.units == @raised(@price.units, increases)
+spec fn SeatPrices.are_under(self, caps: [Cap], pricing: PerSeat, increases: Int) -> Bool {
+  @list.units == pricing.price.units * @seats
+    and @increased.units == pricing.raised(pricing.price.units, increases, caps) * @seats
+    and @standard.units == pricing.cents_for(@seats, increases, caps)
+    and @floor.units == pricing.floor.units * @seats
+}
+
+spec fn PerSeat.has_risen_to(
+  self,
+  price: Money,
+  breaks: [Break],
+  increases: Int,
+  caps: [Cap],
+) -> Bool {
+  price.units == @raised(@price.units, increases, caps)
     and breaks.size == @breaks.size
     and every at, tier in breaks {
       tier.from == @breaks[at].from
-        and tier.price.units == @raised(@breaks[at].price.units, increases)
+        and tier.price.units == @raised(@breaks[at].price.units, increases, caps)
     }
 }
 
@@ -15,16 +28,17 @@ proof fn breaks_rise_together(
   price: Money,
   breaks: [Break],
   increases: Int,
+  caps: [Cap],
   tiers: Int,
   count: Int,
 ) {
-  require pricing.has_risen_to(price, breaks, increases), 0 <= tiers <= breaks.size
+  require pricing.has_risen_to(price, breaks, increases, caps), 0 <= tiers <= breaks.size
 
   claim cents_at(price, breaks[..tiers], count)
-    == pricing.raised(cents_at(pricing.price, pricing.breaks[..tiers], count), increases)
+    == pricing.raised(cents_at(pricing.price, pricing.breaks[..tiers], count), increases, caps)
 
   if tiers > 0 {
-    breaks_rise_together(pricing, price, breaks, increases, tiers - 1, count)
+    breaks_rise_together(pricing, price, breaks, increases, caps, tiers - 1, count)
   }
 }
 
