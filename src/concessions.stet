@@ -3,12 +3,16 @@ import json { Json }
 import ./catalog { Name, Names, Product }
 import ./money { Money, Portion, Rate, TooLarge, Usd }
 
-pub type Off = percent(Portion) | amount(Money)
+pub type Off =
+  | percent(Portion)
+  | amount(Money)
+  | increase_cap(Portion)  // the most that seats' prices rise going into a year
+
 pub type YearNumbers = List<Int> where not it.is_empty(), "can't be empty"
 
 // Without `products` it covers all that are discountable, and without `years` the whole term.
 pub data Concession { name: Name, off: Off, products: Names? = none, years: YearNumbers? = none }
-  where off is :percent(_) or (products?.size == 1 and years?.size == 1),
+  where off is not :amount(_) or (products?.size == 1 and years?.size == 1),
     "an amount needs one product and one year"
 
 pub Concession is Json
@@ -20,14 +24,15 @@ pub fn Concession.covers(self, product: Product, year: Int) -> Bool {
     and (@years?.has(year) else true)
 }
 
-// All that's conceded on one line in one year. Percentages are added up before anything is rounded,
-// so the order of concessions, and how they're divided, can't change the price.
+// What's conceded on one line in one year, caps apart. Percentages are added up before anything is
+// rounded, so the order of concessions, and how they're divided, can't change the price.
 pub data Discount { percent: Rate = 0, amount: Money = 0 }
 
 pub fn Discount.plus(self, off: Off) -> Discount {
   match off {
     :percent(percent) => Discount { ..self, percent: @percent + percent }
     :amount(amount) => Discount { ..self, amount: money.add(@amount, amount) }
+    :increase_cap(_) => self  // It lowers the price that this comes off.
   }
 }
 

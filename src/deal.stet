@@ -33,6 +33,7 @@ pub type DealError =
   | no_source(product: Text)
   | not_in_deal(concession: Text, product: Text)
   | not_discountable(concession: Text, product: Text)
+  | caps_a_share(concession: Text, product: Text)
   | outside_term(concession: Text, year: Int)
   | below_floor(product: Text, year: Int, floor: Money)
 
@@ -50,6 +51,8 @@ pub DealError is Shown {
       :not_in_deal(concession, product) => "{concession} names {product}, which isn't in the deal"
       :not_discountable(concession, product) =>
         "{concession} names {product}, which isn't discountable"
+      :caps_a_share(concession, product) =>
+        "{concession} names {product}, which is a share, and has no increase of its own to cap"
       :outside_term(concession, year) => "{concession} names year {year}, which isn't in the term"
       :below_floor(product, year, floor) =>
         "the concessions take {product} below its floor of {floor} in year {year}"

@@ -95,6 +95,7 @@ fn Model.asked(self, name: Str, year: Int, count: Int) -> Int {
     match concession.off {
       :percent(percent) => hundredths += percent.units
       :amount(amount) => cents += amount.units
+      :increase_cap(_) => {}
     }
   }
 
@@ -485,6 +486,10 @@ fn Model.divide(self, edit rng: random.Rng, concession: Concession) -> List<Conc
       first = Usd.units(rng.below(amount.units + 1))
       [:amount(first), :amount(amount - first)]
     }
+    :increase_cap(cap) => [
+      :increase_cap(cap),
+      :increase_cap(max(cap, Percent.units(rng.below(1000)))),
+    ]
   }
 
   parts.map(off => Concession { ..concession, off })

@@ -1,6 +1,7 @@
 // Checks a deal against the catalog, and lays it out as the items to price in each year.
 part proofs/plan
 
+import ./caps
 import ./catalog { Catalog, Name, Product, Share }
 import ./concessions { Concession, Discount }
 import ./deal { Deal, DealError, Order, Term }
@@ -33,6 +34,10 @@ pub fn Plan.new(offered: Catalog, deal: Deal) -> Plan {
   Lineup { products, positions, lines } = Lineup.new(offered, deal.lines, deal.years)
   for concession in deal.concessions { check_scope(concession, products, positions, deal.years) }
   margins = margins_on(products, offered, deal)
+  savings = List.filled_by(products.size, at => {
+    caps.savings(products[at], lines[at].map(use => use.basis), deal.concessions)
+  })
+
   var years = List<List<Item>>()
   for index in 0..deal.years {
     var items = List<Item>()
@@ -40,6 +45,7 @@ pub fn Plan.new(offered: Catalog, deal: Deal) -> Plan {
       items.push(Item {
         basis: lines[at][index].basis,
         is_discountable: product.discountable,
+        cap_saving: savings[at][index],
         discount: discount_on(product, index + 1, deal.concessions),
         margin: margins[at],
       })
@@ -196,6 +202,9 @@ fn check_scope(
   for name in concession.products else [] {
     at = positions.get(name) else fail DealError.not_in_deal(concession.name, name)
     if not products[at].discountable { fail DealError.not_discountable(concession.name, name) }
+    if concession.off is :increase_cap(_) and products[at].pricing is :share(_) {
+      fail DealError.caps_a_share(concession.name, name)
+    }
   }
 
   for year in concession.years else [] {

@@ -3,6 +3,7 @@ part proofs/quote
 
 import json { Json }
 import ./approval { Approval, BeyondApproval }
+import ./caps
 import ./catalog { Base, Catalog, Name, Product, Share }
 import ./concessions { Concession, Discount }
 import ./deal { Deal, DealError }
@@ -58,7 +59,10 @@ pub fn price(offered: Catalog, deal: Deal) -> Quote {
   // No concession is left out of the prices, and none is made up.
   claim if succeeds {
     every year in result.years {
-      every line in year.lines { rules.gets_its_concessions(line, year.year, offered, deal) }
+      every line in year.lines {
+        rules.gets_its_caps(line, year.year, offered, deal)
+          and rules.gets_its_concessions(line, year.year, offered, deal)
+      }
     }
   }
 
@@ -233,7 +237,7 @@ fn refuse_broken_floors(laid_out: Plan, priced: [List<Prices>]) {
   for index, items in laid_out.years {
     for at, item in items {
       prices = priced[index][at]
-      if item.discount.off(prices.opening) > prices.opening - prices.floor {
+      if item.discount.off(prices.capped) > prices.capped - prices.floor {
         fail DealError.below_floor(laid_out.products[at].name, index + 1, prices.floor)
       }
     }
@@ -246,13 +250,18 @@ fn concession_amounts(all: [Concession], laid_out: Plan, priced: [List<Prices>])
   claim if succeeds { result.size == all.size }
 
   var amounts = List<Money>.filled(all.size, 0)
+  for line, product in laid_out.products {
+    bases = laid_out.years.map(items => items[line].basis)
+    for at, saved in caps.amounts(product, bases, all) { amounts[at] += saved }
+  }
+
   for index, year_prices in priced {
     for line, prices in year_prices {
       var discount = Discount {}, taken: Money = 0
       for at, concession in all {
         if not concession.covers(laid_out.products[line], index + 1) { continue }
         discount = discount.plus(concession.off)
-        so_far = min(discount.off(prices.opening), prices.opening - prices.conceded)
+        so_far = min(discount.off(prices.capped), prices.capped - prices.conceded)
         amounts[at] += so_far - taken
         taken = so_far
       }

@@ -33,11 +33,13 @@ fn quote_for(lines: [Str], terms: Str = "", items: Str = listing) -> Quote {
   price(Catalog.read(items), Deal.read("\{\"years\": 2, \"lines\": [{lines.join(", ")}]{rest}}"))
 }
 
-fn Quote.nets(self, product: Str) -> List<Money> {
+fn Quote.prices_of(self, product: Str) -> List<Prices> {
   @years
     .flat_map(year => year.lines.filter(line => line.product == product))
-    .map(line => line.prices.net)
+    .map(line => line.prices)
 }
+
+fn Quote.nets(self, product: Str) -> List<Money> { @prices_of(product).map(prices => prices.net) }
 
 test "growing seats reach a break, and support follows them" {
   quote = quote_for([support, crm])
@@ -138,6 +140,8 @@ test "a concession that's unclear or out of range isn't read" {
     `{"amount": 5}`,
     `{"percent": -1}`,
     `{"percent": 101}`,
+    `{"increase_cap": -1}`,
+    `{"increase_cap": 100.01}`,
     `{"percent": 1}, "products": []`,
   )
   expect quote_for([crm], conceding([off])) fails json.Error { .. }
@@ -333,9 +337,12 @@ test "the example's discount is measured on its crm and analytics" {
     == "rep: 8.83%, from 605841.60 to 552374.28 with 0.00 excused"
 }
 
-fn one_year_of(items: [u8], lines: [Str], terms: Str) -> Quote {
-  price(Catalog.read(items), Deal.read("\{\"years\": 1, \"lines\": [{lines.join(", ")}], {terms}}"))
+fn term_of(years: Int, items: [u8], lines: [Str], terms: Str) -> Quote {
+  text = "\{\"years\": {years}, \"lines\": [{lines.join(", ")}], {terms}}"
+  price(Catalog.read(items), Deal.read(text))
 }
+
+fn one_year_of(items: [u8], lines: [Str], terms: Str) -> Quote { term_of(1, items, lines, terms) }
 
 const twenty_crm = `{"product": "crm", "seats": [20]}`
 const four_onboardings = `{"product": "onboarding", "seats": [4]}`
@@ -406,4 +413,110 @@ test "support that isn't discountable excuses nothing of a requested total" {
   // This can't be made either. 60.01 would be 49.14% off, and 60.03 is 49.13%.
   expect license_with(support, requesting(60.02))
     == "the combined discount is 49.13%, and cfo may approve only 35.00%"
+}
+
+fn Quote.amounts(self) -> List<Money> { @concessions.map(granted => granted.amount) }
+
+// Prices the example deal with one more concession, whose JSON is given from its `off` on.
+fn example_plus(off: Str) -> Quote {
+  var deal = Deal.read(example_deal)
+  deal.concessions.push(json.decode_strict<Concession>("\{\"name\": \"offer\", \"off\": {off}}"))
+  price(Catalog.read(example_catalog), deal)
+}
+
+test "a cap lowers the price that discounts come off, and leaves the catalog's prices alone" {
+  quote = example_plus(`{"increase_cap": 3}`)
+  expect quote.prices_of("crm").map(prices => prices.capped) == [96_000, 169_950, 275_834]
+  expect quote.nets("crm") == [83_320, 156_354, 253_767.28]
+  expect quote.nets("support") == [16_322.40, 30_872.81, 49_894.55]
+  expect quote.prices_of("support").all(prices => prices.capped == prices.opening)
+  expect quote.total.standard == 729_893.09 and quote.total.net == 651_477.32
+  expect quote.total.proceeds == 563_464.70
+  expect quote.amounts() == [47_338.04, 5000, 14_116]
+  expect quote.verdict() == "director: 10.97%, from 605841.60 to 539387.56 with 0.00 excused"
+
+  uncapped = price(Catalog.read(example_catalog), Deal.read(example_deal))
+  expect quote.prices_of("analytics") == uncapped.prices_of("analytics")
+  expect quote.total.list == uncapped.total.list
+    and quote.total.increased == uncapped.total.increased
+}
+
+test "the lowest cap counts, and each is listed at what it saves beyond those before it" {
+  lines = [`{"product": "crm", "seats": [20, 20, 20]}`]
+  (freeze, three) = (`{"increase_cap": 0}, "years": [1, 2]`, `{"increase_cap": 3}`)
+  frozen = term_of(3, example_catalog, lines, conceding([freeze]))
+  expect frozen.nets("crm") == [24_000, 24_000, 25_200]
+  expect frozen.approval.combined_discount == 3.26 and frozen.amounts() == [2460]
+
+  both = term_of(3, example_catalog, lines, conceding([freeze, three]))
+  expect both.nets("crm") == [24_000, 24_000, 24_720]
+  expect both.approval.combined_discount == 3.89 and both.amounts() == [2460, 480]
+
+  reordered = term_of(3, example_catalog, lines, conceding([three, freeze]))
+  expect reordered.years == both.years and reordered.approval == both.approval
+  expect reordered.amounts() == [1478.40, 1461.60]
+}
+
+test "a cap can leave a discount too little room above the floor" {
+  lines = [`{"product": "analytics", "seats": [10, 10]}`]
+  twelve = `{"percent": 12}, "years": [2]`
+  expect term_of(2, example_catalog, lines, conceding([twelve])).nets("analytics")
+    == [4000, 3625.60]
+  expect term_of(2, example_catalog, lines, conceding([
+    twelve,
+    `{"increase_cap": 0}`,
+  ])) fails :below_floor("analytics", 2, 3600)
+}
+
+const with_standard_support = `
+  {"approvals": [{"name": "rep", "up_to": 10}], "products": [
+    {"name": "license", "pricing": {"per_seat": {"price": 100, "yearly_increase": 10,
+      "breaks": [{"from": 3, "price": 80.25}], "break_mode": "graduated"}}},
+    {"name": "support", "discountable": false, "pricing": {"share": {
+      "percent": 20, "of": ["license"], "base": "standard"}}}]}
+  `
+
+const gap_year = `{"product": "license", "seats": [3, 0, 3]}`
+
+test "a cap compounds through a year with no seats, and doesn't reach a share of standard prices" {
+  quote = term_of(3, with_standard_support, [gap_year, support], conceding([`{"increase_cap": 2}`]))
+  last_year = quote.prices_of("license")[2]
+  expect last_year.standard == 339.11 and last_year.capped == 291.58
+  expect quote.nets("support")[2] == 67.82
+  expect quote.verdict() == "rep: 7.68%, from 619.36 to 571.83 with 0.00 excused"
+
+  uncapped = term_of(3, with_standard_support, [gap_year, support], conceding([]))
+  expect quote.prices_of("support") == uncapped.prices_of("support")
+}
+
+test "a cap skips a share, and can't name one" {
+  items = with_standard_support.replace("false", "true")
+  expect term_of(3, items, [gap_year, support], conceding([`{"increase_cap": 2}`])).nets("support")
+    == [56.05, 0, 67.82]
+  naming = conceding([`{"increase_cap": 2}, "products": ["license", "support"]`])
+  expect term_of(3, items, [gap_year, support], naming) fails :caps_a_share("offer", "support")
+}
+
+test "a cap skips what isn't discountable" {
+  items = with_standard_support.replace(
+    `"license", "pricing"`,
+    `"license", "discountable": false, "pricing"`,
+  )
+  quote = term_of(3, items, [gap_year], conceding([`{"increase_cap": 2}`]))
+  expect quote.nets("license") == [280.25, 0, 339.11] and quote.amounts() == [0]
+}
+
+test "a cap can't name what it wouldn't cover" {
+  expect example_plus(`{"increase_cap": 3}, "products": ["onboarding"]`) fails :not_discountable(
+    "offer",
+    "onboarding",
+  )
+  expect example_plus(`{"increase_cap": 3}, "products": ["erp"]`) fails :not_in_deal("offer", "erp")
+  expect example_plus(`{"increase_cap": 3}, "years": [4]`) fails :outside_term("offer", 4)
+}
+
+test "a requested total is spread over the capped prices" {
+  quote = quote_for([crm], conceding([`{"increase_cap": 0}`]) + ", " + requesting(2520))
+  expect quote.nets("crm") == [900, 1620]
+  expect quote.amounts() == [90, 280]
 }

@@ -5,6 +5,7 @@ import ./concessions { Concession }
 import ./deal { Deal, Order }
 import ./money { Rate }
 import ./quote { Line, Year }
+import ./seats { Cap }
 import ./waterfall { Prices }
 
 pub spec fn names_in(lines: [Line]) -> [Text] { lines.map(line => line.product) }
@@ -57,13 +58,24 @@ pub spec fn keeps_its_floor(year: Year, at: Int, offered: Catalog, deal: Deal) -
     }
 }
 
+// Whether a line's seats are at the prices that the deal's caps allow. A share has no cap.
+pub spec fn gets_its_caps(line: Line, year: Int, offered: Catalog, deal: Deal) -> Bool {
+  product = offered.product(line.product) else return false
+  match product.pricing {
+    :per_seat(pricing) => line.seats is some(count)
+      and line.prices.capped.units
+        == pricing.cents_for(count, year - 1, caps_on(product, deal.years, deal.concessions))
+    :share(_) => line.prices.capped == line.prices.opening
+  }
+}
+
 // Whether a line gets all that the deal concedes on it. Only a requested total can take it lower,
 // or shrink a base of net prices until its floor cuts the concessions short.
 pub spec fn gets_its_concessions(line: Line, year: Int, offered: Catalog, deal: Deal) -> Bool {
   product = offered.product(line.product) else return false
-  opening = line.prices.opening.units
-  asked = opening
-    - opening * percent_on(product, year, deal.concessions) / 10_000
+  capped = line.prices.capped.units
+  asked = capped
+    - capped * percent_on(product, year, deal.concessions) / 10_000
     - amount_on(product, year, deal.concessions)
   line.prices.conceded.units == max(asked, line.prices.floor.units)
     and (line.base is some(:net) or line.prices.conceded.units == asked)
@@ -83,6 +95,7 @@ pub spec fn is_in_scope(concession: Concession, offered: Catalog, deal: Deal) ->
     (any order in deal.lines { order.product == name })
       and offered.product(name) is some(product)
       and product.discountable
+      and not (concession.off is :increase_cap(_) and product.pricing is :share(_))
   }) and every year in concession.years else [] { 1 <= year <= deal.years }
 }
 
@@ -90,13 +103,14 @@ pub spec fn has_a_known_reseller(deal: Deal, offered: Catalog) -> Bool {
   deal.reseller is not some(name) or offered.reseller(name)?.name == name
 }
 
-// Whether two deals concede the same percentage and amount on each of the first's lines in each
-// year.
+// Whether two deals concede the same percentage, amount and cap on each of the first's lines in
+// each year.
 pub spec fn concede_the_same(a: Deal, b: Deal, offered: Catalog) -> Bool {
   every order in a.lines {
     offered.product(order.product) is not some(product) or every year in 1..=a.years {
       percent_on(product, year, a.concessions) == percent_on(product, year, b.concessions)
         and amount_on(product, year, a.concessions) == amount_on(product, year, b.concessions)
+        and cap_on(product, year, a.concessions) == cap_on(product, year, b.concessions)
     }
   }
 }
@@ -116,6 +130,31 @@ pub spec fn amount_on(product: Product, year: Int, all: [Concession]) -> Int {
   } else {
     0
   })
+}
+
+pub spec fn caps_on(product: Product, years: Int, all: [Concession]) -> [Cap] {
+  range_list(1, years + 1).map(year => cap_on(product, year, all))
+}
+
+// The lowest cap on a product's increase going into a year.
+pub spec fn cap_on(product: Product, year: Int, all: [Concession]) -> Cap {
+  claim every one in all {
+    if applies(one, product, year) and one.off is :increase_cap(cap) {
+      result is some(lowest) and lowest <= cap
+    }
+  }
+
+  claim if result is some(lowest) {
+    any one in all {
+      applies(one, product, year) and one.off == :increase_cap(lowest)
+    }
+  }
+
+  last = all.last() else return none
+  before = cap_on(product, year, all[..all.size - 1])
+  :increase_cap(cap) = last.off else return before
+  if not applies(last, product, year) or (before is some(lower) and lower < cap) { return before }
+  cap
 }
 
 pub spec fn applies(concession: Concession, product: Product, year: Int) -> Bool {

@@ -10,9 +10,12 @@ import ./seats { SeatPrices, Seats }
 pub data Item {
   basis: Basis,
   is_discountable: Bool = true,
+  cap_saving: Money = 0,
   discount: Discount = Discount {},
   margin: Portion = 0,
 }
+  where cap_saving == 0
+    or (basis is :seats(prices) and cap_saving <= prices.standard - prices.floor)
 
 pub type Basis = seats(SeatPrices) | share(YearShare)
 
@@ -39,13 +42,14 @@ pub type Prices {
   pub readonly increased: Money,  // after the yearly increases
   pub readonly standard: Money,   // after the volume breaks: the price if nothing were conceded
   pub readonly opening: Money,    // after the discounts on its sources, if its base is `net`
-  pub readonly conceded: Money,   // after its own concessions
+  pub readonly capped: Money,     // after the caps on its yearly increases
+  pub readonly conceded: Money,   // after its own percentages and amounts
   pub readonly net: Money,        // after its part of a requested total: what the customer pays
   pub readonly floor: Money,      // the least that `net` may be
   pub readonly margin: Money,     // what the reseller keeps
   pub readonly proceeds: Money,   // what the vendor keeps
 }
-  claim @floor <= @net <= @conceded <= @opening
+  claim @floor <= @net <= @conceded <= @capped <= @opening
   claim @margin + @proceeds == @net
 
 pub Prices is Json
@@ -55,6 +59,7 @@ pub spec fn Prices.is_sum_of(self, all: [Prices]) -> Bool {
     and @increased.units == all.sum(prices => prices.increased.units)
     and @standard.units == all.sum(prices => prices.standard.units)
     and @opening.units == all.sum(prices => prices.opening.units)
+    and @capped.units == all.sum(prices => prices.capped.units)
     and @conceded.units == all.sum(prices => prices.conceded.units)
     and @net.units == all.sum(prices => prices.net.units)
     and @floor.units == all.sum(prices => prices.floor.units)
@@ -70,6 +75,7 @@ pub fn total(all: [Prices]) -> Prices {
     increased: 0,
     standard: 0,
     opening: 0,
+    capped: 0,
     conceded: 0,
     net: 0,
     floor: 0,
@@ -88,6 +94,7 @@ fn Prices.plus(self, other: Prices) -> Prices {
     increased: money.add(@increased, other.increased),
     standard: money.add(@standard, other.standard),
     opening: money.add(@opening, other.opening),
+    capped: money.add(@capped, other.capped),
     conceded: money.add(@conceded, other.conceded),
     net: money.add(@net, other.net),
     floor: money.add(@floor, other.floor),
@@ -132,7 +139,8 @@ fn price_item(item: Item, extra: Money, earlier: [Prices]) -> Prices {
 
   start = item.basis.start(earlier)
   floor = if item.is_discountable { start.floor } else { start.opening }
-  conceded = max(start.opening - item.discount.off(start.opening), floor)
+  capped = start.opening - item.cap_saving
+  conceded = max(capped - item.discount.off(capped), floor)
   net = max(conceded - extra, floor)
   margin = money.share(net, item.margin)
   Prices {
@@ -140,6 +148,7 @@ fn price_item(item: Item, extra: Money, earlier: [Prices]) -> Prices {
     increased: start.increased,
     standard: start.standard,
     opening: start.opening,
+    capped,
     conceded,
     net,
     floor,
@@ -228,8 +237,9 @@ pub spec fn keeps_its_floor(item: Item, prices: Prices, earlier: [Prices]) -> Bo
 }
 
 pub spec fn takes_its_discount(item: Item, prices: Prices) -> Bool {
-  opening = prices.opening.units
-  prices.conceded.units == max(opening - item.discount.cents_off(opening), prices.floor.units)
+  capped = prices.capped.units
+  capped == prices.opening.units - item.cap_saving.units
+    and prices.conceded.units == max(capped - item.discount.cents_off(capped), prices.floor.units)
 }
 
 pub spec fn takes_its_extra(prices: Prices, extra: Money) -> Bool {

@@ -153,7 +153,7 @@ proof fn sources_add_up(
 }
 
 spec fn fits_its_discount(item: Item, prices: Prices) -> Bool {
-  prices.opening.units - item.discount.cents_off(prices.opening.units) >= prices.floor.units
+  prices.capped.units - item.discount.cents_off(prices.capped.units) >= prices.floor.units
 }
 
 spec fn cuts_only_net_shares_short(priced: [List<Prices>], laid_out: Plan) -> Bool {

@@ -1,0 +1,46 @@
+// What a deal's caps on the yearly increase save. Unlike other concessions they reach past the
+// years that they cover, so a line's whole term is worked out at once.
+import ./catalog { Product }
+import ./concessions { Concession }
+import ./money { Money }
+import ./seats { Cap, Seats }
+import ./waterfall { Basis }
+
+// What the caps save on a line in each year, given its basis in each.
+pub fn savings(product: Product, bases: [Basis], all: [Concession]) -> List<Money> {
+  :per_seat(pricing) = product.pricing else return List.filled(bases.size, 0)
+  var lowest = List<Cap>.filled(bases.size, none)
+  for concession in all { tighten(edit lowest, concession, product) }
+  pricing.savings(seats_in(bases), lowest)
+}
+
+// What each concession saves on a line over the whole term, beyond the caps before it.
+pub fn amounts(product: Product, bases: [Basis], all: [Concession]) -> List<Money> {
+  var saved = List<Money>.filled(all.size, 0)
+  :per_seat(pricing) = product.pricing else return saved
+  var lowest = List<Cap>.filled(bases.size, none), before: Money = 0
+  for at, concession in all {
+    if concession.off is not :increase_cap(_) { continue }
+    tighten(edit lowest, concession, product)
+    so_far = money.total(pricing.savings(seats_in(bases), lowest))
+    saved[at] = so_far - before
+    before = so_far
+  }
+
+  saved
+}
+
+// If this concession is a cap, lowers the cap of each year that it covers.
+fn tighten(edit lowest: [Cap], concession: Concession, product: Product) {
+  :increase_cap(cap) = concession.off else return
+  for index in 0..lowest.size {
+    if concession.covers(product, index + 1) { lowest[index] = min(lowest[index] else cap, cap) }
+  }
+}
+
+fn seats_in(bases: [Basis]) -> List<Seats> {
+  bases.map(basis => {
+    :seats(prices) = basis else panic("a product that's sold by the seat has seats in every year")
+    prices.seats
+  })
+}
