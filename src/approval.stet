@@ -2,7 +2,7 @@
 // can't depend on the other lines, or on how the discount is divided.
 import json { Json }
 import ./catalog { Name }
-import ./money { Money, Portion }
+import ./money { Money, Portion, Usd }
 
 // Someone who may approve a combined discount of up to `up_to` percent.
 pub data Level { name: Name, up_to: Portion }
@@ -18,6 +18,7 @@ pub data Approval {
   allowance: Money,  // the part of the discount that may be only rounding, which doesn't count
   discountable_standard: Money,  // the discountable lines' `standard` prices, over the whole term
   discountable_net: Money,  // and their `net` prices
+  extra_margin: Money,  // what's conceded to the reseller, which counts as part of the discount
 }
 
 pub Level is Json
@@ -31,46 +32,58 @@ pub BeyondApproval is Shown {
   }
 }
 
-// Whether the fall from `standard` to `net` is at most this many hundredths of a percent.
-spec fn is_at_most(hundredths: Int, standard: Money, net: Money, allowance: Money) -> Bool {
-  (standard.units - net.units - allowance.units) * 10_000 <= standard.units * hundredths
+// Whether the fall from `standard` to `left` is at most this many hundredths of a percent. What's
+// `left` is what the customer pays, less the extra margin.
+spec fn is_at_most(hundredths: Int, standard: Money, left: Usd, allowance: Money) -> Bool {
+  (standard.units - left.units - allowance.units) * 10_000 <= standard.units * hundredths
 }
 
-spec fn is_within(level: Level, standard: Money, net: Money, allowance: Money) -> Bool {
-  is_at_most(level.up_to.units, standard, net, allowance)
+spec fn is_within(level: Level, standard: Money, left: Usd, allowance: Money) -> Bool {
+  is_at_most(level.up_to.units, standard, left, allowance)
 }
 
-// Whether `percent` is the fall from `standard` to `net`, rounded up to 0.01%.
-pub spec fn is_the_fall(percent: Portion, standard: Money, net: Money, allowance: Money) -> Bool {
-  is_at_most(percent.units, standard, net, allowance)
-    and (percent == 0 or not is_at_most(percent.units - 1, standard, net, allowance))
+// Whether `percent` is the fall from `standard` to `left`, rounded up to 0.01%.
+pub spec fn is_the_fall(percent: Portion, standard: Money, left: Usd, allowance: Money) -> Bool {
+  is_at_most(percent.units, standard, left, allowance)
+    and (percent == 0 or not is_at_most(percent.units - 1, standard, left, allowance))
 }
 
-// Whether this names the first level whose limit covers the fall from `standard` to `net`.
-pub spec fn Approval.is_right(self, ladder: [Level], standard: Money, net: Money) -> Bool {
+// Whether this names the first level whose limit covers the fall in its own totals.
+pub spec fn Approval.is_right(self, ladder: [Level]) -> Bool {
+  (standard, left) = (@discountable_standard, @discountable_net - @extra_margin)
   any at in 0..ladder.size {
     ladder[at].name == @level
-      and is_within(ladder[at], standard, net, @allowance)
-      and every lower in 0..at { not is_within(ladder[lower], standard, net, @allowance) }
+      and is_within(ladder[at], standard, left, @allowance)
+      and every lower in 0..at { not is_within(ladder[lower], standard, left, @allowance) }
   }
 }
 
-pub fn decide(ladder: Ladder, standard: Money, net: Money, allowance: Money) -> Approval {
+pub fn decide(
+  ladder: Ladder,
+  standard: Money,
+  net: Money,
+  extra_margin: Money,
+  allowance: Money,
+) -> Approval {
+  require extra_margin <= net
+
+  claim if succeeds { result.is_right(ladder) and result.allowance == allowance }
+
   claim if succeeds {
-    result.is_right(ladder, standard, net) and result.allowance == allowance
+    is_the_fall(result.combined_discount, standard, net - extra_margin, allowance)
   }
 
   claim if succeeds {
-    is_the_fall(result.combined_discount, standard, net, allowance)
+    result.discountable_standard == standard
+      and result.discountable_net == net
+      and result.extra_margin == extra_margin
   }
 
-  claim if succeeds {
-    result.discountable_standard == standard and result.discountable_net == net
+  claim fails == every level in ladder {
+    not is_within(level, standard, net - extra_margin, allowance)
   }
 
-  claim fails == every level in ladder { not is_within(level, standard, net, allowance) }
-
-  combined_discount = percent_off(standard, net, allowance)
+  combined_discount = percent_off(standard, net - extra_margin, allowance)
   at = ladder.find_where(level => combined_discount <= level.up_to)
     else fail BeyondApproval { combined_discount, highest: ladder[ladder.size - 1] }
   Approval {
@@ -79,17 +92,18 @@ pub fn decide(ladder: Ladder, standard: Money, net: Money, allowance: Money) -> 
     allowance,
     discountable_standard: standard,
     discountable_net: net,
+    extra_margin,
   }
 }
 
 // It's rounded up, so a discount that's over a limit by any amount shows as over it.
-fn percent_off(standard: Money, net: Money, allowance: Money) -> Portion {
-  claim is_the_fall(result, standard, net, allowance)
+fn percent_off(standard: Money, left: Money, allowance: Money) -> Portion {
+  claim is_the_fall(result, standard, left, allowance)
   claim every level: Level {
-    (result <= level.up_to) == is_within(level, standard, net, allowance)
+    (result <= level.up_to) == is_within(level, standard, left, allowance)
   }
 
-  if standard - net <= allowance { return 0 }
-  counted = standard - net - allowance
+  if standard - left <= allowance { return 0 }
+  counted = standard - left - allowance
   Portion.units(money.whole.mul_div(counted.units, standard.units, :ceiling) else never)
 }

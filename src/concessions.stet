@@ -7,6 +7,7 @@ pub type Off =
   | percent(Portion)
   | amount(Money)
   | increase_cap(Portion)  // the most that seats' prices rise going into a year
+  | extra_margin(Portion)  // points of what the customer pays, which go to the reseller
 
 pub type YearNumbers = List<Int> where not it.is_empty(), "can't be empty"
 
@@ -26,13 +27,14 @@ pub fn Concession.covers(self, product: Product, year: Int) -> Bool {
 
 // What's conceded on one line in one year, caps apart. Percentages are added up before anything is
 // rounded, so the order of concessions, and how they're divided, can't change the price.
-pub data Discount { percent: Rate = 0, amount: Money = 0 }
+pub data Discount { percent: Rate = 0, amount: Money = 0, points: Rate = 0 }
 
 pub fn Discount.plus(self, off: Off) -> Discount {
   match off {
     :percent(percent) => Discount { ..self, percent: @percent + percent }
     :amount(amount) => Discount { ..self, amount: money.add(@amount, amount) }
     :increase_cap(_) => self  // It lowers the price that this comes off.
+    :extra_margin(points) => Discount { ..self, points: @points + points }
   }
 }
 
@@ -44,8 +46,19 @@ pub spec fn Discount.cents_off(self, cents: Int) -> Int {
 pub fn Discount.off(self, price: Money) -> Money {
   claim if succeeds { result.units == @cents_off(price.units) }
 
-  cents = price.units.mul_div(@percent.units, money.whole, :down) else fail TooLarge {}
-  money.add(Usd.units(cents), @amount)
+  money.add(rounded_down(price, @percent), @amount)
+}
+
+// What this adds to the reseller's margin. It's rounded down for the same reason.
+pub fn Discount.extra_margin(self, net: Money) -> Money {
+  claim if succeeds { result.units == net.units * @points.units / 10_000 }
+
+  rounded_down(net, @points)
+}
+
+fn rounded_down(price: Money, rate: Rate) -> Money {
+  Usd.units(price.units.mul_div(rate.units, money.whole, :down) else fail TooLarge {})
 }
 
 expect Discount {}.plus(:percent(10)).plus(:amount(5)).plus(:percent(10)).off(100.04) == 25
+expect Discount {}.plus(:extra_margin(1)).plus(:extra_margin(2)).extra_margin(1.99) == 0.05

@@ -35,6 +35,8 @@ pub type DealError =
   | not_discountable(concession: Text, product: Text)
   | caps_a_share(concession: Text, product: Text)
   | outside_term(concession: Text, year: Int)
+  | no_reseller(concession: Text)
+  | margin_too_high(product: Text, year: Int)
   | below_floor(product: Text, year: Int, floor: Money)
 
 pub DealError is Shown {
@@ -54,6 +56,9 @@ pub DealError is Shown {
       :caps_a_share(concession, product) =>
         "{concession} names {product}, which is a share, and has no increase of its own to cap"
       :outside_term(concession, year) => "{concession} names year {year}, which isn't in the term"
+      :no_reseller(concession) => "{concession} is extra margin, and the deal has no reseller"
+      :margin_too_high(product, year) =>
+        "the concessions take the margin on {product} past 100% in year {year}"
       :below_floor(product, year, floor) =>
         "the concessions take {product} below its floor of {floor} in year {year}"
     }

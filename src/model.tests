@@ -95,7 +95,7 @@ fn Model.asked(self, name: Str, year: Int, count: Int) -> Int {
     match concession.off {
       :percent(percent) => hundredths += percent.units
       :amount(amount) => cents += amount.units
-      :increase_cap(_) => {}
+      :increase_cap(_) | :extra_margin(_) => {}
     }
   }
 
@@ -485,6 +485,10 @@ fn Model.divide(self, edit rng: random.Rng, concession: Concession) -> List<Conc
     :amount(amount) => {
       first = Usd.units(rng.below(amount.units + 1))
       [:amount(first), :amount(amount - first)]
+    }
+    :extra_margin(points) => {
+      first = Percent.units(rng.below(points.units + 1))
+      [:extra_margin(first), :extra_margin(points - first)]
     }
     :increase_cap(cap) => [
       :increase_cap(cap),

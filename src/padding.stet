@@ -6,14 +6,16 @@ import ./money { Money }
 import ./quote { Line }
 import ./rules
 
-// All that approval may know of a line. It leaves out the product, the year and the margin.
-data Charge { base: Base?, standard: Money, net: Money }
+// All that approval may know of a line. It leaves out the product, the year and the catalog's
+// margin.
+data Charge { base: Base?, standard: Money, net: Money, extra_margin: Money }
 
 spec fn charges(lines: [Line]) -> [Charge] {
   lines.map(line => Charge {
     base: line.base,
     standard: line.prices.standard,
     net: line.prices.net,
+    extra_margin: line.prices.extra_margin,
   })
 }
 
@@ -42,11 +44,14 @@ proof fn have_the_same_totals(a: [Line], b: [Line]) {
 
   claim a.sum(line => line.prices.standard.units) == b.sum(line => line.prices.standard.units)
   claim a.sum(line => line.prices.net.units) == b.sum(line => line.prices.net.units)
+  claim a.sum(line => line.prices.extra_margin.units)
+    == b.sum(line => line.prices.extra_margin.units)
   claim a.count(line => line.base is some(:net) and line.prices.standard > 0)
     == b.count(line => line.base is some(:net) and line.prices.standard > 0)
 
   permutation_sum(charges(a), charges(b), charge => charge.standard.units)
   permutation_sum(charges(a), charges(b), charge => charge.net.units)
+  permutation_sum(charges(a), charges(b), charge => charge.extra_margin.units)
   prove charges(a).count(charge => charge.base is some(:net) and charge.standard > 0)
     == charges(b).count(charge => charge.base is some(:net) and charge.standard > 0)
 }

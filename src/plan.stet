@@ -32,7 +32,7 @@ pub fn Plan.new(offered: Catalog, deal: Deal) -> Plan {
   }
 
   Lineup { products, positions, lines } = Lineup.new(offered, deal.lines, deal.years)
-  for concession in deal.concessions { check_scope(concession, products, positions, deal.years) }
+  for concession in deal.concessions { check_scope(concession, products, positions, deal) }
   margins = margins_on(products, offered, deal)
   savings = List.filled_by(products.size, at => {
     caps.savings(products[at], lines[at].map(use => use.basis), deal.concessions)
@@ -42,11 +42,16 @@ pub fn Plan.new(offered: Catalog, deal: Deal) -> Plan {
   for index in 0..deal.years {
     var items = List<Item>()
     for at, product in products {
+      discount = discount_on(product, index + 1, deal.concessions)
+      if discount.points > 100 - margins[at] {
+        fail DealError.margin_too_high(product.name, index + 1)
+      }
+
       items.push(Item {
         basis: lines[at][index].basis,
         is_discountable: product.discountable,
         cap_saving: savings[at][index],
-        discount: discount_on(product, index + 1, deal.concessions),
+        discount,
         margin: margins[at],
       })
     }
@@ -187,7 +192,7 @@ fn check_scope(
   concession: Concession,
   products: [Product],
   positions: Map<Text, Size>,
-  years: Int,
+  deal: Deal,
 ) {
   claim if succeeds {
     every name in concession.products else [] {
@@ -196,7 +201,7 @@ fn check_scope(
   }
 
   claim if succeeds {
-    every year in concession.years else [] { 1 <= year <= years }
+    every year in concession.years else [] { 1 <= year <= deal.years }
   }
 
   for name in concession.products else [] {
@@ -208,7 +213,11 @@ fn check_scope(
   }
 
   for year in concession.years else [] {
-    if not (1 <= year <= years) { fail DealError.outside_term(concession.name, year) }
+    if not (1 <= year <= deal.years) { fail DealError.outside_term(concession.name, year) }
+  }
+
+  if concession.off is :extra_margin(_) and deal.reseller is none {
+    fail DealError.no_reseller(concession.name)
   }
 }
 

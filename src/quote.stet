@@ -22,7 +22,8 @@ pub data Year { year: Int, lines: List<Line>, total: Prices }
 // A line has seats, or else the base that it's a share of.
 pub data Line { product: Text, seats: Seats?, base: Base?, prices: Prices }
 
-// A concession, what it takes off the lines that it covers, and the level that has to approve it.
+// A concession, what it gives away on the lines that it covers, and the level that has to approve
+// it.
 pub data Granted { name: Text, amount: Money, needs: Text }
 
 pub Quote is Json
@@ -51,7 +52,7 @@ pub fn price(offered: Catalog, deal: Deal) -> Quote {
       every at, line in year.lines {
         rules.follows_its_definition(year, at, offered, deal)
           and rules.keeps_its_floor(year, at, offered, deal)
-          and rules.pays_its_margin(line, offered, deal)
+          and rules.pays_its_margin(line, year.year, offered, deal)
       }
     }
   }
@@ -72,26 +73,29 @@ pub fn price(offered: Catalog, deal: Deal) -> Quote {
       and every concession in deal.concessions { rules.is_in_scope(concession, offered, deal) }
   }
 
-  // The approval's two totals are those of the discountable lines, and of no others.
+  // The approval's three totals are those of the discountable lines, and of no others.
   claim if succeeds {
     result.approval.discountable_standard.units
         == rules.discountable_lines(result.years, offered).sum(line => line.prices.standard.units)
       and result.approval.discountable_net.units
         == rules.discountable_lines(result.years, offered).sum(line => line.prices.net.units)
+      and result.approval.extra_margin.units == rules.discountable_lines(result.years, offered)
+        .sum(line => line.prices.extra_margin.units)
   }
 
   // Those totals alone decide the approval, for every concession.
   claim if succeeds {
-    result.approval.is_right(
-      offered.approvals, result.approval.discountable_standard, result.approval.discountable_net,
-    ) and every granted in result.concessions { granted.needs == result.approval.level }
+    result.approval.is_right(offered.approvals)
+      and every granted in result.concessions { granted.needs == result.approval.level }
   }
 
   // The combined discount that's shown is the one that was approved.
   claim if succeeds {
     approval.is_the_fall(
-      result.approval.combined_discount, result.approval.discountable_standard,
-      result.approval.discountable_net, result.approval.allowance,
+      result.approval.combined_discount,
+      result.approval.discountable_standard,
+      result.approval.discountable_net - result.approval.extra_margin,
+      result.approval.allowance,
     )
   }
 
@@ -128,7 +132,8 @@ pub fn price(offered: Catalog, deal: Deal) -> Quote {
 
   price_as_asked(offered, deal) catch SpreadError(:not_exact(below, above)) {
     // The spread knows only the floors, so each total is quoted before it's offered. No line costs
-    // more at the lower total, so if the higher is beyond approval, both are.
+    // more at the lower total, and its extra margin falls by no more than its price does. So if the
+    // higher is beyond approval, both are.
     check_offer(offered, deal, above)
     check_offer(offered, deal, below) catch BeyondApproval(_) {
       fail SpreadError.not_exact_at_limit(above)
@@ -210,7 +215,8 @@ fn approve(offered: Catalog, years: [Year]) -> Approval {
   counted = years.flat_map(year => year.lines.filter(line => line.is_discountable(offered)))
   standard = money.total(counted.map(line => line.prices.standard))
   net = money.total(counted.map(line => line.prices.net))
-  approval.decide(offered.approvals, standard, net, rounding_allowance(counted))
+  extra_margin = money.total(counted.map(line => line.prices.extra_margin))
+  approval.decide(offered.approvals, standard, net, extra_margin, rounding_allowance(counted))
 }
 
 fn Line.is_discountable(self, offered: Catalog) -> Bool {
@@ -262,6 +268,7 @@ fn concession_amounts(all: [Concession], laid_out: Plan, priced: [List<Prices>])
         if not concession.covers(laid_out.products[line], index + 1) { continue }
         discount = discount.plus(concession.off)
         so_far = min(discount.off(prices.capped), prices.capped - prices.conceded)
+          + discount.extra_margin(prices.net)
         amounts[at] += so_far - taken
         taken = so_far
       }

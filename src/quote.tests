@@ -142,6 +142,8 @@ test "a concession that's unclear or out of range isn't read" {
     `{"percent": 101}`,
     `{"increase_cap": -1}`,
     `{"increase_cap": 100.01}`,
+    `{"extra_margin": -1}`,
+    `{"extra_margin": 100.01}`,
     `{"percent": 1}, "products": []`,
   )
   expect quote_for([crm], conceding([off])) fails json.Error { .. }
@@ -161,7 +163,7 @@ test "a direct deal has no margin, and an unknown reseller is refused" {
 }
 
 fn Quote.verdict(self) -> Text {
-  Approval { level, combined_discount, allowance, discountable_standard, discountable_net } =
+  Approval { level, combined_discount, allowance, discountable_standard, discountable_net, .. } =
     @approval
   totals = "from {discountable_standard} to {discountable_net}"
   "{level}: {combined_discount}%, {totals} with {allowance} excused"
@@ -519,4 +521,74 @@ test "a requested total is spread over the capped prices" {
   quote = quote_for([crm], conceding([`{"increase_cap": 0}`]) + ", " + requesting(2520))
   expect quote.nets("crm") == [900, 1620]
   expect quote.amounts() == [90, 280]
+}
+
+fn through_northwind(offs: [Str]) -> Text { conceding(offs) + `, "reseller": "northwind"` }
+
+test "extra margin comes out of the proceeds of the discountable lines, and counts for approval" {
+  lines = [twenty_crm, `{"product": "onboarding", "seats": [1]}`]
+  eight = `{"percent": 8}`
+  quote = one_year_of(example_catalog, lines, through_northwind([eight, `{"extra_margin": 3}`]))
+  Prices { net, extra_margin, margin, proceeds, .. } = quote.prices_of("crm")[0]
+  expect [net, extra_margin, margin, proceeds] == [22_080, 662.40, 3974.40, 18_105.60]
+  onboarding = quote.prices_of("onboarding")[0]
+  expect onboarding.margin == 2250 and onboarding.extra_margin == 0
+  expect quote.amounts() == [1920, 662.40]
+  expect quote.total.extra_margin == 662.40 and quote.approval.extra_margin == 662.40
+  expect quote.verdict() == "director: 10.76%, from 24000.00 to 22080.00 with 0.00 excused"
+
+  in_two = through_northwind([eight, `{"extra_margin": 1}`, `{"extra_margin": 2}`])
+  divided = one_year_of(example_catalog, lines, in_two)
+  expect divided.amounts() == [1920, 220.80, 441.60]
+  expect Quote { ..divided, concessions: quote.concessions } == quote
+}
+
+test "extra margin is of the price after a requested total, and rounds down on its own" {
+  terms = through_northwind([`{"extra_margin": 4}`]) + ", "
+  at_limit = one_year_of(example_catalog, [twenty_crm], terms + requesting(22_500))
+  expect at_limit.total.extra_margin == 900 and at_limit.total.proceeds == 18_225
+  expect at_limit.verdict() == "rep: 10.00%, from 24000.00 to 22500.00 with 0.00 excused"
+
+  over = one_year_of(example_catalog, [twenty_crm], terms + requesting(22_499.98))
+  expect over.total.extra_margin == 899.99 and over.total.margin == 4274.99
+  expect over.verdict() == "director: 10.01%, from 24000.00 to 22499.98 with 0.00 excused"
+}
+
+test "a line's margin and points may reach 100, but not pass it" {
+  expect one_year_of(example_catalog, [twenty_crm], through_northwind([
+    `{"extra_margin": 85}`,
+  ])) fails approval.BeyondApproval { combined_discount: 85, .. }
+  expect one_year_of(example_catalog, [twenty_crm], through_northwind([
+    `{"extra_margin": 85.01}`,
+  ])) fails :margin_too_high("crm", 1)
+
+  // Points add up, and are refused even in a year with no seats.
+  twice = through_northwind([`{"extra_margin": 80}`, `{"extra_margin": 80}, "years": [2]`])
+  expect term_of(
+    2,
+    example_catalog,
+    [`{"product": "crm", "seats": [20, 0]}`],
+    twice,
+  ) fails :margin_too_high("crm", 2)
+}
+
+test "a margin of 100 in all leaves nothing, however its two parts round" {
+  items = `
+    {"approvals": [{"name": "owner", "up_to": 100}], "resellers": [{"name": "northwind", "margin": 50}],
+     "products": [{"name": "a", "pricing": {"per_seat": {"price": 0.01}}}]}
+    `
+
+  lines = ["\{\"product\": \"a\", \"seats\": [{each(1, 2, 3, Int.max_value())}]}"]
+  expect one_year_of(items, lines, through_northwind([`{"extra_margin": 50}`])).total.proceeds == 0
+}
+
+test "extra margin needs a reseller, and can't name what it wouldn't cover" {
+  direct = conceding([each(`{"extra_margin": 4}`, `{"extra_margin": 0}`)])
+  expect one_year_of(example_catalog, [twenty_crm], direct) fails :no_reseller("offer")
+  expect example_plus(`{"extra_margin": 3}, "products": ["support"]`) fails :not_discountable(
+    "offer",
+    "support",
+  )
+  expect example_plus(`{"extra_margin": 3}, "products": ["erp"]`) fails :not_in_deal("offer", "erp")
+  expect example_plus(`{"extra_margin": 3}, "years": [4]`) fails :outside_term("offer", 4)
 }

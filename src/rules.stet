@@ -89,8 +89,10 @@ pub spec fn discountable_lines(years: [Year], offered: Catalog) -> [Line] {
   }))
 }
 
-// Whether all that a concession names is in the deal, and can be discounted.
+// Whether all that a concession names is in the deal, and can be discounted. Extra margin needs a
+// reseller.
 pub spec fn is_in_scope(concession: Concession, offered: Catalog, deal: Deal) -> Bool {
+  if concession.off is :extra_margin(_) and deal.reseller is none { return false }
   (every name in concession.products else [] {
     (any order in deal.lines { order.product == name })
       and offered.product(name) is some(product)
@@ -103,14 +105,15 @@ pub spec fn has_a_known_reseller(deal: Deal, offered: Catalog) -> Bool {
   deal.reseller is not some(name) or offered.reseller(name)?.name == name
 }
 
-// Whether two deals concede the same percentage, amount and cap on each of the first's lines in
-// each year.
+// Whether two deals concede the same percentage, amount, cap and points on each of the first's
+// lines in each year.
 pub spec fn concede_the_same(a: Deal, b: Deal, offered: Catalog) -> Bool {
   every order in a.lines {
     offered.product(order.product) is not some(product) or every year in 1..=a.years {
       percent_on(product, year, a.concessions) == percent_on(product, year, b.concessions)
         and amount_on(product, year, a.concessions) == amount_on(product, year, b.concessions)
         and cap_on(product, year, a.concessions) == cap_on(product, year, b.concessions)
+        and points_on(product, year, a.concessions) == points_on(product, year, b.concessions)
     }
   }
 }
@@ -127,6 +130,15 @@ pub spec fn percent_on(product: Product, year: Int, all: [Concession]) -> Int {
 pub spec fn amount_on(product: Product, year: Int, all: [Concession]) -> Int {
   all.sum(one => if applies(one, product, year) and one.off is :amount(amount) {
     amount.units
+  } else {
+    0
+  })
+}
+
+// The hundredths of a point of extra margin.
+pub spec fn points_on(product: Product, year: Int, all: [Concession]) -> Int {
+  all.sum(one => if applies(one, product, year) and one.off is :extra_margin(points) {
+    points.units
   } else {
     0
   })
@@ -163,9 +175,15 @@ pub spec fn applies(concession: Concession, product: Product, year: Int) -> Bool
   product.discountable
 }
 
-pub spec fn pays_its_margin(line: Line, offered: Catalog, deal: Deal) -> Bool {
-  line.prices.margin.units
-    == (line.prices.net.units * margin_on(line.product, offered, deal) + 5_000) / 10_000
+// Whether the reseller keeps the catalog's percentage and the deal's points, which don't pass 100.
+pub spec fn pays_its_margin(line: Line, year: Int, offered: Catalog, deal: Deal) -> Bool {
+  product = offered.product(line.product) else return false
+  percent = margin_on(line.product, offered, deal)
+  points = points_on(product, year, deal.concessions)
+  Prices { net, extra_margin, margin, .. } = line.prices
+  percent + points <= 10_000
+    and extra_margin.units == net.units * points / 10_000
+    and margin.units == (net.units * percent + 5_000) / 10_000 + extra_margin.units
 }
 
 pub spec fn share_cents(

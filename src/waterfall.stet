@@ -15,7 +15,8 @@ pub data Item {
   margin: Portion = 0,
 }
   where cap_saving == 0
-    or (basis is :seats(prices) and cap_saving <= prices.standard - prices.floor)
+      or (basis is :seats(prices) and cap_saving <= prices.standard - prices.floor),
+    discount.points <= 100 - margin
 
 pub type Basis = seats(SeatPrices) | share(YearShare)
 
@@ -38,18 +39,20 @@ pub fn Item.base(self) -> Base? {
 
 // An item's price after each step, or the total of several items' prices.
 pub type Prices {
-  pub readonly list: Money,       // at the first year's list price
-  pub readonly increased: Money,  // after the yearly increases
-  pub readonly standard: Money,   // after the volume breaks: the price if nothing were conceded
-  pub readonly opening: Money,    // after the discounts on its sources, if its base is `net`
-  pub readonly capped: Money,     // after the caps on its yearly increases
-  pub readonly conceded: Money,   // after its own percentages and amounts
-  pub readonly net: Money,        // after its part of a requested total: what the customer pays
-  pub readonly floor: Money,      // the least that `net` may be
-  pub readonly margin: Money,     // what the reseller keeps
-  pub readonly proceeds: Money,   // what the vendor keeps
+  pub readonly list: Money,          // at the first year's list price
+  pub readonly increased: Money,     // after the yearly increases
+  pub readonly standard: Money,      // after the volume breaks: the price if nothing were conceded
+  pub readonly opening: Money,       // after the discounts on its sources, if its base is `net`
+  pub readonly capped: Money,        // after the caps on its yearly increases
+  pub readonly conceded: Money,      // after its own percentages and amounts
+  pub readonly net: Money,           // after its part of a requested total: what the customer pays
+  pub readonly floor: Money,         // the least that `net` may be
+  pub readonly extra_margin: Money,  // what's conceded to the reseller
+  pub readonly margin: Money,        // all that the reseller keeps, with the extra margin
+  pub readonly proceeds: Money,      // what the vendor keeps
 }
   claim @floor <= @net <= @conceded <= @capped <= @opening
+  claim @extra_margin <= @margin
   claim @margin + @proceeds == @net
 
 pub Prices is Json
@@ -63,6 +66,7 @@ pub spec fn Prices.is_sum_of(self, all: [Prices]) -> Bool {
     and @conceded.units == all.sum(prices => prices.conceded.units)
     and @net.units == all.sum(prices => prices.net.units)
     and @floor.units == all.sum(prices => prices.floor.units)
+    and @extra_margin.units == all.sum(prices => prices.extra_margin.units)
     and @margin.units == all.sum(prices => prices.margin.units)
     and @proceeds.units == all.sum(prices => prices.proceeds.units)
 }
@@ -79,6 +83,7 @@ pub fn total(all: [Prices]) -> Prices {
     conceded: 0,
     net: 0,
     floor: 0,
+    extra_margin: 0,
     margin: 0,
     proceeds: 0,
   }
@@ -98,6 +103,7 @@ fn Prices.plus(self, other: Prices) -> Prices {
     conceded: money.add(@conceded, other.conceded),
     net: money.add(@net, other.net),
     floor: money.add(@floor, other.floor),
+    extra_margin: money.add(@extra_margin, other.extra_margin),
     margin: money.add(@margin, other.margin),
     proceeds: money.add(@proceeds, other.proceeds),
   }
@@ -133,16 +139,15 @@ fn price_item(item: Item, extra: Money, earlier: [Prices]) -> Prices {
     takes_its_discount(item, result) and takes_its_extra(result, extra)
   }
 
-  claim if succeeds {
-    result.margin.units == money.exact_share(result.net.units, item.margin)
-  }
+  claim if succeeds { pays_its_margin(item, result) }
 
   start = item.basis.start(earlier)
   floor = if item.is_discountable { start.floor } else { start.opening }
   capped = start.opening - item.cap_saving
   conceded = max(capped - item.discount.off(capped), floor)
   net = max(conceded - extra, floor)
-  margin = money.share(net, item.margin)
+  extra_margin = item.discount.extra_margin(net)
+  margin = money.share(net, item.margin) + extra_margin
   Prices {
     list: start.list,
     increased: start.increased,
@@ -152,6 +157,7 @@ fn price_item(item: Item, extra: Money, earlier: [Prices]) -> Prices {
     conceded,
     net,
     floor,
+    extra_margin,
     margin,
     proceeds: net - margin,
   }
@@ -207,7 +213,7 @@ pub spec fn are_prices_of(year: [Prices], items: [Item]) -> Bool {
     follows_its_base(items[at], year[at], year[..at])
       and keeps_its_floor(items[at], year[at], year[..at])
       and takes_its_discount(items[at], year[at])
-      and year[at].margin.units == money.exact_share(year[at].net.units, items[at].margin)
+      and pays_its_margin(items[at], year[at])
   }
 }
 
@@ -244,6 +250,12 @@ pub spec fn takes_its_discount(item: Item, prices: Prices) -> Bool {
 
 pub spec fn takes_its_extra(prices: Prices, extra: Money) -> Bool {
   prices.net.units == max(prices.conceded.units - extra.units, prices.floor.units)
+}
+
+pub spec fn pays_its_margin(item: Item, prices: Prices) -> Bool {
+  prices.extra_margin.units == prices.net.units * item.discount.points.units / 10_000
+    and prices.margin.units
+      == money.exact_share(prices.net.units, item.margin) + prices.extra_margin.units
 }
 
 pub spec fn share_cents(share: YearShare, rate: Rate, step: Base, earlier: [Prices]) -> Int {

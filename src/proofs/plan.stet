@@ -38,6 +38,7 @@ pub spec fn is_discount_on(
 ) -> Bool {
   discount.percent.units == rules.percent_on(product, year, all)
     and discount.amount.units == rules.amount_on(product, year, all)
+    and discount.points.units == rules.points_on(product, year, all)
 }
 
 spec fn is_line_of(

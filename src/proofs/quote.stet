@@ -50,7 +50,7 @@ proof fn schedule_follows_the_catalog(
     every at, line in year.lines {
       rules.follows_its_definition(year, at, offered, deal)
         and rules.keeps_its_floor(year, at, offered, deal)
-        and rules.pays_its_margin(line, offered, deal)
+        and rules.pays_its_margin(line, year.year, offered, deal)
     }
   }
 
@@ -58,7 +58,7 @@ proof fn schedule_follows_the_catalog(
     every at, line in year.lines {
       rules.follows_its_definition(year, at, offered, deal)
         and rules.keeps_its_floor(year, at, offered, deal)
-        and rules.pays_its_margin(line, offered, deal)
+        and rules.pays_its_margin(line, year.year, offered, deal)
     }
   } by {
     year_follows_the_catalog(
@@ -87,7 +87,7 @@ proof fn year_follows_the_catalog(
   claim every at, line in year.lines {
     rules.follows_its_definition(year, at, offered, deal)
       and rules.keeps_its_floor(year, at, offered, deal)
-      and rules.pays_its_margin(line, offered, deal)
+      and rules.pays_its_margin(line, year.year, offered, deal)
   } by {
     line_follows_the_catalog(year, at, products, items, priced, offered, deal)
   }
@@ -109,7 +109,7 @@ proof fn line_follows_the_catalog(
 
   claim rules.follows_its_definition(year, at, offered, deal)
   claim rules.keeps_its_floor(year, at, offered, deal)
-  claim rules.pays_its_margin(year.lines[at], offered, deal)
+  claim rules.pays_its_margin(year.lines[at], year.year, offered, deal)
 
   names = rules.names_in(year.lines)
   prove names == plan.names_of(products)
