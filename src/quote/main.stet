@@ -28,7 +28,12 @@ fn main() -> u8 {
   }
 
   priced = deal_quote.price(offered, wanted) catch e { return stop(1, "refused: {e}") }
-  output = if options.json { json.pretty(json.encode(priced)) + "\n" } else { report.text(priced) }
+  output = if options.json {
+    json.pretty(json.encode(priced)) + "\n"
+  } else {
+    report.text(priced, wanted)
+  }
+
   io.write_stdout(output) catch e { return stop(3, "the output is incomplete: {e}") }
 
   0

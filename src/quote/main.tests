@@ -1,3 +1,4 @@
+import deal_quote { Money }
 import server/scenarios { CommandResult, run_command }
 
 const example_catalog: [u8] = embed "../../examples/catalog.json"
@@ -66,6 +67,14 @@ test "the last line shows the cents that were excused" with scenarios {
 
     expect run_command("supported -", input: ten_off).stdout.lines().last()
       == "Combined discount: 11.37% (13.42 off 118.00 discountable, less 0.01 for rounding). Approval: director."
+
+    with_points = ten_off.replace(
+      "}}]}",
+      `}}, {"name": "points", "off": {"extra_margin": 2}}], "reseller": "northwind"}`,
+    )
+
+    expect run_command("supported -", input: with_points).stdout.lines().last()
+      == "Combined discount: 13.14% (13.42 off 118.00 discountable, plus 2.09 extra margin, less 0.01 for rounding). Approval: director."
   })
 }
 
@@ -110,6 +119,122 @@ test "a refused total's message says what would be accepted" with scenarios {
       `{"years": 1, "lines": [{"product": "crm", "seats": [80]}, {"product": "support"}]`
     expect run_on(crm_and_support + `, "requested_total": 113279.97}`).stderr
       == "quote: refused: found no spread that meets the requested total to the cent; 113279.96 or 113279.98 can be met\n"
+  })
+}
+
+// The example deal with one more concession, after its own two.
+fn example_plus(concession: Str) -> Text {
+  example_deal.utf8_lossy().replace(`"years": [1]}`, `"years": [1]}, ` + concession)
+}
+
+test "a cap is printed in the deal's order, at what it saves" with scenarios {
+  with_tool(() => {
+    capped = example_plus(`{"name": "price protection", "off": {"increase_cap": 3}}`)
+
+    // These add up to 78,415.77, which is how far 651,477.32 is below the standard total.
+    expect run_on(capped).stdout.lines().last_items(7).join("\n") == """
+      Concession                            Amount  Approval
+      competitive                        47,338.04  director
+      signing credit                      5,000.00  director
+      price protection                   14,116.00  director
+      (passed on to dependent products)  11,961.73
+
+      Combined discount: 10.97% (66,454.04 off 605,841.60 discountable). Approval: director.
+      """
+  })
+}
+
+const registered = `
+  {"years": 1, "lines": [{"product": "crm", "seats": [20]}, {"product": "onboarding", "seats": [1]}],
+   "concessions": [
+     {"name": "competitive", "off": {"percent": 8}},
+     {"name": "deal registration", "off": {"extra_margin": 3}}],
+   "reseller": "northwind"}
+  `
+
+test "extra margin is marked in print, since the customer doesn't get it" with scenarios {
+  with_tool(() => {
+    expect run_on(registered).stdout.lines().last_items(5).join("\n") == """
+      Concession                          Amount  Approval
+      competitive                       1,920.00  director
+      deal registration (extra margin)    662.40  director
+
+      Combined discount: 10.76% (1,920.00 off 24,000.00 discountable, plus 662.40 extra margin). Approval: director.
+      """
+  })
+}
+
+test "0 points are marked, but left out of the last line" with scenarios {
+  with_tool(() => {
+    deal_text =
+      registered.replace(`"extra_margin": 3}}],`, `"extra_margin": 0}}], "requested_total": 37000,`)
+    expect run_on(deal_text).stdout.lines().last_items(5).join("\n") == """
+      competitive                       1,920.00  rep
+      deal registration (extra margin)      0.00  rep
+      requested total                      80.00  rep
+
+      Combined discount: 8.34% (2,000.00 off 24,000.00 discountable). Approval: rep.
+      """
+  })
+}
+
+test "--json gives the capped price and the extra margin, under the concession's own name"
+    with scenarios {
+  with_tool(() => {
+    printed = json.parse(run_command("catalog - --json", input: registered).stdout)
+    expect printed.at("total").at("capped").decode<Money>() == 39_000
+    expect printed.at("total").at("extra_margin").decode<Money>() == 662.40
+    expect printed.at("approval").at("extra_margin").decode<Money>() == 662.40
+    expect printed.at("concessions").item(1).at("name").text() == "deal registration"
+  })
+}
+
+fn refusal(message: Str) -> CommandResult {
+  CommandResult { exit_code: 1, stderr: "quote: refused: {message}\n" }
+}
+
+test "extra margin that can't be given exits with 1, and says why" with scenarios {
+  with_tool(() => {
+    four_points = `
+      {"years": 1, "lines": [{"product": "crm", "seats": [20]}],
+       "concessions": [{"name": "points", "off": {"extra_margin": 4}}], "reseller": "northwind"}
+      `
+
+    expect run_on(four_points.replace("4", "85"))
+      == refusal("the combined discount is 85.00%, and cfo may approve only 35.00%")
+    expect run_on(four_points.replace("4", "85.01"))
+      == refusal("the concessions take the margin on crm past 100% in year 1")
+    expect run_on(four_points.replace(`, "reseller": "northwind"`, ""))
+      == refusal("points is extra margin, and the deal has no reseller")
+    expect run_on(
+      example_plus(`{"name": "points", "off": {"extra_margin": 4}, "products": ["support"]}`)
+    ) == refusal("points names support, which isn't discountable")
+  })
+}
+
+test "a cap that can't be given exits with 1, and says why" with scenarios {
+  with_tool(() => {
+    expect run_on(
+      example_plus(`{"name": "cap", "off": {"increase_cap": 3}, "products": ["onboarding"]}`)
+    ) == refusal("cap names onboarding, which isn't discountable")
+
+    on_support = `
+      {"years": 1, "lines": [{"product": "license", "seats": [1]}, {"product": "support"}],
+       "concessions": [{"name": "cap", "off": {"increase_cap": 3}, "products": ["support"]}]}
+      `
+
+    expect run_command("supported -", input: on_support)
+      == refusal("cap names support, which is a share, and has no increase of its own to cap")
+  })
+}
+
+test "a cap that's out of range exits with 2" with scenarios {
+  with_tool(() => {
+    for cap in ["-1", "100.01"] {
+      expect run_on(
+        example_plus("\{\"name\": \"cap\", \"off\": \{\"increase_cap\": {cap}}}")
+      ).exit_code == 2
+    }
   })
 }
 

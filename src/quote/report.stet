@@ -1,10 +1,10 @@
 // Lays a quote out for a person to read.
-import deal_quote { Approval, Prices, Quote, Usd }
+import deal_quote { Approval, Deal, Prices, Quote, Usd }
 import printf
 import unicode
 
-pub fn text(priced: Quote) -> Text {
-  [schedule(priced), discounts(priced), verdict(priced.approval)]
+pub fn text(priced: Quote, wanted: Deal) -> Text {
+  [schedule(priced), discounts(priced, wanted), verdict(priced.approval)]
     .filter(part => not part.is_empty())
     .join("\n")
 }
@@ -45,12 +45,15 @@ fn row(year: Str, product: Str, seats: Str, prices: Prices) -> List<Text> {
   labels + amounts.map(money_text)
 }
 
-// These add up to the schedule's total discount.
-fn discounts(priced: Quote) -> Text {
+// These add up to the schedule's total discount, but for extra margin, which the customer doesn't
+// get.
+fn discounts(priced: Quote, wanted: Deal) -> Text {
   if priced.concessions.is_empty() { return "" }
   var rows: List<List<Text>> = [["Concession", "Amount", "Approval"]]
-  for granted in priced.concessions {
-    rows.push([granted.name, money_text(granted.amount), granted.needs])
+  for at, granted in priced.concessions {
+    is_margin = wanted.concessions.get(at)?.off is some(:extra_margin(_))
+    name = if is_margin { "{granted.name} (extra margin)" } else { granted.name }
+    rows.push([name, money_text(granted.amount), granted.needs])
   }
 
   passed_on = priced.total.standard - priced.total.opening
@@ -64,6 +67,10 @@ fn discounts(priced: Quote) -> Text {
 fn verdict(approval: Approval) -> Text {
   off = money_text(approval.discountable_standard - approval.discountable_net)
   var working = "{off} off {money_text(approval.discountable_standard)} discountable"
+  if approval.extra_margin > 0 {
+    working += ", plus {money_text(approval.extra_margin)} extra margin"
+  }
+
   if approval.allowance > 0 {
     working += ", less {money_text(approval.allowance)} for rounding"
   }
