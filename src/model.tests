@@ -9,6 +9,7 @@ import ./money { Percent, Usd }
 import ./quote { Line, Quote }
 import ./seats { Break, PerSeat, Seats }
 import ./spread { SpreadError }
+import ./waterfall { Prices }
 
 data Model { listing: Listing, deal: Deal, extras: Map<(Text, Int), Int> = Map() }
 
@@ -47,29 +48,58 @@ fn Model.price(self, name: Str, year: Int, step: Base) -> Int {
 
 fn Model.before_own_discounts(self, name: Str, year: Int, step: Base) -> Int {
   match @product(name).pricing {
-    :per_seat(pricing) => {
-      var total = 0
-      for seat in 1..=@seats(name, year) {
-        var price = pricing.price.units
-        count = if pricing.break_mode is :graduated { seat } else { @seats(name, year) }
-        for tier in pricing.breaks {
-          if step is :standard | :net and count >= tier.from { price = tier.price.units }
-        }
-
-        for _ in 1..year {
-          if step is not :list { price += nearest(price, pricing.yearly_increase) }
-        }
-
-        total += price
-      }
-
-      total
-    }
+    :per_seat(pricing) => @seats_price(name, pricing, year, step, 0)
     :share(share) => {
       first = Base.all.first_where(base => base == step or base == share.base) else never
       @share_of(name, share, share.percent, year, first)
     }
   }
+}
+
+// What a year's seats cost at this step, under the caps among the first `capping` concessions.
+fn Model.seats_price(
+  self,
+  name: Str,
+  pricing: PerSeat,
+  year: Int,
+  step: Base,
+  capping: Int,
+) -> Int {
+  var total = 0
+  for seat in 1..=@seats(name, year) {
+    var price = pricing.price.units
+    count = if pricing.break_mode is :graduated { seat } else { @seats(name, year) }
+    for tier in pricing.breaks {
+      if step is :standard | :net and count >= tier.from { price = tier.price.units }
+    }
+
+    for into in 2..=year {
+      var rise = nearest(price, pricing.yearly_increase)
+      for concession in @deal.concessions[..capping] {
+        if concession.off is :increase_cap(cap) and @is_covered(name, into, concession) {
+          rise = min(rise, nearest(price, cap))
+        }
+      }
+
+      if step is not :list { price += rise }
+    }
+
+    total += price
+  }
+
+  total
+}
+
+// A line's price under the caps among the first `count` concessions.
+fn Model.capped(self, name: Str, year: Int, count: Int) -> Int {
+  :per_seat(pricing) = @product(name).pricing else return @before_own_discounts(name, year, :net)
+  @seats_price(name, pricing, year, :standard, count)
+}
+
+fn Model.is_covered(self, name: Str, year: Int, concession: Concession) -> Bool {
+  if concession.products is some(names) and not names.has(name) { return false }
+  if concession.years is some(years) and not years.has(year) { return false }
+  @product(name).discountable
 }
 
 fn Model.share_of(self, name: Str, share: Share, percent: Percent, year: Int, step: Base) -> Int {
@@ -89,9 +119,7 @@ fn Model.floor(self, name: Str, year: Int) -> Int {
 fn Model.asked(self, name: Str, year: Int, count: Int) -> Int {
   var hundredths = 0, cents = 0
   for concession in @deal.concessions[..count] {
-    if not @product(name).discountable { continue }
-    if concession.products is some(names) and not names.has(name) { continue }
-    if concession.years is some(years) and not years.has(year) { continue }
+    if not @is_covered(name, year, concession) { continue }
     match concession.off {
       :percent(percent) => hundredths += percent.units
       :amount(amount) => cents += amount.units
@@ -99,19 +127,39 @@ fn Model.asked(self, name: Str, year: Int, count: Int) -> Int {
     }
   }
 
-  opening = @before_own_discounts(name, year, :net)
-  opening - opening * hundredths / 10_000 - cents
+  capped = @capped(name, year, @deal.concessions.size)
+  capped - capped * hundredths / 10_000 - cents
+}
+
+// The extra margin that the first `count` concessions give.
+fn Model.extra_margin(self, name: Str, year: Int, count: Int) -> Int {
+  var hundredths = 0
+  for concession in @deal.concessions[..count] {
+    if concession.off is :extra_margin(points) and @is_covered(name, year, concession) {
+      hundredths += points.units
+    }
+  }
+
+  @price(name, year, :net) * hundredths / 10_000
+}
+
+fn Model.all_extra_margin(self) -> Int {
+  @cells().sum(((name, year)) => @extra_margin(name, year, @deal.concessions.size))
 }
 
 fn Model.conceded(self, name: Str, year: Int) -> Int {
   max(@asked(name, year, @deal.concessions.size), @floor(name, year))
 }
 
-// What a concession takes off the whole deal, after those before it and as far as the floors allow.
+// What a concession gives in the whole deal, after those before it and as far as the floors allow.
 fn Model.amount(self, at: Int) -> Int {
-  @cells().sum(((name, year)) => {
-    floor = @floor(name, year)
-    max(@asked(name, year, at), floor) - max(@asked(name, year, at + 1), floor)
+  @cells().sum(((name, year)) => match @deal.concessions[at].off {
+    :increase_cap(_) => @capped(name, year, at) - @capped(name, year, at + 1)
+    :extra_margin(_) => @extra_margin(name, year, at + 1) - @extra_margin(name, year, at)
+    :percent(_) | :amount(_) => {
+      floor = @floor(name, year)
+      max(@asked(name, year, at), floor) - max(@asked(name, year, at + 1), floor)
+    }
   })
 }
 
@@ -183,14 +231,14 @@ fn Model.at_total(self, total: Int) -> Model {
 // The position of the lowest level that may approve these prices, if any may.
 fn Model.level(self) -> Int? {
   standard = @discountable_total(:standard)
-  counted = standard - @discountable_total(:net) - @allowance()
+  counted = standard - @discountable_total(:net) + @all_extra_margin() - @allowance()
   @listing.approvals.find_where(level => counted * 10_000 <= standard * level.up_to.units)
 }
 
 // The fewest hundredths of a percent that cover the discount.
 fn Model.combined_discount(self) -> Int {
   standard = @discountable_total(:standard)
-  counted = standard - @discountable_total(:net) - @allowance()
+  counted = standard - @discountable_total(:net) + @all_extra_margin() - @allowance()
   var hundredths = 0
   while counted * 10_000 > standard * hundredths { hundredths += 1 }
   hundredths
@@ -229,10 +277,14 @@ fn Model.expect_line(self, line: Line, year: Int) {
   expect [prices.list, prices.increased, prices.standard, prices.net].map(price => price.units)
     == Base.all.map(step => @price(name, year, step))
   expect prices.opening.units == @before_own_discounts(name, year, :net)
+  expect prices.capped.units == @capped(name, year, @deal.concessions.size)
   expect prices.conceded.units == @conceded(name, year)
   expect prices.floor.units == @floor(name, year)
   margin: Percent = if @deal.reseller is none { 0 } else if name == "p1" { 3.33 } else { 17.5 }
-  expect prices.proceeds.units == prices.net.units - nearest(prices.net.units, margin)
+  extra_margin = @extra_margin(name, year, @deal.concessions.size)
+  expect prices.extra_margin.units == extra_margin
+  expect prices.proceeds.units
+    == prices.net.units - nearest(prices.net.units, margin) - extra_margin
 }
 
 fn Model.expect_concessions(self, priced: Quote) {
@@ -322,7 +374,44 @@ fn random_concession(edit rng: random.Rng, discountable: [Name], years: Int) -> 
   }
 }
 
-fn random_model(edit rng: random.Rng) -> Model {
+// Which kinds of concession a random deal may have.
+type Kinds = discounts | all_four
+
+fn random_model(edit rng: random.Rng, kinds: Kinds) -> Model {
+  var model = random_discounted_model(edit rng)
+  if kinds is :discounts { return model }
+  for _ in 0..1 + rng.below(4) {
+    concession = model.random_cap_or_points(edit rng)
+    model.deal.concessions.insert(rng.below(model.deal.concessions.size + 1), concession)
+  }
+
+  model
+}
+
+fn Model.random_cap_or_points(self, edit rng: random.Rng) -> Concession {
+  figure = Percent.units(rng.below(700))
+  is_cap = @deal.reseller is none or rng.below(2) == 0
+  @random_scope(edit rng, if is_cap { :increase_cap(figure) } else { :extra_margin(figure) })
+}
+
+fn Model.random_scope(self, edit rng: random.Rng, off: Off) -> Concession {
+  var concession = Concession { name: "term {rng.below(100)}", off }
+  names = @nameable_by(off).filter(_ => rng.below(3) == 0)
+  if not names.is_empty() { concession.products = names }
+  years = List.filled_by(@deal.years, at => at + 1).filter(_ => rng.below(3) == 0)
+  if not years.is_empty() { concession.years = years }
+  concession
+}
+
+// The deal's products that this kind of concession may name.
+fn Model.nameable_by(self, off: Off) -> List<Name> {
+  @deal.lines.map(line => line.product).filter(name => {
+    @product(name).discountable
+      and not (off is :increase_cap(_) and @product(name).pricing is :share(_))
+  })
+}
+
+fn random_discounted_model(edit rng: random.Rng) -> Model {
   years = 1 + rng.below(3)
   var products = List<Product>(), lines = List<Order>()
   for number in 0..2 + rng.below(5) {
@@ -368,8 +457,8 @@ fn random_model(edit rng: random.Rng) -> Model {
 }
 
 // Quotes a random deal, checks the answer against the model, and says how it ended.
-fn compare(seed: Int) -> Str {
-  var rng = random.new(seed), model = random_model(edit rng)
+fn compare(seed: Int, kinds: Kinds) -> Str {
+  var rng = random.new(seed), model = random_model(edit rng, kinds)
   if model.deal.lines.any(line => model.lacks_every_source(line.product)) {
     _ = quote.price(Catalog.new(model.listing), model.deal) catch DealError(:no_source(name)) {
       expect model.has_line(name) and model.lacks_every_source(name)
@@ -431,9 +520,10 @@ fn compare(seed: Int) -> Str {
   expect priced.approval.allowance.units == model.allowance()
   expect priced.approval.discountable_standard.units == model.discountable_total(:standard)
   expect priced.approval.discountable_net.units == model.discountable_total(:net)
+  expect priced.approval.extra_margin.units == model.all_extra_margin()
   model.expect_concessions(priced)
   expect priced.concessions.sum(granted => granted.amount)
-    == priced.total.opening - priced.total.net
+    == priced.total.opening - priced.total.net + priced.total.extra_margin
 
   // Only a share of net prices can make the spread jump past a total, and so call for a move.
   moves = model.moves(wanted)
@@ -447,12 +537,12 @@ fn compare(seed: Int) -> Str {
   }
 }
 
-test "a quote agrees with the model" (seed: u32) { _ = compare(seed) }
+test "a quote agrees with the model" (seed: u32) { _ = compare(seed, each(Kinds.all)) }
 
 test "most of the model's deals get a quote" {
   set_time_limit(120s)
   var endings = Map<Text, Int>()
-  for seed in 0..3000 { endings.increment(compare(seed)) }
+  for seed in 0..3000 { endings.increment(compare(seed, :discounts)) }
   expect endings == Map.of_pairs([
     ("quoted", 1683),
     ("quoted without a source", 389),
@@ -463,10 +553,23 @@ test "most of the model's deals get a quote" {
   ])
 }
 
+test "most of the model's deals with caps or extra margin get a quote" {
+  set_time_limit(120s)
+  var endings = Map<Text, Int>()
+  for seed in 0..2000 { endings.increment(compare(seed, :all_four)) }
+  expect endings == Map.of_pairs([
+    ("quoted", 1084),
+    ("quoted without a source", 255),
+    ("quoted with a move", 7),
+    ("refused", 594),
+    ("no source", 56),
+    ("not exact", 4),
+  ])
+}
+
 // Two concessions that together concede what this one does, divided by year, by product or by size.
 fn Model.divide(self, edit rng: random.Rng, concession: Concession) -> List<Concession> {
-  names = concession.products
-    else @deal.lines.map(line => line.product).filter(name => @product(name).discountable)
+  names = concession.products else @nameable_by(concession.off)
   years = concession.years else List.filled_by(@deal.years, at => at + 1)
   way = rng.below(3)
   if way == 0 and years.size > 1 {
@@ -507,8 +610,9 @@ fn Model.outcome(self) -> Text {
 
 test "dividing and reordering the concessions changes no price, approval or refusal" {
   var rng = random.new(1)
+  kinds = each(Kinds.all)
   for round in 0..1000 {
-    var model = random_model(edit rng)
+    var model = random_model(edit rng, kinds)
     if round % 2 == 0 {
       model.deal.requested_total = Usd.units(model.total(:net) * 95 / 100)
     }
@@ -528,7 +632,7 @@ fn Model.approval(self) -> approval.Approval? {
 }
 
 test "adding a year with no seats changes no approval" (seed: u32) {
-  var rng = random.new(seed), model = random_model(edit rng)
+  var rng = random.new(seed), model = random_model(edit rng, each(Kinds.all))
   unpadded = model.approval()
   model.deal.years += 1
   model.deal.lines =
@@ -537,7 +641,7 @@ test "adding a year with no seats changes no approval" (seed: u32) {
 }
 
 test "adding a fee and a share that aren't discountable changes no approval" (seed: u32) {
-  var rng = random.new(seed), model = random_model(edit rng)
+  var rng = random.new(seed), model = random_model(edit rng, each(Kinds.all))
   unpadded = model.approval()
   fee = PerSeat { price: 900 }
   care = Share { percent: 18, of: model.deal.lines.map(line => line.product), base: :net }
@@ -553,8 +657,9 @@ test "adding a fee and a share that aren't discountable changes no approval" (se
 
 test "every total that a refusal offers gets a quote, on either side of the highest limit" {
   var rng = random.new(1), offer_counts = Set<Int>()
+  kinds = each(Kinds.all)
   for _ in 0..200 {
-    var model = random_model(edit rng)
+    var model = random_model(edit rng, kinds)
     model.listing.approvals = [Level { name: "rep", up_to: 10 }]
 
     // A share of every line leaves gaps between the totals that can be made.
@@ -582,4 +687,39 @@ test "every total that a refusal offers gets a quote, on either side of the high
   }
 
   expect offer_counts == Set.of([1, 2])
+}
+
+// The prices of each line in each year, whoever may approve them, or none if the deal is refused.
+fn Model.all_prices(self) -> List<Prices>? {
+  priced = quote.price(Catalog.new(@without_limits().listing), @deal) catch _ { return none }
+  priced.years.flat_map(year => year.lines.map(line => line.prices))
+}
+
+test "one more cap raises no price, and no floor" (seed: u32) {
+  var rng = random.new(seed), model = random_model(edit rng, :all_four)
+  before = model.all_prices() else return
+  model.deal.concessions.push(
+    model.random_scope(edit rng, :increase_cap(Percent.units(rng.below(1200))))
+  )
+  after = model.all_prices() else return
+  for at, prices in after {
+    expect prices.standard == before[at].standard and prices.capped <= before[at].capped
+    expect prices.net <= before[at].net and prices.floor <= before[at].floor
+  }
+}
+
+test "extra margin changes nothing that the customer pays, even under a requested total" (
+  seed: u32,
+) {
+  var rng = random.new(seed), model = random_model(edit rng, :all_four)
+  model.deal.reseller = "north"
+  if rng.below(2) == 0 {
+    model.deal.requested_total = Usd.units(model.total(:net) * 95 / 100)
+  }
+
+  before = model.all_prices()?.map(prices => prices.net)
+  model.deal.concessions.push(
+    model.random_scope(edit rng, :extra_margin(Percent.units(rng.below(5000))))
+  )
+  expect model.all_prices()?.map(prices => prices.net) == before
 }
