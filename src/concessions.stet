@@ -57,6 +57,7 @@ pub fn Discount.extra_margin(self, net: Money) -> Money {
 }
 
 fn rounded_down(price: Money, rate: Rate) -> Money {
+  if rate == 0 { return 0 }  // Dividing is slow, and a spread prices each line many times.
   Usd.units(price.units.mul_div(rate.units, money.whole, :down) else fail TooLarge {})
 }
 
