@@ -3,15 +3,44 @@
 import ./catalog { Product }
 import ./concessions { Concession }
 import ./money { Money }
+import ./rules
 import ./seats { Cap, Seats }
 import ./waterfall { Basis }
 
 // What the caps save on a line in each year, given its basis in each.
 pub fn savings(product: Product, bases: [Basis], all: [Concession]) -> List<Money> {
+  claim if succeeds {
+    result.size == bases.size and every index, basis in bases {
+      is_saving(result[index], product, basis, index, rules.caps_on(product, bases.size, all))
+    }
+  }
+
   :per_seat(pricing) = product.pricing else return List.filled(bases.size, 0)
   var lowest = List<Cap>.filled(bases.size, none)
-  for concession in all { tighten(edit lowest, concession, product) }
+  for at, concession in all {
+    invariant lowest.size == bases.size
+      and every index, cap in lowest { cap == rules.cap_on(product, index + 1, all[..at]) }
+
+    tighten(edit lowest, concession, product)
+  }
+
+  prove lowest == rules.caps_on(product, bases.size, all)
   pricing.savings(seats_in(bases), lowest)
+}
+
+// Whether this is what the caps save on a line, after this many yearly increases.
+pub spec fn is_saving(
+  saving: Money,
+  product: Product,
+  basis: Basis,
+  increases: Int,
+  caps: [Cap],
+) -> Bool {
+  :per_seat(pricing) = product.pricing else return saving == 0
+  basis is :seats(prices)
+    and saving.units
+      == pricing.cents_for(prices.seats, increases, [])
+        - pricing.cents_for(prices.seats, increases, caps)
 }
 
 // What each concession saves on a line over the whole term, beyond the caps before it.

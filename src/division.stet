@@ -79,6 +79,9 @@ pub proof fn dividing_does_not_matter(
           == rules.percent_on(product, year, b.concessions)
         and rules.amount_on(product, year, a.concessions)
           == rules.amount_on(product, year, b.concessions)
+        and rules.points_on(product, year, a.concessions)
+          == rules.points_on(product, year, b.concessions)
+        and rules.cap_on(product, year, a.concessions) == rules.cap_on(product, year, b.concessions)
     }
   }
 

@@ -5,7 +5,7 @@ import ./caps
 import ./catalog { Catalog, Name, Product, Share }
 import ./concessions { Concession, Discount }
 import ./deal { Deal, DealError, Order, Term }
-import ./money { Portion }
+import ./money { Money, Portion }
 import ./rules
 import ./seats { PerSeat }
 import ./waterfall { Basis, Item, YearShare }
@@ -34,10 +34,7 @@ pub fn Plan.new(offered: Catalog, deal: Deal) -> Plan {
   Lineup { products, positions, lines } = Lineup.new(offered, deal.lines, deal.years)
   for concession in deal.concessions { check_scope(concession, products, positions, deal) }
   margins = margins_on(products, offered, deal)
-  savings = List.filled_by(products.size, at => {
-    caps.savings(products[at], lines[at].map(use => use.basis), deal.concessions)
-  })
-
+  savings = savings_on(products, lines, deal)
   var years = List<List<Item>>()
   for index in 0..deal.years {
     var items = List<Item>()
@@ -196,9 +193,14 @@ fn check_scope(
 ) {
   claim if succeeds {
     every name in concession.products else [] {
-      positions.get(name) is some(at) and at < products.size and products[at].discountable
+      positions.get(name) is some(at)
+        and at < products.size
+        and products[at].discountable
+        and not (concession.off is :increase_cap(_) and products[at].pricing is :share(_))
     }
   }
+
+  claim if succeeds and concession.off is :extra_margin(_) { deal.reseller is not none }
 
   claim if succeeds {
     every year in concession.years else [] { 1 <= year <= deal.years }
@@ -230,6 +232,32 @@ fn discount_on(product: Product, year: Int, offered: [Concession]) -> Discount {
   }
 
   discount
+}
+
+// What the caps save on each line in each year.
+fn savings_on(products: [Product], lines: [List<Use>], deal: Deal) -> List<List<Money>> {
+  proved require lines.size == products.size, every uses in lines { uses.size == deal.years }
+
+  claim if succeeds {
+    result.size == products.size and every at, product in products {
+      result[at].size == deal.years and every index, use in lines[at] {
+        caps.is_saving(
+          result[at][index],
+          product,
+          use.basis,
+          index,
+          rules.caps_on(product, deal.years, deal.concessions),
+        )
+      }
+    }
+  }
+
+  var savings = List<List<Money>>()
+  for at, product in products {
+    savings.push(caps.savings(product, lines[at].map(use => use.basis), deal.concessions))
+  }
+
+  savings
 }
 
 fn margins_on(products: [Product], offered: Catalog, deal: Deal) -> List<Portion> {

@@ -212,7 +212,18 @@ fn price_years(laid_out: Plan, extras: Extras) -> List<List<Prices>> {
 
 // Only the discountable lines count, or padding a deal with services would dilute its discount.
 fn approve(offered: Catalog, years: [Year]) -> Approval {
+  spec lines = rules.discountable_lines(years, offered)
+
+  claim if succeeds {
+    result.discountable_standard.units == lines.sum(line => line.prices.standard.units)
+      and result.discountable_net.units == lines.sum(line => line.prices.net.units)
+      and result.extra_margin.units == lines.sum(line => line.prices.extra_margin.units)
+      and result.allowance.units
+        == lines.count(line => line.base is some(:net) and line.prices.standard > 0)
+  }
+
   counted = years.flat_map(year => year.lines.filter(line => line.is_discountable(offered)))
+  prove counted == lines
   standard = money.total(counted.map(line => line.prices.standard))
   net = money.total(counted.map(line => line.prices.net))
   extra_margin = money.total(counted.map(line => line.prices.extra_margin))

@@ -60,8 +60,6 @@ pub spec fn PerSeat.charges(
   increased: Money,
   standard: Money,
 ) -> Bool {
-  opaque
-
   list.units == @price.units * seats
     and increased.units == @raised(@price.units, increases, []) * seats
     and standard.units == @cents_for(seats, increases, [])

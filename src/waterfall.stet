@@ -15,7 +15,9 @@ pub data Item {
   margin: Portion = 0,
 }
   where cap_saving == 0
-      or (basis is :seats(prices) and cap_saving <= prices.standard - prices.floor),
+      or (is_discountable
+        and basis is :seats(prices)
+        and cap_saving <= prices.standard - prices.floor),
     discount.points <= 100 - margin
 
 pub type Basis = seats(SeatPrices) | share(YearShare)

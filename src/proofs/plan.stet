@@ -25,6 +25,13 @@ pub spec fn is_year_of(
   items.size == products.size and every at, item in items {
     is_basis_of(item.basis, names_of(products), at, offered, deal.lines, year)
       and item.is_discountable == products[at].discountable
+      and caps.is_saving(
+        item.cap_saving,
+        products[at],
+        item.basis,
+        year - 1,
+        rules.caps_on(products[at], deal.years, deal.concessions),
+      )
       and is_discount_on(item.discount, products[at], year, deal.concessions)
       and item.margin.units == rules.margin_on(products[at].name, offered, deal)
   }

@@ -218,6 +218,9 @@ proof fn schedule_gets_the_concessions(
   }
 
   claim every year in years {
-    every line in year.lines { rules.gets_its_concessions(line, year.year, offered, deal) }
+    every line in year.lines {
+      rules.gets_its_caps(line, year.year, offered, deal)
+        and rules.gets_its_concessions(line, year.year, offered, deal)
+    }
   }
 }
