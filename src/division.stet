@@ -1,7 +1,7 @@
-// Rule 4 of NOTES.md, which compares two quotes: how a discount is divided changes no price and no
-// approval. None of this is built.
+// Rules 4 and 8 of NOTES.md, which compare two quotes: how a discount is divided changes no price
+// and no approval. None of this is built.
 import ./catalog { Catalog, Product }
-import ./concessions { Concession }
+import ./concessions { Concession, Off }
 import ./deal { Deal }
 import ./plan { Plan }
 import ./quote { Quote }
@@ -27,7 +27,7 @@ pub proof fn only_the_combined_discount_matters(offered: Catalog, a: Deal, b: De
   }
 }
 
-// Only the sum of what's conceded on each line in each year matters.
+// Only the sum of what's conceded on each line in each year matters, and the lowest cap.
 pub proof fn only_sums_matter(offered: Catalog, a: Deal, b: Deal) {
   require differ_only_in_concessions(a, b), rules.concede_the_same(a, b, offered)
 
@@ -48,16 +48,28 @@ pub proof fn order_does_not_matter(offered: Catalog, a: Deal, b: Deal) {
   only_sums_matter(offered, a, b)
 }
 
-// Whether these percentages add up to the whole, each on the same products and years as it.
+// The hundredths in a percentage or in points of extra margin, if `off` is of the same kind as
+// `kind`.
+spec fn hundredths(off: Off, kind: Off) -> Int? {
+  match (off, kind) {
+    (:percent(percent), :percent(_)) => percent.units
+    (:extra_margin(points), :extra_margin(_)) => points.units
+    else => none
+  }
+}
+
+// Whether these percentages or points add up to the whole, each on the same products and years as
+// it.
 spec fn divides(parts: [Concession], whole: Concession) -> Bool {
-  whole.off is :percent(percent)
-    and percent.units == parts.sum(one => if one.off is :percent(piece) { piece.units } else { 0 })
+  hundredths(whole.off, whole.off) == parts.sum(one => hundredths(one.off, whole.off) else 0)
     and every one in parts {
-      one.off is :percent(_) and one.products == whole.products and one.years == whole.years
+      hundredths(one.off, whole.off) is not none
+        and one.products == whole.products
+        and one.years == whole.years
     }
 }
 
-// One percentage may be replaced by any number of smaller ones.
+// One percentage, or one figure of extra margin, may be replaced by any number of smaller ones.
 pub proof fn dividing_does_not_matter(
   offered: Catalog,
   a: Deal,

@@ -83,6 +83,17 @@ pub fn price(offered: Catalog, deal: Deal) -> Quote {
         .sum(line => line.prices.extra_margin.units)
   }
 
+  // No cap or extra margin escapes the approval by being on a line that it doesn't count.
+  claim if succeeds {
+    every year in result.years {
+      every line in year.lines {
+        offered.product(line.product) is some(product)
+          and (product.discountable
+            or (line.prices.net == line.prices.opening and line.prices.extra_margin == 0))
+      }
+    }
+  }
+
   // Those totals alone decide the approval, for every concession.
   claim if succeeds {
     result.approval.is_right(offered.approvals)
