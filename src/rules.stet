@@ -5,7 +5,7 @@ import ./concessions { Concession }
 import ./deal { Deal, Order }
 import ./money { Rate }
 import ./quote { Line, Year }
-import ./seats { Cap }
+import ./seats { Cap, is_as_tight }
 import ./waterfall { Prices }
 
 pub spec fn names_in(lines: [Line]) -> [Text] { lines.map(line => line.product) }
@@ -116,6 +116,35 @@ pub spec fn concede_the_same(a: Deal, b: Deal, offered: Catalog) -> Bool {
         and points_on(product, year, a.concessions) == points_on(product, year, b.concessions)
     }
   }
+}
+
+// Whether two deals take the same percentage and amount off a line, and the first caps it as
+// tightly.
+pub spec fn concedes_as_much(a: Deal, b: Deal, product: Product, year: Int) -> Bool {
+  percent_on(product, year, a.concessions) == percent_on(product, year, b.concessions)
+    and amount_on(product, year, a.concessions) == amount_on(product, year, b.concessions)
+    and is_as_tight(cap_on(product, year, a.concessions), cap_on(product, year, b.concessions))
+}
+
+// Whether two schedules have the same lines, and none is priced higher in the first.
+pub spec fn cost_no_more(a: [Year], b: [Year]) -> Bool {
+  a.size == b.size and every index, year in a {
+    year.lines.size == b[index].lines.size and every at, line in year.lines {
+      line.product == b[index].lines[at].product
+        and is_no_higher(line.prices, b[index].lines[at].prices)
+    }
+  }
+}
+
+// Whether the catalog's prices are the same, and the first is no higher at any later step.
+pub spec fn is_no_higher(a: Prices, b: Prices) -> Bool {
+  a.list == b.list
+    and a.increased == b.increased
+    and a.standard == b.standard
+    and a.opening <= b.opening
+    and a.capped <= b.capped
+    and a.conceded <= b.conceded
+    and a.net <= b.net
 }
 
 // The hundredths of a percent that are conceded on a product in a year.

@@ -81,6 +81,8 @@ spec fn PerSeat.seat_cents(self, count: Int, increases: Int, caps: [Cap]) -> Int
 
 // The price of the last break that this count of seats has reached.
 spec fn cents_at(price: Money, breaks: [Break], count: Int) -> Int {
+  claim result >= 0
+
   tier = breaks.last() else return price.units
   if tier.from <= count {
     tier.price.units

@@ -134,3 +134,48 @@ pub proof fn is_the_same_for(offered: Catalog, a: Deal, b: Deal) {
     first == second
   }
 }
+
+// Whether two items are priced for the customer in the same way, but for a cap that saves the first
+// more.
+pub spec fn saves_as_much(a: Item, b: Item) -> Bool {
+  a.basis == b.basis
+    and a.is_discountable == b.is_discountable
+    and a.discount.percent == b.discount.percent
+    and a.discount.amount == b.discount.amount
+    and a.cap_saving >= b.cap_saving
+}
+
+pub spec fn Plan.saves_as_much_as(self, other: Plan) -> Bool {
+  @products == other.products and @years.size == other.years.size and every index, items in @years {
+    items.size == other.years[index].size
+      and every at, item in items { saves_as_much(item, other.years[index][at]) }
+  }
+}
+
+pub proof fn tighter_caps_save_as_much(offered: Catalog, a: Deal, b: Deal) {
+  require a.years == b.years, a.lines == b.lines
+  require every product: Product {
+    every year in 1..=a.years { rules.concedes_as_much(a, b, product, year) }
+  }
+
+  claim if Plan.new(offered, a) returns first and Plan.new(offered, b) returns second {
+    first.saves_as_much_as(second)
+  }
+
+  if Plan.new(offered, a) returns first and Plan.new(offered, b) returns second {
+    prove every index, items in first.years {
+      every at, item in items { item.cap_saving >= second.years[index][at].cap_saving }
+    } by {
+      product = first.products[at]
+      if product.pricing is :per_seat(pricing) and item.basis is :seats(prices) {
+        seats.tighter_caps_cost_no_more(
+          pricing,
+          prices.seats,
+          index,
+          rules.caps_on(product, a.years, a.concessions),
+          rules.caps_on(product, b.years, b.concessions),
+        )
+      }
+    }
+  }
+}

@@ -224,3 +224,108 @@ proof fn schedule_gets_the_concessions(
     }
   }
 }
+
+pub proof fn tighter_caps_cost_no_more(offered: Catalog, a: Deal, b: Deal) {
+  require a.years == b.years,
+    a.lines == b.lines,
+    a.requested_total is none,
+    b.requested_total is none
+  require every product: Product {
+    every year in 1..=a.years { rules.concedes_as_much(a, b, product, year) }
+  }
+
+  claim if price(offered, a) returns first and price(offered, b) returns second {
+    rules.cost_no_more(first.years, second.years)
+  }
+
+  plan.tighter_caps_save_as_much(offered, a, b)
+  if Plan.new(offered, a) returns plan_a
+      and Plan.new(offered, b) returns plan_b
+      and final_prices(plan_a, none) returns priced_a
+      and final_prices(plan_b, none) returns priced_b {
+    prove every index, items in plan_a.years {
+      every at in 0..items.size { rules.is_no_higher(priced_a[index][at], priced_b[index][at]) }
+    } by {
+      savings_raise_no_price(
+        items,
+        plan_b.years[index],
+        priced_a[index],
+        priced_b[index],
+        List.filled(items.size, 0),
+        items.size,
+      )
+    }
+  }
+}
+
+// A line that's no higher leaves each share of it no higher, and so on through the year.
+proof fn savings_raise_no_price(
+  items_a: [Item],
+  items_b: [Item],
+  a: [Prices],
+  b: [Prices],
+  extras: [Money],
+  count: Int,
+) {
+  require waterfall.are_prices_of(a, items_a), waterfall.are_prices_of(b, items_b)
+  require 0 <= count <= a.size, a.size == b.size, a.size == extras.size
+  require every at, item in items_a {
+    plan.saves_as_much(item, items_b[at])
+      and waterfall.takes_its_extra(a[at], extras[at])
+      and waterfall.takes_its_extra(b[at], extras[at])
+  }
+
+  decreases count
+
+  claim every at in 0..count { rules.is_no_higher(a[at], b[at]) }
+
+  if count > 0 {
+    last = count - 1
+    savings_raise_no_price(items_a, items_b, a, b, extras, last)
+    if items_a[last].basis is :share(share) {
+      prove every step: Base {
+        every rate: Rate {
+          waterfall.share_cents(share, rate, step, a[..last])
+              <= waterfall.share_cents(share, rate, step, b[..last])
+            and (step is :net
+              or waterfall.share_cents(share, rate, step, a[..last])
+                == waterfall.share_cents(share, rate, step, b[..last]))
+        }
+      } by {
+        share_is_no_higher(share, rate, step, a[..last], b[..last])
+      }
+    }
+
+    prove a[last].capped <= b[last].capped and a[last].floor <= b[last].floor
+    discount_keeps_order(items_a[last].discount, a[last].capped.units, b[last].capped.units)
+    prove a[last].conceded <= b[last].conceded
+  }
+}
+
+proof fn share_is_no_higher(share: YearShare, rate: Rate, step: Base, a: [Prices], b: [Prices]) {
+  require a.size == b.size, every at, prices in a { rules.is_no_higher(prices, b[at]) }
+
+  claim waterfall.share_cents(share, rate, step, a) <= waterfall.share_cents(share, rate, step, b)
+  claim step is :net
+    or waterfall.share_cents(share, rate, step, a) == waterfall.share_cents(share, rate, step, b)
+
+  sum_le(
+    share.sources,
+    source => rules.cents_at(a.get(source), step),
+    source => rules.cents_at(b.get(source), step),
+  )
+  if step is not :net {
+    sum_same(
+      share.sources,
+      source => rules.cents_at(a.get(source), step),
+      source => rules.cents_at(b.get(source), step),
+    )
+  }
+}
+
+// A discount of over 100% takes more off the higher price, but leaves nothing of either.
+proof fn discount_keeps_order(discount: Discount, low: Int, high: Int) {
+  require 0 <= low <= high
+
+  claim low - discount.cents_off(low) <= max(high - discount.cents_off(high), 0)
+}

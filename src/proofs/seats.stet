@@ -57,3 +57,50 @@ proof fn last_break_prices_the_rest(price: Money, breaks: [Break], seats: Int) {
 
   if seats > 0 { last_break_prices_the_rest(price, breaks, seats - 1) }
 }
+
+pub spec fn is_as_tight(a: Cap, b: Cap) -> Bool {
+  b is not some(loose) or (a is some(tight) and tight <= loose)
+}
+
+pub spec fn are_as_tight(a: [Cap], b: [Cap]) -> Bool {
+  every year, cap in b { year < a.size and is_as_tight(a[year], cap) }
+}
+
+pub proof fn tighter_caps_cost_no_more(
+  pricing: PerSeat,
+  seats: Int,
+  increases: Int,
+  a: [Cap],
+  b: [Cap],
+) {
+  require are_as_tight(a, b), seats >= 0
+
+  claim pricing.cents_for(seats, increases, a) <= pricing.cents_for(seats, increases, b)
+
+  prove every count in 0..=seats {
+    pricing.seat_cents(count, increases, a) <= pricing.seat_cents(count, increases, b)
+  } by {
+    tighter_caps_raise_less(
+      pricing,
+      cents_at(pricing.price, pricing.breaks, count),
+      increases,
+      a,
+      b,
+    )
+  }
+
+  sum_le(
+    range_list(1, seats + 1),
+    seat => pricing.seat_cents(seat, increases, a),
+    seat => pricing.seat_cents(seat, increases, b),
+  )
+}
+
+proof fn tighter_caps_raise_less(pricing: PerSeat, cents: Int, increases: Int, a: [Cap], b: [Cap]) {
+  require are_as_tight(a, b), cents >= 0
+  decreases increases
+
+  claim 0 <= pricing.raised(cents, increases, a) <= pricing.raised(cents, increases, b)
+
+  if increases > 0 { tighter_caps_raise_less(pricing, cents, increases - 1, a, b) }
+}
