@@ -3,9 +3,9 @@
 import ./catalog { Catalog, Product }
 import ./concessions { Concession }
 import ./deal { Deal }
-import ./plan
-import ./quote { Line, Quote }
+import ./quote
 import ./rules
+import ./seats
 
 // Whether `b` is `a` with this concession put in at this position.
 spec fn adds(a: Deal, b: Deal, one: Concession, at: Int) -> Bool {
@@ -30,4 +30,64 @@ pub proof fn a_cap_raises_no_price(offered: Catalog, a: Deal, b: Deal, cap: Conc
   }
 
   quote.tighter_caps_cost_no_more(offered, b, a)
+}
+
+// Each costs no more than the other, so they cost the same, however a requested total is spread.
+pub proof fn extra_margin_changes_no_price(
+  offered: Catalog,
+  a: Deal,
+  b: Deal,
+  points: Concession,
+  at: Int,
+) {
+  require adds(a, b, points, at), points.off is :extra_margin(_)
+
+  claim if quote.price(offered, a) returns first and quote.price(offered, b) returns second {
+    rules.cost_no_more(second.years, first.years) and rules.cost_no_more(first.years, second.years)
+  }
+
+  prove every product: Product {
+    every year in 1..=a.years { rules.differ_only_in_points(a, b, product, year) }
+  }
+
+  quote.points_cost_no_more(offered, a, b)
+  quote.points_cost_no_more(offered, b, a)
+}
+
+pub proof fn no_cap_saves_nothing(offered: Catalog, deal: Deal) {
+  require every one in deal.concessions { one.off is not :increase_cap(_) }
+
+  claim if quote.price(offered, deal) returns priced {
+    every year in priced.years {
+      every line in year.lines { line.prices.capped == line.prices.opening }
+    }
+  }
+
+  if quote.price(offered, deal) returns priced {
+    prove every year in priced.years {
+      every at, line in year.lines { line.prices.capped == line.prices.opening }
+    } by {
+      if offered.product(line.product) is some(product)
+          and product.pricing is :per_seat(pricing)
+          and line.seats is some(count) {
+        seats.tighter_caps_cost_no_more(
+          pricing,
+          count,
+          year.year - 1,
+          [],
+          rules.caps_on(product, deal.years, deal.concessions),
+        )
+      }
+    }
+  }
+}
+
+pub proof fn no_points_add_no_margin(offered: Catalog, deal: Deal) {
+  require every one in deal.concessions { one.off is not :extra_margin(_) }
+
+  claim if quote.price(offered, deal) returns priced {
+    every year in priced.years {
+      every line in year.lines { line.prices.extra_margin == 0 }
+    }
+  }
 }

@@ -60,6 +60,14 @@ pub fn Plan.new(offered: Catalog, deal: Deal) -> Plan {
   Plan { products, years }
 }
 
+// The items as a spread sees them, so that extra margin can't change what the customer pays.
+pub fn Plan.without_points(self) -> List<List<Item>> {
+  @years.map(items => items.map(item => Item {
+    ..item,
+    discount: Discount { ..item.discount, points: 0 },
+  }))
+}
+
 fn Lineup.new(offered: Catalog, orders: [Order], years: Term) -> Lineup {
   claim if succeeds { are_the_products(result.products, offered, orders) }
   claim if succeeds {

@@ -192,11 +192,15 @@ fn final_prices(laid_out: Plan, requested_total: Money?) -> List<List<Prices>> {
   proved require every items in laid_out.years { items.size == laid_out.products.size }
 
   claim if succeeds { cuts_only_net_shares_short(result, laid_out) }
+  claim if succeeds and requested_total is some(requested) {
+    spread.meet(laid_out.without_points(), requested) returns extras
+      and take_their_extras(result, extras)
+  }
 
   conceded = price_years(laid_out, spread.nothing(laid_out.years))
   refuse_broken_floors(laid_out, conceded)
   requested = requested_total else return conceded
-  priced = price_years(laid_out, spread.meet(laid_out.years, requested))
+  priced = price_years(laid_out, spread.meet(laid_out.without_points(), requested))
   prove every index, items in laid_out.years {
     every at, item in items {
       item.base() is some(:net) or fits_its_discount(item, priced[index][at])
@@ -210,11 +214,7 @@ fn final_prices(laid_out: Plan, requested_total: Money?) -> List<List<Prices>> {
 
 fn price_years(laid_out: Plan, extras: Extras) -> List<List<Prices>> {
   claim if succeeds { are_prices_of(result, laid_out) }
-  claim if succeeds {
-    every index, year in result {
-      every at, prices in year { waterfall.takes_its_extra(prices, extras[index][at]) }
-    }
-  }
+  claim if succeeds { take_their_extras(result, extras) }
 
   var priced = List<List<Prices>>()
   for index, items in laid_out.years { priced.push(waterfall.price_year(items, extras[index])) }

@@ -126,6 +126,11 @@ pub spec fn concedes_as_much(a: Deal, b: Deal, product: Product, year: Int) -> B
     and is_as_tight(cap_on(product, year, a.concessions), cap_on(product, year, b.concessions))
 }
 
+// Whether two deals concede the same on a line, apart from extra margin.
+pub spec fn differ_only_in_points(a: Deal, b: Deal, product: Product, year: Int) -> Bool {
+  concedes_as_much(a, b, product, year) and concedes_as_much(b, a, product, year)
+}
+
 // Whether two schedules have the same lines, and none is priced higher in the first.
 pub spec fn cost_no_more(a: [Year], b: [Year]) -> Bool {
   a.size == b.size and every index, year in a {

@@ -179,3 +179,17 @@ pub proof fn tighter_caps_save_as_much(offered: Catalog, a: Deal, b: Deal) {
     }
   }
 }
+
+pub proof fn only_points_differ(offered: Catalog, a: Deal, b: Deal) {
+  require a.years == b.years, a.lines == b.lines, a.reseller == b.reseller
+  require every product: Product {
+    every year in 1..=a.years { rules.differ_only_in_points(a, b, product, year) }
+  }
+
+  claim if Plan.new(offered, a) returns first and Plan.new(offered, b) returns second {
+    first.saves_as_much_as(second) and first.without_points() == second.without_points()
+  }
+
+  tighter_caps_save_as_much(offered, a, b)
+  tighter_caps_save_as_much(offered, b, a)
+}

@@ -6,6 +6,13 @@ spec fn are_prices_of(priced: [List<Prices>], laid_out: Plan) -> Bool {
     and every index, items in laid_out.years { waterfall.are_prices_of(priced[index], items) }
 }
 
+spec fn take_their_extras(priced: [List<Prices>], extras: Extras) -> Bool {
+  priced.size <= extras.size and every index, year in priced {
+    year.size == extras[index].size
+      and every at, prices in year { waterfall.takes_its_extra(prices, extras[index][at]) }
+  }
+}
+
 spec fn has_the_shape_of(priced: [List<Prices>], laid_out: Plan) -> Bool {
   priced.size == laid_out.years.size and every index, items in laid_out.years {
     items.size == laid_out.products.size and priced[index].size == items.size
@@ -252,6 +259,42 @@ pub proof fn tighter_caps_cost_no_more(offered: Catalog, a: Deal, b: Deal) {
         priced_a[index],
         priced_b[index],
         List.filled(items.size, 0),
+        items.size,
+      )
+    }
+  }
+}
+
+pub proof fn points_cost_no_more(offered: Catalog, a: Deal, b: Deal) {
+  require a.years == b.years,
+    a.lines == b.lines,
+    a.reseller == b.reseller,
+    a.requested_total == b.requested_total
+  require every product: Product {
+    every year in 1..=a.years { rules.differ_only_in_points(a, b, product, year) }
+  }
+
+  claim if price(offered, a) returns first and price(offered, b) returns second {
+    rules.cost_no_more(first.years, second.years)
+  }
+
+  if a.requested_total is none { tighter_caps_cost_no_more(offered, a, b) }
+  plan.only_points_differ(offered, a, b)
+  if a.requested_total is some(requested)
+      and Plan.new(offered, a) returns plan_a
+      and Plan.new(offered, b) returns plan_b
+      and spread.meet(plan_a.without_points(), requested) returns extras
+      and final_prices(plan_a, requested) returns priced_a
+      and final_prices(plan_b, requested) returns priced_b {
+    prove every index, items in plan_a.years {
+      every at in 0..items.size { rules.is_no_higher(priced_a[index][at], priced_b[index][at]) }
+    } by {
+      savings_raise_no_price(
+        items,
+        plan_b.years[index],
+        priced_a[index],
+        priced_b[index],
+        extras[index],
         items.size,
       )
     }

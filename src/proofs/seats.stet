@@ -63,7 +63,7 @@ pub spec fn is_as_tight(a: Cap, b: Cap) -> Bool {
 }
 
 pub spec fn are_as_tight(a: [Cap], b: [Cap]) -> Bool {
-  every year, cap in b { year < a.size and is_as_tight(a[year], cap) }
+  every year, cap in b { cap is none or (year < a.size and is_as_tight(a[year], cap)) }
 }
 
 pub proof fn tighter_caps_cost_no_more(
