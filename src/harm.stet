@@ -25,10 +25,6 @@ pub proof fn a_cap_raises_no_price(offered: Catalog, a: Deal, b: Deal, cap: Conc
     rules.cost_no_more(second.years, first.years)
   }
 
-  prove every product: Product {
-    every year in 1..=a.years { rules.concedes_as_much(b, a, product, year) }
-  }
-
   quote.tighter_caps_cost_no_more(offered, b, a)
 }
 
@@ -50,6 +46,7 @@ pub proof fn extra_margin_changes_no_price(
     every year in 1..=a.years { rules.differ_only_in_points(a, b, product, year) }
   }
 
+  // One use for each direction.
   quote.points_cost_no_more(offered, a, b)
   quote.points_cost_no_more(offered, b, a)
 }

@@ -339,9 +339,7 @@ proof fn savings_raise_no_price(
       }
     }
 
-    prove a[last].capped <= b[last].capped and a[last].floor <= b[last].floor
     discount_keeps_order(items_a[last].discount, a[last].capped.units, b[last].capped.units)
-    prove a[last].conceded <= b[last].conceded
   }
 }
 
@@ -357,13 +355,6 @@ proof fn share_is_no_higher(share: YearShare, rate: Rate, step: Base, a: [Prices
     source => rules.cents_at(a.get(source), step),
     source => rules.cents_at(b.get(source), step),
   )
-  if step is not :net {
-    sum_same(
-      share.sources,
-      source => rules.cents_at(a.get(source), step),
-      source => rules.cents_at(b.get(source), step),
-    )
-  }
 }
 
 // A discount of over 100% takes more off the higher price, but leaves nothing of either.

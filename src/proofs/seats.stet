@@ -88,12 +88,6 @@ pub proof fn tighter_caps_cost_no_more(
       b,
     )
   }
-
-  sum_le(
-    range_list(1, seats + 1),
-    seat => pricing.seat_cents(seat, increases, a),
-    seat => pricing.seat_cents(seat, increases, b),
-  )
 }
 
 proof fn tighter_caps_raise_less(pricing: PerSeat, cents: Int, increases: Int, a: [Cap], b: [Cap]) {
