@@ -521,6 +521,9 @@ test "a requested total is spread over the capped prices" {
   quote = quote_for([crm], conceding([`{"increase_cap": 0}`]) + ", " + requesting(2520))
   expect quote.nets("crm") == [900, 1620]
   expect quote.amounts() == [90, 280]
+
+  // The total is fixed, so what the cap saves in the second year leaves less to take off the first.
+  expect quote_for([crm], requesting(2520)).nets("crm") == [871.97, 1648.03]
 }
 
 fn through_northwind(offs: [Str]) -> Text { conceding(offs) + `, "reseller": "northwind"` }

@@ -1,6 +1,7 @@
 #!/usr/bin/env python3
 # Runs the built program on a deal far larger than a real one: 10 years of PAIRS products, each with
-# its own support. It tries a total that can be met, and one that makes the search try everything.
+# its own support. It tries a total that can be met, with and without many caps and points, and one
+# that makes the search try everything.
 import json
 import os
 import subprocess
@@ -15,7 +16,7 @@ SCRATCH = tempfile.TemporaryDirectory()
 CATALOG = os.path.join(SCRATCH.name, "catalog.json")
 
 
-def quote(support_percent, requested_total=None):
+def quote(support_percent, requested_total=None, concessions=()):
     products, lines = [], []
     for n in range(PAIRS):
         per_seat = {"price": 100 + n, "floor": 60, "yearly_increase": 3}
@@ -26,9 +27,14 @@ def quote(support_percent, requested_total=None):
         lines.append({"product": f"app{n}", "seats": [50 + 7 * year for year in range(YEARS)]})
 
     with open(CATALOG, "w") as file:
-        json.dump({"products": products, "approvals": [{"name": "cfo", "up_to": 50}]}, file)
+        approvals = [{"name": "cfo", "up_to": 50}]
+        resellers = [{"name": "north", "margin": 15}]
+        json.dump({"products": products, "approvals": approvals, "resellers": resellers}, file)
 
     deal = {"years": YEARS, "lines": lines, "requested_total": requested_total}
+    if concessions:
+        deal.update(concessions=concessions, reseller="north")
+
     command = [os.environ["PROGRAM"], CATALOG, "-", "--json"]
     started = time.monotonic()
     run = subprocess.run(command, input=json.dumps(deal), capture_output=True, text=True)
@@ -44,6 +50,11 @@ def net_total(run):
 
 requested = int(net_total(quote(18))) * 9 // 10
 assert net_total(quote(18, requested)) == requested
+
+# Each cap is tighter than the last, so every one of them saves something.
+caps = [{"name": "cap", "off": {"increase_cap": (299 - n) / 100}} for n in range(200)]
+points = [{"name": "points", "off": {"extra_margin": 0.01}}] * 200
+assert net_total(quote(18, requested * 9 // 10, caps + points)) == requested * 9 // 10
 
 # With support at 100%, every total is an even number of cents.
 refused = quote(100, int(net_total(quote(100))) * 9 // 10 + 0.01)
