@@ -5,7 +5,9 @@ Each says what the program does today.
 
 1. **May a cap raise a line's `net` price in a deal with a requested total?** It may. The total is
    fixed, and is spread as before, so what a cap saves in later years leaves less to take off the
-   other lines and years. The customer pays the same in all, and no `capped` price rises.
+   other lines and years. The customer pays the same in all, and no seats' `capped` price rises.
+2. **Should a concession in JSON say that it's extra margin?** It doesn't, since only print is to
+   mark it. A caller can tell from the deal's concession at the same position.
 
 ## Rules that must always hold
 1. A product priced from other products is calculated after them, on the base that its definition
@@ -16,12 +18,13 @@ Each says what the program does today.
    lines and years. Nobody is asked to approve more than their limit, apart from the excused cents.
 5. Every cent is accounted for: what the customer pays is the reseller's margin plus the vendor's
    proceeds, and each total is the sum of its lines.
-6. Two quotes from one catalog whose discountable lines have the same prices need the same approval,
-   whatever other lines they have.
+6. Two quotes from one catalog whose discountable lines have the same prices, extra margin included,
+   need the same approval, whatever other lines they have.
 7. Every total that a refusal offers gets a quote.
 8. Whatever a deal gives away, by price, cap or margin, counts toward one combined discount.
    Reordering concessions, or dividing points among several, changes no price and no approval.
-9. A cap never raises a price, and extra margin never changes what the customer pays.
+9. A cap never raises a price, though a requested total is spread anew (question 1). Extra margin
+   never changes what the customer pays.
 10. A deal with no cap has `capped` prices equal to its `opening` ones, and a deal with no extra
     margin pays only the catalog's.
 

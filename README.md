@@ -17,8 +17,25 @@ input, as in this one, which asks for a total:
     sed 's/"years": 3,/"years": 3, "requested_total": 600000,/' examples/deal.json |
       tmp/quote examples/catalog.json -
 
-It exits with 1 if the deal is refused, 2 if an input can't be read or isn't valid, and 3 if the
-output was lost.
+[examples/capped_deal.json](examples/capped_deal.json) caps the yearly increase at 3%, and gives the
+reseller 3 extra points on the first year's crm:
+
+    "concessions": [
+      {"name": "price protection", "off": {"increase_cap": 3}},
+      {"name": "deal registration", "off": {"extra_margin": 3}, "products": ["crm"], "years": [1]}
+    ],
+    "reseller": "northwind"
+
+It prints [examples/capped_quote.txt](examples/capped_quote.txt), which ends:
+
+    Concession                          Amount  Approval
+    price protection                  1,478.40  rep
+    deal registration (extra margin)    720.00  rep
+
+    Combined discount: 2.91% (1,478.40 off 75,660.00 discountable, plus 720.00 extra margin). Approval: rep.
+
+The command exits with 1 if the deal is refused, 2 if an input can't be read or isn't valid,
+and 3 if the output was lost.
 
 ## Calling the library
 The library does no input or output, and [deal_quote.stet](deal_quote.stet) lists all that it offers.
@@ -44,18 +61,23 @@ Each line has these prices in each year.
 | `increased` | after the yearly increases |
 | `standard` | after the volume breaks, which is the price if nothing is conceded |
 | `opening` | for a share of `net` prices, after the discounts on the products behind it |
-| `conceded` | after the line's own concessions |
+| `capped` | the seats after any caps on their increases, and their breaks. Otherwise it's `opening` |
+| `conceded` | after the line's own percentages and amounts |
 | `net` | after its part of a requested total: what the customer pays, and never below `floor` |
-| `proceeds` | after the reseller's `margin` |
+| `proceeds` | after the reseller's `margin`, which includes any `extra_margin` |
 
 ## Approval
 The *combined discount* is how far the `net` total of the deal's discountable lines is below their
-`standard` total, over the whole term, rounded up to 0.01%. Every concession needs the lowest level
-whose limit covers it. A line that isn't discountable counts on neither side, even if it's a share
-that falls with its sources.
+`standard` total, plus any extra margin, over the whole term, rounded up to 0.01%. A cap counts
+through `net`. Every concession needs the lowest level whose limit covers the combined discount.
 
-The quote's `approval` gives the two totals as `discountable_standard` and `discountable_net`, and
-the last printed line shows their difference and the first of them:
+A line that isn't discountable counts on neither side, even if it's a share that falls with its
+sources. A discountable share counts in full, even the part of its price that comes from a line that
+isn't discountable. So if a catalog has such a share, as the example doesn't, more of that line can
+lower the combined discount.
+
+The quote's `approval` gives `discountable_standard`, `discountable_net` and `extra_margin`. The last
+printed line shows the difference of the first two, the first, and the third unless it's zero:
 
     Combined discount: 8.83% (53,467.32 off 605,841.60 discountable). Approval: rep.
 
@@ -63,7 +85,8 @@ Before the percentage is worked out, an `allowance` for rounding comes off that 
 for each discountable share of `net` prices, in each year that it has a price. So a discount can pass
 a limit by that many cents and no more, and a deal with no such share is held to the limits exactly.
 If such a share is priced from another share, it can round by more than its cent, so that exactly 10%
-off shows as 10.01% and needs the next level.
+off shows as 10.01% and needs the next level. The last printed line shows any allowance, as in
+`less 0.01 for rounding`.
 
 ## The inputs
 [examples/](examples) has one of each. Amounts and percentages have at most two decimal places, and
@@ -81,7 +104,8 @@ an unknown field is an error. A field with a `?` may be left out.
 |-|-|
 | `years` | the length of the term |
 | `lines` | `product`, and for one that's sold by the seat, `seats` for each year. A one-time fee is `[1, 0, 0]` |
-| `concessions`? | `name`, `off` as `{"percent": 8}` or `{"amount": 5000}`, `products`? and `years`?. An amount needs one product and one year |
+| `concessions`? | `name`, `off`, `products`? and `years`? |
+| `off` | `{"percent": 8}`, `{"amount": 5000}`, `{"increase_cap": 3}` or `{"extra_margin": 3}`. All but an amount are from 0 to 100. An amount needs one product and one year, a cap can't name a share, and extra margin needs a reseller |
 | `requested_total`? | what the customer is to pay over the whole term |
 | `reseller`? | a name from the catalog |
 
@@ -94,28 +118,35 @@ Proved of every quote that `price` returns, against the catalog and the deal tha
 - A share is the catalog's percentage of its sources' final prices on the base that it names, or its
   minimum if that's more and any seats are behind it.
 - No line is below the catalog's floor, and one that isn't discountable gets no discount of its own.
-- Each line's `conceded` price has exactly the concessions that cover it. Only in a deal with a
-  requested total can `net` be lower still, or a floor cut short those on a share of `net` prices.
+- A line's `capped` price is that of its seats, risen each year by the lowest of the catalog's
+  increase and the caps that cover it. A share's is its `opening` price.
+- Each line's `conceded` price is `capped`, less exactly the percentages and amounts that cover it.
+  Only in a deal with a requested total can `net` be lower still, or a floor cut short those on a
+  share of `net` prices.
 - The deal's reseller is in the catalog, and its concessions name only years of the term and
-  discountable products that are in the deal.
-- The approval's two totals are those of the lines that the catalog calls discountable, and its
-  allowance and combined discount are as described above.
+  discountable products that are in the deal. No cap names a share, and extra margin has a reseller.
+- The approval's three totals are those of the lines that the catalog calls discountable, and its
+  allowance and combined discount are as described above. No other line has a cap or extra margin.
 - Every concession is listed, and needs the lowest level that covers the combined discount.
-- Each margin is the reseller's percentage for that product, and margin and proceeds add up to what
-  the customer pays. Each of a total's nine prices is the sum of its lines'.
+- Each margin is the reseller's percentage for that product plus the points that cover it, which
+  together don't pass 100. Margin and proceeds add up to what the customer pays.
+- Each of a total's eleven prices is the sum of its lines'.
 
 Also proved:
 - Two quotes from one catalog have the same approval if they have the same discountable lines at the
-  same `standard` and `net` prices, in any order, whatever other lines they have.
+  same `standard`, `net` and `extra_margin`, in any order, whatever other lines they have.
 - Two quotes from one catalog with the same combined discount need the same level.
 - Two quotes have the same prices and approval if their deals differ only in their concessions, and
-  those add up to the same percentage and the same amount on each line in each year. So reordering
-  concessions, or dividing a percentage among several, changes neither.
+  those come to the same percentage, amount, points and lowest cap on each line in each year. So
+  reordering concessions, or dividing a percentage or points among several, changes neither.
+- Adding a cap to a deal with no requested total raises nothing that the customer pays, on any line
+  in any year. Adding extra margin to any deal changes none of it.
+- With no cap, `capped` is `opening`, and with no points, there's no extra margin.
 - A catalog finds each product and reseller as it was listed, and keeps the listed approval levels.
 
-The claims are on `price` in src/quote.stet, in src/division.stet and src/padding.stet, and on
-`Catalog.new`, and src/rules.stet defines their terms. They start after the JSON is read, and stop
-before the quote is printed. They don't say that a deal gets a quote, or that a call can't panic.
+The claims are on `price` in src/quote.stet, in src/division.stet, src/padding.stet and src/harm.stet,
+and on `Catalog.new`, and src/rules.stet defines their terms. They start after the JSON is read, and
+stop before the quote is printed. They don't say that a deal gets a quote, or that a call can't panic.
 
 Checked on every call:
 - A quote's total equals the requested total.
