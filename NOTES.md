@@ -3,11 +3,9 @@
 ## Open questions
 Each says what the program does today.
 
-1. **May a cap raise a line's `net` price in a deal with a requested total?** It may. The total is
-   fixed, and is spread as before, so what a cap saves in later years leaves less to take off the
-   other lines and years. The customer pays the same in all, and no seats' `capped` price rises.
-2. **Should a concession in JSON say that it's extra margin?** It doesn't, since only print is to
-   mark it. A caller can tell from the deal's concession at the same position.
+1. **Should a credit pay off a line past its floor, or one that isn't discountable?** It doesn't,
+   because of rule 3, though a credit is to pay off "the lines that are sold by the seat". It stops at
+   each floor, skips a line that isn't discountable, and carries on to the next.
 
 ## Rules that must always hold
 1. A product priced from other products is calculated after them, on the base that its definition
@@ -21,12 +19,15 @@ Each says what the program does today.
 6. Two quotes from one catalog whose discountable lines have the same prices, extra margin included,
    need the same approval, whatever other lines they have.
 7. Every total that a refusal offers gets a quote.
-8. Whatever a deal gives away, by price, cap or margin, counts toward one combined discount.
-   Reordering concessions, or dividing points among several, changes no price and no approval.
-9. A cap never raises a price, though a requested total is spread anew (question 1). Extra margin
-   never changes what the customer pays.
+8. Whatever a deal gives away, by price, credit, cap or margin, counts toward one combined discount.
+   Reordering concessions, or dividing points or a credit among several, changes no price and no
+   approval.
+9. A cap never raises a price, though a requested total is spread anew, which can raise one line's
+   `net`. Extra margin never changes what the customer pays.
 10. A deal with no cap has `capped` prices equal to its `opening` ones, and a deal with no extra
     margin pays only the catalog's.
+11. A credit is given in full, to the cent, or the deal is refused.
+12. A deal with no credit is priced by its caps, percentages, amounts and requested total alone.
 
 ## Other rules
 - The combined discount is one figure for the deal: how far the `net` total of its discountable lines
@@ -52,6 +53,13 @@ Each says what the program does today.
 - A cap is listed at what it saves beyond the caps before it, without what it passes on to shares.
   Extra margin is listed at what it adds to the extra margin before it. Only in print is its name
   followed by " (extra margin)".
+- A credit follows the schedule's order, so a share that moves its sources ahead can change which
+  line gets it.
+- A share of `net` prices falls with the sources that a credit pays off, as far as its minimum. That
+  fall uses none of the credit. If the share's own concessions then break its floor, the deal is
+  refused.
+- A broken floor is refused ahead of credit that's left over, and that ahead of a requested total or
+  an approval that can't be had.
 - Each year's own seat count chooses its break. With `all_seats`, one more seat can lower the price.
 - Increases, shares and the catalog's margins round to the nearest cent, with half a cent going up. A
   percentage discount rounds down, once for each line in each year.
@@ -64,8 +72,8 @@ Each says what the program does today.
   come on top, so 10% off everything takes 19% off it.
 - A concession that names no products skips those that aren't discountable. One that names such a
   product, a product that isn't in the deal, or a year outside the term is refused.
-- Concessions that would take a line below its floor are refused, and not trimmed. But if a
-  requested total then shrinks a share's base, the share stops at its floor, and its last
+- Percentages and amounts that would take a line below its floor are refused, and not trimmed. But if
+  a requested total then shrinks a share's base, the share stops at its floor, and its last
   concessions show the smaller amounts that they really give.
 - A requested total only lowers prices, so one above the conceded total is refused. It's listed as
   the last concession, named "requested total".
