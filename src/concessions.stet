@@ -11,22 +11,31 @@ pub type Off =
 
 pub type YearNumbers = List<Int> where not it.is_empty(), "can't be empty"
 
-// Without `products` it covers all that are discountable, and without `years` the whole term.
+// Without `products` it covers all that are discountable, and without `years` the whole term. But
+// an amount with neither is a credit on the whole deal.
 pub data Concession { name: Name, off: Off, products: Names? = none, years: YearNumbers? = none }
-  where off is not :amount(_) or (products?.size == 1 and years?.size == 1),
-    "an amount needs one product and one year"
+  where off is not :amount(_)
+      or (products?.size == 1 and years?.size == 1)
+      or (products is none and years is none),
+    "an amount needs one product and one year, or both may be left out for a credit on the whole deal"
 
 pub Concession is Json
 
-// Years count from 1.
+pub fn Concession.credit(self) -> Money? {
+  if @off is :amount(amount) and @products is none { amount } else { none }
+}
+
+// Years count from 1. A credit covers no line, since credit.stet divides it among them.
 pub fn Concession.covers(self, product: Product, year: Int) -> Bool {
   product.discountable
+    and @credit() is none
     and (@products?.has(product.name) else true)
     and (@years?.has(year) else true)
 }
 
-// What's conceded on one line in one year, caps apart. Percentages are added up before anything is
-// rounded, so the order of concessions, and how they're divided, can't change the price.
+// What's conceded on one line in one year, caps and credit apart. Percentages are added up before
+// anything is rounded, so the order of concessions, and how they're divided, can't change the
+// price.
 pub data Discount { percent: Rate = 0, amount: Money = 0, points: Rate = 0 }
 
 pub fn Discount.plus(self, off: Off) -> Discount {

@@ -38,6 +38,7 @@ pub type DealError =
   | no_reseller(concession: Text)
   | margin_too_high(product: Text, year: Int)
   | below_floor(product: Text, year: Int, floor: Money)
+  | credit_left(amount: Money)
 
 pub DealError is Shown {
   fn text(self) -> Text {
@@ -61,6 +62,7 @@ pub DealError is Shown {
         "the concessions take the margin on {product} past 100% in year {year}"
       :below_floor(product, year, floor) =>
         "the concessions take {product} below its floor of {floor} in year {year}"
+      :credit_left(amount) => "{amount} of the credit is left after the last year"
     }
   }
 }

@@ -4,14 +4,16 @@ part proofs/plan
 import ./caps
 import ./catalog { Catalog, Name, Product, Share }
 import ./concessions { Concession, Discount }
+import ./credit
 import ./deal { Deal, DealError, Order, Term }
 import ./money { Money, Portion }
 import ./rules
 import ./seats { PerSeat }
 import ./waterfall { Basis, Item, YearShare }
 
-// Every year has an item for each of the products, in the same order.
-pub data Plan { products: List<Product>, years: List<List<Item>> }
+// Every year has an item for each of the products, in the same order. `credit_left` is the part of
+// the deal's credit that no item has room for.
+pub data Plan { products: List<Product>, years: List<List<Item>>, credit_left: Money }
 
 // A deal's products in the order that they're priced, each with its use in each year. The
 // concessions have no part in it.
@@ -57,7 +59,9 @@ pub fn Plan.new(offered: Catalog, deal: Deal) -> Plan {
     years.push(items)
   }
 
-  Plan { products, years }
+  whole_credit = money.total(deal.concessions.map(concession => concession.credit() else 0))
+  credit_left = credit.pay_off(edit years, whole_credit)
+  Plan { products, years, credit_left }
 }
 
 // The items as a spread sees them, so that extra margin can't change what the customer pays.

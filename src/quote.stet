@@ -199,6 +199,7 @@ fn final_prices(laid_out: Plan, requested_total: Money?) -> List<List<Prices>> {
 
   conceded = price_years(laid_out, spread.nothing(laid_out.years))
   refuse_broken_floors(laid_out, conceded)
+  if laid_out.credit_left > 0 { fail DealError.credit_left(laid_out.credit_left) }
   requested = requested_total else return conceded
   priced = price_years(laid_out, spread.meet(laid_out.without_points(), requested))
   prove every index, items in laid_out.years {
@@ -273,11 +274,12 @@ fn refuse_broken_floors(laid_out: Plan, priced: [List<Prices>]) {
 }
 
 // Each concession gets what it adds to those before it on a line, so the cents add up. If a
-// requested total has shrunk a share's base, its floor may cut the later concessions short.
+// requested total has shrunk a share's base, its floor may cut the later concessions short. A
+// credit is always given in full.
 fn concession_amounts(all: [Concession], laid_out: Plan, priced: [List<Prices>]) -> List<Money> {
   claim if succeeds { result.size == all.size }
 
-  var amounts = List<Money>.filled(all.size, 0)
+  var amounts: List<Money> = all.map(concession => concession.credit() else 0)
   for line, product in laid_out.products {
     bases = laid_out.years.map(items => items[line].basis)
     for at, saved in caps.amounts(product, bases, all) { amounts[at] += saved }

@@ -137,7 +137,11 @@ test "a concession can't name what it wouldn't cover" {
 
 test "a concession that's unclear or out of range isn't read" {
   off = each(
-    `{"amount": 5}`,
+    `{"amount": 5}, "products": ["crm"]`,
+    `{"amount": 5}, "years": [1]`,
+    `{"amount": 5}, "products": ["crm", "reports"], "years": [1]`,
+    `{"amount": 5}, "products": [], "years": []`,
+    `{"amount": -5}`,
     `{"percent": -1}`,
     `{"percent": 101}`,
     `{"increase_cap": -1}`,
@@ -594,4 +598,118 @@ test "extra margin needs a reseller, and can't name what it wouldn't cover" {
   )
   expect example_plus(`{"extra_margin": 3}, "products": ["erp"]`) fails :not_in_deal("offer", "erp")
   expect example_plus(`{"extra_margin": 3}, "years": [4]`) fails :outside_term("offer", 4)
+}
+
+const with_storage = `
+  {
+    "products": [
+      {"name": "license", "pricing": {"per_seat": {"price": 100, "yearly_increase": 10}}},
+      {"name": "storage", "pricing": {"per_seat": {"price": 50}}},
+      {"name": "support", "pricing": {"share": {"percent": 20, "of": ["license"], "base": "standard"}}}
+    ],
+    "approvals": [
+      {"name": "rep", "up_to": 10}, {"name": "director", "up_to": 20}, {"name": "cfo", "up_to": 35}]
+  }
+  `
+
+const with_net_support = with_storage.replace("standard", "net")
+const license = `{"product": "license", "seats": [10, 100]}`
+const storage = `{"product": "storage", "seats": [4, 4]}`
+const credit_of_1500 = `{"amount": 1500}`
+
+test "a credit pays off the first year, and carries on into the next" {
+  quote = quote_for([license, storage], conceding([credit_of_1500]), with_storage)
+  expect quote.nets("license") == [0, 10_700] and quote.nets("storage") == [0, 200]
+  expect quote.amounts() == [1500]
+  expect quote.verdict() == "director: 12.10%, from 12400.00 to 10900.00 with 0.00 excused"
+
+  in_two = conceding([`{"amount": 1499.99}`, `{"amount": 0.01}`])
+  divided = quote_for([license, storage], in_two, with_storage)
+  expect divided.amounts() == [1499.99, 0.01]
+  expect Quote { ..divided, concessions: quote.concessions } == quote
+}
+
+test "a credit pays off a year's lines in the schedule's order" {
+  terms = conceding([`{"amount": 1100}`])
+  quote = quote_for([license, storage], terms, with_storage)
+  expect quote.nets("license") == [0, 11_000] and quote.nets("storage") == [100, 200]
+  expect quote.verdict() == "rep: 8.88%, from 12400.00 to 11300.00 with 0.00 excused"
+
+  swapped = quote_for([storage, license], terms, with_storage)
+  expect swapped.nets("license") == [100, 11_000] and swapped.nets("storage") == [0, 200]
+  expect swapped.approval == quote.approval
+
+  // Support moves the license ahead of storage.
+  expect quote_for([support, storage, license], terms, with_storage).nets("storage") == [100, 200]
+}
+
+test "a credit comes off after the caps, percentages and amounts that follow it" {
+  terms = conceding([
+    credit_of_1500,
+    `{"percent": 10}`,
+    `{"increase_cap": 0}`,
+    `{"amount": 80}, "products": ["storage"], "years": [1]`,
+  ])
+
+  quote = quote_for([license, storage], terms, with_storage)
+  expect quote.nets("license") == [0, 8500] and quote.nets("storage") == [0, 180]
+  expect quote.amounts() == [1500, 1140, 1000, 80]
+  expect quote.verdict() == "cfo: 30.00%, from 12400.00 to 8680.00 with 0.00 excused"
+}
+
+test "a credit skips shares, which follow their sources" {
+  lines = [license, support, storage]
+  on_standard = quote_for(lines, conceding([credit_of_1500]), with_storage)
+  expect on_standard.nets("support") == [200, 2200]
+  expect on_standard.approval.combined_discount == 10.14
+
+  on_net = quote_for(lines, conceding([credit_of_1500]), with_net_support)
+  expect on_net.nets("support") == [0, 2140]
+  expect on_net.verdict() == "director: 11.90%, from 14800.00 to 13040.00 with 0.02 excused"
+  for quote in [on_standard, on_net] {
+    expect quote.nets("license") == [0, 10_700] and quote.nets("storage") == [0, 200]
+    expect quote.amounts() == [1500]
+  }
+}
+
+test "a requested total is spread over what a credit leaves" {
+  terms = conceding([credit_of_1500]) + ", " + requesting(9810)
+  quote = quote_for([license, storage], terms, with_storage)
+  expect quote.years[1].lines.map(line => line.prices.conceded) == [10_700, 200]
+  expect quote.nets("license") == [0, 9630] and quote.nets("storage") == [0, 180]
+  expect quote.amounts() == [1500, 1090]
+  expect quote.verdict() == "cfo: 20.89%, from 12400.00 to 9810.00 with 0.00 excused"
+}
+
+fn credited(amounts: [Money]) -> Quote {
+  offs = amounts.map(amount => "\{\"amount\": {amount}}")
+  quote_for([license, storage], conceding(offs.map(off => off[..])), with_storage)
+}
+
+test "a credit may be nothing, but none of it may be left" {
+  expect credited([0]).years == credited([]).years and credited([0]).amounts() == [0]
+  expect credited([12_400]) fails approval.BeyondApproval { combined_discount: 100, .. }
+  expect credited([12_400.01]) fails :credit_left(0.01)
+
+  largest = Money.units(Int.max_value())
+  expect credited([largest]) fails :credit_left(92_233_720_368_535_358.07)
+  expect credited([largest, 0.01]) fails TooLarge {}
+}
+
+test "a credit stops at each floor, and skips what isn't discountable" {
+  lines = [training, crm, reports]
+  quote = quote_for(lines, conceding([`{"amount": 500}`]))
+  expect quote.nets("training") == [500, 0]
+  expect quote.nets("crm") == [600, 1840] and quote.nets("reports") == [450, 500]
+  expect quote.amounts() == [500]
+  expect quote_for(lines, conceding([credit_of_1500])) fails :credit_left(310)
+  expect quote_for([training], conceding([`{"amount": 5}`])) fails :credit_left(5)
+}
+
+test "a credit hides no broken floor, and can leave a share too little for its own amount" {
+  too_deep = conceding([credit_of_1500, `{"percent": 11}`])
+  expect quote_for([reports], too_deep) fails :below_floor("reports", 1, 450)
+
+  terms = conceding([credit_of_1500, `{"amount": 5}, "products": ["support"], "years": [1]`])
+  expect quote_for([license, support], terms, with_net_support) fails :below_floor("support", 1, 0)
 }

@@ -12,6 +12,7 @@ pub data Item {
   is_discountable: Bool = true,
   cap_saving: Money = 0,
   discount: Discount = Discount {},
+  credit: Money = 0,  // its part of the deal's credit
   margin: Portion = 0,
 }
   where cap_saving == 0
@@ -46,7 +47,7 @@ pub type Prices {
   pub readonly standard: Money,      // after the volume breaks: the price if nothing were conceded
   pub readonly opening: Money,       // after the discounts on its sources, if its base is `net`
   pub readonly capped: Money,        // after the caps on its yearly increases
-  pub readonly conceded: Money,      // after its own percentages and amounts
+  pub readonly conceded: Money,      // after its own percentages and amounts, and any credit
   pub readonly net: Money,           // after its part of a requested total: what the customer pays
   pub readonly floor: Money,         // the least that `net` may be
   pub readonly extra_margin: Money,  // what's conceded to the reseller
@@ -146,7 +147,7 @@ fn price_item(item: Item, extra: Money, earlier: [Prices]) -> Prices {
   start = item.basis.start(earlier)
   floor = if item.is_discountable { start.floor } else { start.opening }
   capped = start.opening - item.cap_saving
-  conceded = max(capped - item.discount.off(capped), floor)
+  conceded = max(capped - item.discount.off(capped) - item.credit, floor)
   net = max(conceded - extra, floor)
   extra_margin = item.discount.extra_margin(net)
   margin = money.share(net, item.margin) + extra_margin

@@ -238,6 +238,44 @@ test "a cap that's out of range exits with 2" with scenarios {
   })
 }
 
+// The example deal, with this in place of its signing credit's amount, product and year.
+fn example_signing(amount: Money, scope: Str = "") -> Text {
+  example_deal.utf8_lossy().replace(`5000}, "products": ["crm"], "years": [1]`, "{amount}}{scope}")
+}
+
+test "a credit on the whole deal prints as the amount that it comes to" with scenarios {
+  with_tool(() => {
+    expect run_on(example_signing(5000)) == CommandResult { stdout: example_quote.utf8_lossy() }
+
+    raised = example_signing(20_000)
+    priced = deal_quote.price(Catalog.read(example_catalog), Deal.read(raised))
+    expect priced.years[0].lines.map(line => line.prices.net) == [68_320, 7360, 15_000, 13_622.40]
+    expect priced.total.net == 649_101.65 and priced.total.proceeds == 561_409.15
+    expect run_on(raised).stdout.lines().last()
+      == "Combined discount: 11.31% (68,467.32 off 605,841.60 discountable). Approval: director."
+  })
+}
+
+test "a credit that can't be given in full exits with 1, and says what's left" with scenarios {
+  with_tool(() => {
+    // After 8% off, crm and analytics come to 557,374.28, and their floors to 435,200.00.
+    expect run_on(example_signing(122_174.28)).exit_code == 0
+    expect run_on(example_signing(122_174.29))
+      == refusal("0.01 of the credit is left after the last year")
+  })
+}
+
+test "any other amount without one product and one year exits with 2" with scenarios {
+  with_tool(() => {
+    for scope in [`"products": ["crm"]`, `"years": [1]`, `"products": ["crm"], "years": [1, 2]`] {
+      expect run_on(example_signing(5000, ", {scope}")) == CommandResult {
+        exit_code: 2,
+        stderr: "quote: can't read the deal: \"concessions[1]\": an amount needs one product and one year, or both may be left out for a credit on the whole deal\n",
+      }
+    }
+  })
+}
+
 test "input that can't be read exits with 2" with scenarios {
   with_tool(() => {
     expect run_command("missing deal") == CommandResult {
