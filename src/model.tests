@@ -11,7 +11,13 @@ import ./seats { Break, PerSeat, Seats }
 import ./spread { SpreadError }
 import ./waterfall { Prices }
 
-data Model { listing: Listing, deal: Deal, extras: Map<(Text, Int), Int> = Map() }
+// `extras` are the parts of a requested total, and `credits` those of the credit.
+data Model {
+  listing: Listing,
+  deal: Deal,
+  extras: Map<(Text, Int), Int> = Map(),
+  credits: Map<(Text, Int), Int> = Map(),
+}
 
 fn nearest(cents: Int, percent: Percent) -> Int { (2 * cents * percent.units + 10_000) / 20_000 }
 
@@ -115,14 +121,14 @@ fn Model.floor(self, name: Str, year: Int) -> Int {
   }
 }
 
-// The price that the first `count` concessions ask for, whatever the floor.
+// The price that the first `count` concessions ask for, whatever the floor, before any credit.
 fn Model.asked(self, name: Str, year: Int, count: Int) -> Int {
   var hundredths = 0, cents = 0
   for concession in @deal.concessions[..count] {
     if not @is_covered(name, year, concession) { continue }
     match concession.off {
       :percent(percent) => hundredths += percent.units
-      :amount(amount) => cents += amount.units
+      :amount(amount) => if not is_credit(concession) { cents += amount.units }
       :increase_cap(_) | :extra_margin(_) => {}
     }
   }
@@ -149,11 +155,51 @@ fn Model.all_extra_margin(self) -> Int {
 
 fn Model.conceded(self, name: Str, year: Int) -> Int {
   max(@asked(name, year, @deal.concessions.size), @floor(name, year))
+    - (@credits.get((Text(name), year)) else 0)
+}
+
+fn is_credit(concession: Concession) -> Bool {
+  concession.off is :amount(_) and concession.products is none and concession.years is none
+}
+
+fn Model.credit_left(self) -> Int {
+  @deal.concessions.sum(one => if is_credit(one) and one.off is :amount(amount) {
+    amount.units
+  } else {
+    0
+  }) - @credits.values().sum()
+}
+
+// Adds a line to the schedule, after any of its sources that aren't there yet.
+fn Model.schedule(self, edit names: List<Text>, name: Str) {
+  if names.has(name) or not @has_line(name) { return }
+  if @product(name).pricing is :share(share) {
+    for source in share.of { @schedule(edit names, source) }
+  }
+
+  names.push(name)
+}
+
+// Pays off the lines that are sold by the seat, one at a time, as far as their floors.
+fn Model.credited(self) -> Model {
+  var model = Model { ..self, credits: Map() }, names = List<Text>()
+  for line in @deal.lines { @schedule(edit names, line.product) }
+  for year in 1..=@deal.years {
+    for name in names {
+      if @product(name).pricing is :share(_) { continue }
+      used = min(model.credit_left(), model.conceded(name, year) - model.floor(name, year))
+      if used > 0 { model.credits[(name, year)] = used }
+    }
+  }
+
+  model
 }
 
 // What a concession gives in the whole deal, after those before it and as far as the floors allow.
 fn Model.amount(self, at: Int) -> Int {
-  @cells().sum(((name, year)) => match @deal.concessions[at].off {
+  concession = @deal.concessions[at]
+  if is_credit(concession) and concession.off is :amount(amount) { return amount.units }
+  @cells().sum(((name, year)) => match concession.off {
     :increase_cap(_) => @capped(name, year, at) - @capped(name, year, at + 1)
     :extra_margin(_) => @extra_margin(name, year, at + 1) - @extra_margin(name, year, at)
     :percent(_) | :amount(_) => {
@@ -375,7 +421,7 @@ fn random_concession(edit rng: random.Rng, discountable: [Name], years: Int) -> 
 }
 
 // Which kinds of concession a random deal may have.
-type Kinds = discounts | all_four
+type Kinds = discounts | all_four | with_credits
 
 fn random_model(edit rng: random.Rng, kinds: Kinds) -> Model {
   var model = random_discounted_model(edit rng)
@@ -385,7 +431,19 @@ fn random_model(edit rng: random.Rng, kinds: Kinds) -> Model {
     model.deal.concessions.insert(rng.below(model.deal.concessions.size + 1), concession)
   }
 
-  model
+  if kinds is :all_four { return model }
+  for _ in 0..1 + rng.below(2) {
+    concession = model.random_credit(edit rng)
+    model.deal.concessions.insert(rng.below(model.deal.concessions.size + 1), concession)
+  }
+
+  model.credited()
+}
+
+// Up to about half of what the floors leave, so that most credits fit and many carry on.
+fn Model.random_credit(self, edit rng: random.Rng) -> Concession {
+  room = @cells().sum(((name, year)) => @conceded(name, year) - @floor(name, year))
+  Concession { name: "credit {rng.below(100)}", off: :amount(Usd.units(rng.below(room / 2 + 2))) }
 }
 
 fn Model.random_cap_or_points(self, edit rng: random.Rng) -> Concession {
@@ -482,8 +540,13 @@ fn compare(seed: Int, kinds: Kinds) -> Str {
 
   priced = quote.price(Catalog.new(model.listing), model.deal) catch e {
     expect breaks_a_floor == (e is DealError(:below_floor(_, _, _)))
+    expect (model.credit_left() > 0 and not breaks_a_floor) == (e is DealError(:credit_left(_)))
     match e {
       DealError(:below_floor(_, _, _)) => {}
+      DealError(:credit_left(left)) => {
+        expect left.units == model.credit_left()
+        return "credit left"
+      }
       SpreadError(:too_low(least)) => expect wanted < lowest and least.units == lowest
       SpreadError(:too_high(most)) => expect wanted > highest and most.units == highest
       SpreadError(:not_exact(below, above)) => {
@@ -512,7 +575,7 @@ fn compare(seed: Int, kinds: Kinds) -> Str {
   }
 
   model = model.spread_as(priced)
-  expect not breaks_a_floor
+  expect not breaks_a_floor and model.credit_left() == 0
   model.expect_lines(priced)
   expect priced.total.net.units == wanted and model.total(:net) == wanted
   expect model.level() is some(at) and model.listing.approvals[at].name == priced.approval.level
@@ -567,11 +630,26 @@ test "most of the model's deals with caps or extra margin get a quote" {
   ])
 }
 
+test "the model's deals with credits end in every way" {
+  set_time_limit(120s)
+  var endings = Map<Text, Int>()
+  for seed in 0..2000 { endings.increment(compare(seed, :with_credits)) }
+  expect endings == Map.of_pairs([
+    ("quoted", 739),
+    ("quoted without a source", 152),
+    ("quoted with a move", 4),
+    ("refused", 618),
+    ("credit left", 428),
+    ("no source", 56),
+    ("not exact", 3),
+  ])
+}
+
 // Two concessions that together concede what this one does, divided by year, by product or by size.
 fn Model.divide(self, edit rng: random.Rng, concession: Concession) -> List<Concession> {
   names = concession.products else @nameable_by(concession.off)
   years = concession.years else List.filled_by(@deal.years, at => at + 1)
-  way = rng.below(3)
+  way = if is_credit(concession) { 2 } else { rng.below(3) }  // A credit has only its size.
   if way == 0 and years.size > 1 {
     return [years[..1], years[1..]].map(part => Concession { ..concession, years: copy part })
   }
@@ -609,6 +687,7 @@ fn Model.outcome(self) -> Text {
 }
 
 test "dividing and reordering the concessions changes no price, approval or refusal" {
+  set_time_limit(120s)
   var rng = random.new(1)
   kinds = each(Kinds.all)
   for round in 0..1000 {
@@ -696,7 +775,7 @@ fn Model.all_prices(self) -> List<Prices>? {
 }
 
 test "one more cap raises no price, and no floor" (seed: u32) {
-  var rng = random.new(seed), model = random_model(edit rng, :all_four)
+  var rng = random.new(seed), model = random_model(edit rng, each(:all_four, :with_credits))
   before = model.all_prices() else return
   model.deal.concessions.push(
     model.random_scope(edit rng, :increase_cap(Percent.units(rng.below(1200))))
@@ -711,7 +790,7 @@ test "one more cap raises no price, and no floor" (seed: u32) {
 test "extra margin changes nothing that the customer pays, even under a requested total" (
   seed: u32,
 ) {
-  var rng = random.new(seed), model = random_model(edit rng, :all_four)
+  var rng = random.new(seed), model = random_model(edit rng, each(:all_four, :with_credits))
   model.deal.reseller = "north"
   if rng.below(2) == 0 {
     model.deal.requested_total = Usd.units(model.total(:net) * 95 / 100)
@@ -722,4 +801,21 @@ test "extra margin changes nothing that the customer pays, even under a requeste
     model.random_scope(edit rng, :extra_margin(Percent.units(rng.below(5000))))
   )
   expect model.all_prices()?.map(prices => prices.net) == before
+}
+
+test "a credit is quoted as if it had been split by hand" (seed: u32) {
+  var rng = random.new(seed), model = random_model(edit rng, :with_credits)
+  if model.credit_left() > 0 { return }
+  if rng.below(2) == 0 {
+    model.deal.requested_total = Usd.units(model.total(:net) * 95 / 100)
+  }
+
+  whole = model.outcome()
+  model.deal.concessions.retain(one => not is_credit(one))
+  for (name, year), cents in model.credits {
+    off = Off.amount(Usd.units(cents))
+    model.deal.concessions.push(Concession { name: "part", off, products: [name], years: [year] })
+  }
+
+  expect model.outcome() == whole
 }
