@@ -5,6 +5,7 @@ cd "$(dirname "$0")"/../examples
 
 "$PROGRAM" catalog.json deal.json | diff quote.txt -
 "$PROGRAM" catalog.json capped_deal.json | diff capped_quote.txt -
+"$PROGRAM" catalog.json credit_deal.json | diff credit_quote.txt -
 
 if [ -c /dev/full ]; then
   code=0

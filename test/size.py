@@ -1,7 +1,7 @@
 #!/usr/bin/env python3
 # Runs the built program on a deal far larger than a real one: 10 years of PAIRS products, each with
-# its own support. It tries a total that can be met, with and without many caps and points, and one
-# that makes the search try everything.
+# its own support. It tries a total that can be met, with and without many caps, points and credits,
+# and one that makes the search try everything.
 import json
 import os
 import subprocess
@@ -55,6 +55,10 @@ assert net_total(quote(18, requested)) == requested
 caps = [{"name": "cap", "off": {"increase_cap": (299 - n) / 100}} for n in range(200)]
 points = [{"name": "points", "off": {"extra_margin": 0.01}}] * 200
 assert net_total(quote(18, requested * 9 // 10, caps + points)) == requested * 9 // 10
+
+# Together these take every line to its floor in the first few years.
+credits = [{"name": "credit", "off": {"amount": requested // 1000}}] * 200
+assert net_total(quote(18, requested * 7 // 10, credits)) == requested * 7 // 10
 
 # With support at 100%, every total is an even number of cents.
 refused = quote(100, int(net_total(quote(100))) * 9 // 10 + 0.01)

@@ -17,11 +17,24 @@ const with_discountable_support = `
   }
   `
 
+const with_storage = `
+  {
+    "products": [
+      {"name": "license", "pricing": {"per_seat": {"price": 100, "yearly_increase": 10}}},
+      {"name": "storage", "pricing": {"per_seat": {"price": 50}}},
+      {"name": "support", "pricing": {"share": {"percent": 20, "of": ["license"], "base": "net"}}}
+    ],
+    "approvals": [
+      {"name": "rep", "up_to": 10}, {"name": "director", "up_to": 20}, {"name": "cfo", "up_to": 35}]
+  }
+  `
+
 fn with_tool(scene: fn()) {
   files = [
     ("catalog", example_catalog.utf8_lossy()),
     ("deal", example_deal.utf8_lossy()),
     ("supported", Text(with_discountable_support)),
+    ("storage", Text(with_storage)),
   ]
 
   scenarios.run(main, autostart: false, files: files.map(((name, text)) => (name, text[..])), scene)
@@ -253,6 +266,31 @@ test "a credit on the whole deal prints as the amount that it comes to" with sce
     expect priced.total.net == 649_101.65 and priced.total.proceeds == 561_409.15
     expect run_on(raised).stdout.lines().last()
       == "Combined discount: 11.31% (68,467.32 off 605,841.60 discountable). Approval: director."
+  })
+}
+
+test "a credit is printed once, in full, apart from what it passes on" with scenarios {
+  with_tool(() => {
+    credited = `
+      {"years": 2, "concessions": [{"name": "signing credit", "off": {"amount": 1500}}], "lines": [
+        {"product": "license", "seats": [10, 100]},
+        {"product": "support"},
+        {"product": "storage", "seats": [4, 4]}]}
+      `
+
+    expect run_command("storage -", input: credited).stdout.lines().last_items(5).join("\n") == """
+      Concession                           Amount  Approval
+      signing credit                     1,500.00  director
+      (passed on to dependent products)    260.00
+
+      Combined discount: 11.90% (1,760.00 off 14,800.00 discountable, less 0.02 for rounding). Approval: director.
+      """
+
+    unsupported = credited.replace(`{"product": "support"},`, "")
+    expect run_command("storage -", input: unsupported).stdout.lines().last()
+      == "Combined discount: 12.10% (1,500.00 off 12,400.00 discountable). Approval: director."
+    expect run_command("storage -", input: unsupported.replace("1500", "12400"))
+      == refusal("the combined discount is 100.00%, and cfo may approve only 35.00%")
   })
 }
 
