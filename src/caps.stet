@@ -45,6 +45,11 @@ pub spec fn is_saving(
 
 // What each concession saves on a line over the whole term, beyond the caps before it.
 pub fn amounts(product: Product, bases: [Basis], all: [Concession]) -> List<Money> {
+  claim if succeeds {
+    result.size == all.size
+      and every at, one in all { one.off is :increase_cap(_) or result[at] == 0 }
+  }
+
   var saved = List<Money>.filled(all.size, 0)
   :per_seat(pricing) = product.pricing else return saved
   var lowest = List<Cap>.filled(bases.size, none), before: Money = 0

@@ -24,6 +24,7 @@ data Use { basis: Basis, is_in_use: Bool }
 
 pub fn Plan.new(offered: Catalog, deal: Deal) -> Plan {
   claim if succeeds { result.follows(offered, deal) }
+  claim if succeeds { result.divides(rules.credit_in(deal.concessions)) }
   claim if succeeds {
     result.has_the_bases_of(Lineup.new(offered, deal.lines, deal.years))
   }
@@ -59,8 +60,7 @@ pub fn Plan.new(offered: Catalog, deal: Deal) -> Plan {
     years.push(items)
   }
 
-  whole_credit = money.total(deal.concessions.map(concession => concession.credit() else 0))
-  credit_left = credit.pay_off(edit years, whole_credit)
+  credit_left = credit.pay_off(edit years, credit.total(deal.concessions))
   Plan { products, years, credit_left }
 }
 

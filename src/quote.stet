@@ -6,6 +6,7 @@ import ./approval { Approval, BeyondApproval }
 import ./caps
 import ./catalog { Base, Catalog, Name, Product, Share }
 import ./concessions { Concession, Discount }
+import ./credit
 import ./deal { Deal, DealError }
 import ./money { Money, Rate }
 import ./plan { Plan }
@@ -59,12 +60,26 @@ pub fn price(offered: Catalog, deal: Deal) -> Quote {
 
   // No concession is left out of the prices, and none is made up.
   claim if succeeds {
-    every year in result.years {
-      every line in year.lines {
+    every index, year in result.years {
+      every at, line in year.lines {
         rules.gets_its_caps(line, year.year, offered, deal)
-          and rules.gets_its_concessions(line, year.year, offered, deal)
+          and rules.gets_its_concessions(
+            line,
+            year.year,
+            rules.credit_on(result.years, index, at, offered, deal),
+            offered,
+            deal,
+          )
       }
     }
+  }
+
+  // A credit is given in full, to the cent, and each is listed at its full amount.
+  claim if succeeds {
+    rules.credit_given(result.years, offered, deal) == rules.credit_in(deal.concessions)
+      and every at, one in deal.concessions {
+        if rules.is_credit(one) { one.off == :amount(result.concessions[at].amount) }
+      }
   }
 
   // A wrong name or year can't silently lose a concession, or a reseller's margin.
@@ -167,6 +182,7 @@ fn price_as_asked(offered: Catalog, deal: Deal) -> Quote {
   years = schedule(laid_out, priced)
   proof schedule_follows_the_catalog(years, laid_out, priced, offered, deal)
   proof schedule_gets_the_concessions(years, laid_out, priced, offered, deal)
+  proof schedule_gets_the_whole_credit(years, offered, deal)
   total = waterfall.total(years.map(year => year.total))
   if deal.requested_total is some(requested) and total.net != requested {
     panic("the spread missed the requested total")
@@ -192,6 +208,7 @@ fn final_prices(laid_out: Plan, requested_total: Money?) -> List<List<Prices>> {
   proved require every items in laid_out.years { items.size == laid_out.products.size }
 
   claim if succeeds { cuts_only_net_shares_short(result, laid_out) }
+  claim if succeeds { laid_out.credit_left == 0 }
   claim if succeeds and requested_total is some(requested) {
     spread.meet(laid_out.without_points(), requested) returns extras
       and take_their_extras(result, extras)
@@ -278,6 +295,11 @@ fn refuse_broken_floors(laid_out: Plan, priced: [List<Prices>]) {
 // credit is always given in full.
 fn concession_amounts(all: [Concession], laid_out: Plan, priced: [List<Prices>]) -> List<Money> {
   claim if succeeds { result.size == all.size }
+  claim if succeeds {
+    every at, one in all {
+      if rules.is_credit(one) { one.off == :amount(result[at]) }
+    }
+  }
 
   var amounts: List<Money> = all.map(concession => concession.credit() else 0)
   for line, product in laid_out.products {

@@ -71,15 +71,65 @@ pub spec fn gets_its_caps(line: Line, year: Int, offered: Catalog, deal: Deal) -
 
 // Whether a line gets all that the deal concedes on it. Only a requested total can take it lower,
 // or shrink a base of net prices until its floor cuts the concessions short.
-pub spec fn gets_its_concessions(line: Line, year: Int, offered: Catalog, deal: Deal) -> Bool {
-  product = offered.product(line.product) else return false
-  capped = line.prices.capped.units
-  asked = capped
-    - capped * percent_on(product, year, deal.concessions) / 10_000
-    - amount_on(product, year, deal.concessions)
-  line.prices.conceded.units == max(asked, line.prices.floor.units)
+pub spec fn gets_its_concessions(
+  line: Line,
+  year: Int,
+  credit: Int,
+  offered: Catalog,
+  deal: Deal,
+) -> Bool {
+  asked = before_credit(line, year, offered, deal) - credit
+  offered.product(line.product) is not none
+    and line.prices.conceded.units == max(asked, line.prices.floor.units)
     and (line.base is some(:net) or line.prices.conceded.units == asked)
     and (deal.requested_total is not none or line.prices.net.units == asked)
+}
+
+// What a line's own caps, percentages and amounts leave of its price.
+pub spec fn before_credit(line: Line, year: Int, offered: Catalog, deal: Deal) -> Int {
+  product = offered.product(line.product) else return 0
+  capped = line.prices.capped.units
+  capped
+    - capped * percent_on(product, year, deal.concessions) / 10_000
+    - amount_on(product, year, deal.concessions)
+}
+
+// How much of a credit a line has room for. A share has none.
+pub spec fn room_on(line: Line, year: Int, offered: Catalog, deal: Deal) -> Int {
+  if line.seats is none { return 0 }
+  before_credit(line, year, offered, deal) - line.prices.floor.units
+}
+
+pub spec fn rooms_in(years: [Year], offered: Catalog, deal: Deal) -> [[Int]] {
+  years.map(year => year.lines.map(line => room_on(line, year.year, offered, deal)))
+}
+
+// The part of the deal's credit that's due to one line of one year.
+pub spec fn credit_on(years: [Year], index: Int, at: Int, offered: Catalog, deal: Deal) -> Int {
+  part_of(credit_in(deal.concessions), rooms_in(years, offered, deal), index, at)
+}
+
+// The part of a credit that goes to one line of one year, given the room on each. It's what the
+// earlier years and the year's earlier lines have no room for, as far as it fits.
+pub spec fn part_of(credit: Int, rooms: [[Int]], index: Int, at: Int) -> Int {
+  year = rooms.get(index) else return 0
+  room = year.get(at) else return 0
+  min(max(credit - total_of(rooms[..index]) - year[..at].sum(), 0), room)
+}
+
+pub spec fn total_of(years: [[Int]]) -> Int { years.sum(year => year.sum()) }
+
+// How far the lines that are sold by the seat have come down, beyond their own concessions.
+pub spec fn credit_given(years: [Year], offered: Catalog, deal: Deal) -> Int {
+  total_of(credits_in(years, offered, deal))
+}
+
+pub spec fn credits_in(years: [Year], offered: Catalog, deal: Deal) -> [[Int]] {
+  years.map(year => year.lines.map(line => if line.seats is none {
+    0
+  } else {
+    before_credit(line, year.year, offered, deal) - line.prices.conceded.units
+  }))
 }
 
 // The lines of every year that count toward the combined discount.
@@ -105,10 +155,10 @@ pub spec fn has_a_known_reseller(deal: Deal, offered: Catalog) -> Bool {
   deal.reseller is not some(name) or offered.reseller(name)?.name == name
 }
 
-// Whether two deals concede the same percentage, amount, cap and points on each of the first's
-// lines in each year.
+// Whether two deals concede the same credit, and the same percentage, amount, cap and points on
+// each of the first's lines in each year.
 pub spec fn concede_the_same(a: Deal, b: Deal, offered: Catalog) -> Bool {
-  every order in a.lines {
+  credit_in(a.concessions) == credit_in(b.concessions) and every order in a.lines {
     offered.product(order.product) is not some(product) or every year in 1..=a.years {
       percent_on(product, year, a.concessions) == percent_on(product, year, b.concessions)
         and amount_on(product, year, a.concessions) == amount_on(product, year, b.concessions)
@@ -169,6 +219,15 @@ pub spec fn amount_on(product: Product, year: Int, all: [Concession]) -> Int {
   })
 }
 
+// The sum of the credits on the whole deal.
+pub spec fn credit_in(all: [Concession]) -> Int {
+  all.sum(one => if is_credit(one) and one.off is :amount(amount) { amount.units } else { 0 })
+}
+
+pub spec fn is_credit(concession: Concession) -> Bool {
+  concession.off is :amount(_) and concession.products is none and concession.years is none
+}
+
 // The hundredths of a point of extra margin.
 pub spec fn points_on(product: Product, year: Int, all: [Concession]) -> Int {
   all.sum(one => if applies(one, product, year) and one.off is :extra_margin(points) {
@@ -204,6 +263,7 @@ pub spec fn cap_on(product: Product, year: Int, all: [Concession]) -> Cap {
 }
 
 pub spec fn applies(concession: Concession, product: Product, year: Int) -> Bool {
+  if is_credit(concession) { return false }
   if concession.products is some(names) and not names.has(product.name) { return false }
   if concession.years is some(years) and not years.has(year) { return false }
   product.discountable

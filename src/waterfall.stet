@@ -248,7 +248,8 @@ pub spec fn keeps_its_floor(item: Item, prices: Prices, earlier: [Prices]) -> Bo
 pub spec fn takes_its_discount(item: Item, prices: Prices) -> Bool {
   capped = prices.capped.units
   capped == prices.opening.units - item.cap_saving.units
-    and prices.conceded.units == max(capped - item.discount.cents_off(capped), prices.floor.units)
+    and prices.conceded.units
+      == max(capped - item.discount.cents_off(capped) - item.credit.units, prices.floor.units)
 }
 
 pub spec fn takes_its_extra(prices: Prices, extra: Money) -> Bool {

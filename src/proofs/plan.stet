@@ -8,6 +8,11 @@ pub spec fn Plan.follows(self, offered: Catalog, deal: Deal) -> Bool {
     and every index, items in @years { is_year_of(items, @products, offered, deal, index + 1) }
 }
 
+pub spec fn Plan.divides(self, cents: Int) -> Bool {
+  credit.have_their_parts(@years, cents)
+    and @credit_left.units == max(cents - rules.total_of(credit.rooms_in(@years)), 0)
+}
+
 pub spec fn are_the_products(products: [Product], offered: Catalog, orders: [Order]) -> Bool {
   rules.is_in_pricing_order(names_of(products), offered, orders)
     and every product in products { offered.product(product.name) == product }
@@ -133,16 +138,34 @@ pub proof fn is_the_same_for(offered: Catalog, a: Deal, b: Deal) {
   claim if Plan.new(offered, a) returns first and Plan.new(offered, b) returns second {
     first == second
   }
+
+  if Plan.new(offered, a) returns first and Plan.new(offered, b) returns second {
+    prove every product in first.products {
+      rules.caps_on(product, a.years, a.concessions)
+        == rules.caps_on(product, b.years, b.concessions)
+    }
+
+    prove every index, items in first.years {
+      credit.differ_only_in_credit(items, second.years[index])
+    }
+
+    prove every index, items in first.years {
+      credit.rooms_of(items) == credit.rooms_of(second.years[index])
+    }
+
+    prove credit.rooms_in(first.years) == credit.rooms_in(second.years)
+  }
 }
 
-// Whether two items are priced for the customer in the same way, but for a cap that saves the first
-// more.
+// Whether two items are priced for the customer in the same way, but for a cap or a credit that
+// saves the first more.
 pub spec fn saves_as_much(a: Item, b: Item) -> Bool {
   a.basis == b.basis
     and a.is_discountable == b.is_discountable
     and a.discount.percent == b.discount.percent
     and a.discount.amount == b.discount.amount
     and a.cap_saving >= b.cap_saving
+    and 0 <= credit.room_cents(a) - a.credit.units <= credit.room_cents(b) - b.credit.units
 }
 
 pub spec fn Plan.saves_as_much_as(self, other: Plan) -> Bool {
@@ -154,6 +177,7 @@ pub spec fn Plan.saves_as_much_as(self, other: Plan) -> Bool {
 
 pub proof fn tighter_caps_save_as_much(offered: Catalog, a: Deal, b: Deal) {
   require a.years == b.years, a.lines == b.lines
+  require rules.credit_in(a.concessions) >= rules.credit_in(b.concessions)
   require every product: Product {
     every year in 1..=a.years { rules.concedes_as_much(a, b, product, year) }
   }
@@ -177,11 +201,34 @@ pub proof fn tighter_caps_save_as_much(offered: Catalog, a: Deal, b: Deal) {
         )
       }
     }
+
+    prove every index, items in first.years {
+      every at, item in items {
+        credit.room_cents(item) <= credit.room_cents(second.years[index][at])
+      }
+    } by {
+      a_saving_leaves_less_room(item, second.years[index][at])
+    }
+
+    credit.less_room_leaves_less(
+      rules.credit_in(a.concessions),
+      rules.credit_in(b.concessions),
+      credit.rooms_in(first.years),
+      credit.rooms_in(second.years),
+    )
   }
+}
+
+proof fn a_saving_leaves_less_room(a: Item, b: Item) {
+  require a.basis == b.basis, a.is_discountable == b.is_discountable, a.cap_saving >= b.cap_saving
+  require a.discount.percent == b.discount.percent, a.discount.amount == b.discount.amount
+
+  claim credit.room_cents(a) <= credit.room_cents(b)
 }
 
 pub proof fn only_points_differ(offered: Catalog, a: Deal, b: Deal) {
   require a.years == b.years, a.lines == b.lines, a.reseller == b.reseller
+  require rules.credit_in(a.concessions) == rules.credit_in(b.concessions)
   require every product: Product {
     every year in 1..=a.years { rules.differ_only_in_points(a, b, product, year) }
   }

@@ -217,6 +217,7 @@ proof fn schedule_gets_the_concessions(
     are_prices_of(priced, laid_out),
     is_schedule_of(years, laid_out, priced)
   require cuts_only_net_shares_short(priced, laid_out)
+  require laid_out.divides(rules.credit_in(deal.concessions))
   require deal.requested_total is not none or every index, items in laid_out.years {
     every at, item in items {
       fits_its_discount(item, priced[index][at])
@@ -224,12 +225,65 @@ proof fn schedule_gets_the_concessions(
     }
   }
 
-  claim every year in years {
-    every line in year.lines {
+  claim every index, year in years {
+    every at, line in year.lines {
       rules.gets_its_caps(line, year.year, offered, deal)
-        and rules.gets_its_concessions(line, year.year, offered, deal)
+        and rules.gets_its_concessions(
+          line,
+          year.year,
+          rules.credit_on(years, index, at, offered, deal),
+          offered,
+          deal,
+        )
     }
   }
+
+  claim rules.rooms_in(years, offered, deal) == credit.rooms_in(laid_out.years)
+
+  prove every index, year in years {
+    every at, line in year.lines {
+      rules.room_on(line, year.year, offered, deal) == credit.room_cents(laid_out.years[index][at])
+        and rules.gets_its_concessions(
+          line,
+          year.year,
+          laid_out.years[index][at].credit.units,
+          offered,
+          deal,
+        )
+    }
+  }
+
+  prove every index, items in laid_out.years {
+    rules.rooms_in(years, offered, deal)[index] == credit.rooms_of(items)
+  }
+
+  prove rules.rooms_in(years, offered, deal) == credit.rooms_in(laid_out.years)
+}
+
+proof fn schedule_gets_the_whole_credit(years: [Year], offered: Catalog, deal: Deal) {
+  require rules.credit_in(deal.concessions) <= rules.total_of(rules.rooms_in(years, offered, deal))
+  require every index, year in years {
+    every at, line in year.lines {
+      rules.gets_its_concessions(
+        line,
+        year.year,
+        rules.credit_on(years, index, at, offered, deal),
+        offered,
+        deal,
+      )
+        and rules.room_on(line, year.year, offered, deal) >= 0
+        and (line.seats is none or line.base is none)
+    }
+  }
+
+  claim rules.credit_given(years, offered, deal) == rules.credit_in(deal.concessions)
+
+  credit.parts_add_up(
+    rules.credit_in(deal.concessions),
+    rules.rooms_in(years, offered, deal),
+    rules.credits_in(years, offered, deal),
+    years.size,
+  )
 }
 
 pub proof fn tighter_caps_cost_no_more(offered: Catalog, a: Deal, b: Deal) {
@@ -237,6 +291,7 @@ pub proof fn tighter_caps_cost_no_more(offered: Catalog, a: Deal, b: Deal) {
     a.lines == b.lines,
     a.requested_total is none,
     b.requested_total is none
+  require rules.credit_in(a.concessions) >= rules.credit_in(b.concessions)
   require every product: Product {
     every year in 1..=a.years { rules.concedes_as_much(a, b, product, year) }
   }
@@ -270,6 +325,7 @@ pub proof fn points_cost_no_more(offered: Catalog, a: Deal, b: Deal) {
     a.lines == b.lines,
     a.reseller == b.reseller,
     a.requested_total == b.requested_total
+  require rules.credit_in(a.concessions) == rules.credit_in(b.concessions)
   require every product: Product {
     every year in 1..=a.years { rules.differ_only_in_points(a, b, product, year) }
   }
