@@ -27,7 +27,8 @@ pub proof fn only_the_combined_discount_matters(offered: Catalog, a: Deal, b: De
   }
 }
 
-// Only the sum of what's conceded on each line in each year matters, and the lowest cap.
+// Only the sum of what's conceded on each line in each year matters, and the lowest cap, and the
+// sum of the credits.
 pub proof fn only_sums_matter(offered: Catalog, a: Deal, b: Deal) {
   require differ_only_in_concessions(a, b), rules.concede_the_same(a, b, offered)
 
@@ -48,18 +49,18 @@ pub proof fn order_does_not_matter(offered: Catalog, a: Deal, b: Deal) {
   only_sums_matter(offered, a, b)
 }
 
-// The hundredths in a percentage or in points of extra margin, if `off` is of the same kind as
-// `kind`.
+// The hundredths in a percentage, an amount or points of extra margin, if `off` is of the same kind
+// as `kind`.
 spec fn hundredths(off: Off, kind: Off) -> Int? {
   match (off, kind) {
     (:percent(percent), :percent(_)) => percent.units
+    (:amount(amount), :amount(_)) => amount.units
     (:extra_margin(points), :extra_margin(_)) => points.units
     else => none
   }
 }
 
-// Whether these percentages or points add up to the whole, each on the same products and years as
-// it.
+// Whether these parts add up to the whole, each on the same products and years as it.
 spec fn divides(parts: [Concession], whole: Concession) -> Bool {
   hundredths(whole.off, whole.off) == parts.sum(one => hundredths(one.off, whole.off) else 0)
     and every one in parts {
@@ -69,7 +70,8 @@ spec fn divides(parts: [Concession], whole: Concession) -> Bool {
     }
 }
 
-// One percentage, or one figure of extra margin, may be replaced by any number of smaller ones.
+// One percentage, amount, credit or figure of extra margin may be replaced by any number of smaller
+// ones.
 pub proof fn dividing_does_not_matter(
   offered: Catalog,
   a: Deal,

@@ -1,5 +1,5 @@
-// Rules 9 and 10 of NOTES.md: what caps and extra margin may never do to the customer. None of this
-// is built.
+// Rules 9, 10 and 12 of NOTES.md: what caps, credits and extra margin may never do to the customer.
+// None of this is built.
 import ./catalog { Catalog, Product }
 import ./concessions { Concession }
 import ./deal { Deal }
@@ -20,6 +20,22 @@ spec fn adds(a: Deal, b: Deal, one: Concession, at: Int) -> Bool {
 // A requested total is left out, since it fixes what the customer pays, and is spread anew.
 pub proof fn a_cap_raises_no_price(offered: Catalog, a: Deal, b: Deal, cap: Concession, at: Int) {
   require adds(a, b, cap, at), cap.off is :increase_cap(_), a.requested_total is none
+
+  claim if quote.price(offered, a) returns first and quote.price(offered, b) returns second {
+    rules.cost_no_more(second.years, first.years)
+  }
+
+  quote.tighter_caps_cost_no_more(offered, b, a)
+}
+
+pub proof fn a_credit_raises_no_price(
+  offered: Catalog,
+  a: Deal,
+  b: Deal,
+  credit: Concession,
+  at: Int,
+) {
+  require adds(a, b, credit, at), rules.is_credit(credit), a.requested_total is none
 
   claim if quote.price(offered, a) returns first and quote.price(offered, b) returns second {
     rules.cost_no_more(second.years, first.years)
@@ -85,6 +101,32 @@ pub proof fn no_points_add_no_margin(offered: Catalog, deal: Deal) {
   claim if quote.price(offered, deal) returns priced {
     every year in priced.years {
       every line in year.lines { line.prices.extra_margin == 0 }
+    }
+  }
+}
+
+pub proof fn no_credit_takes_nothing(offered: Catalog, deal: Deal) {
+  require every one in deal.concessions { not rules.is_credit(one) }
+
+  claim if quote.price(offered, deal) returns priced {
+    every year in priced.years {
+      every line in year.lines {
+        rules.gets_its_concessions(line, year.year, 0, offered, deal)
+      }
+    }
+  }
+
+  if quote.price(offered, deal) returns priced {
+    rooms = rules.rooms_in(priced.years, offered, deal)
+    prove rules.credit_in(deal.concessions) == 0
+    prove every year in rooms {
+      every room in year { room >= 0 }
+    }
+
+    prove every index, year in priced.years {
+      every at in 0..year.lines.size {
+        rules.credit_on(priced.years, index, at, offered, deal) == 0
+      }
     }
   }
 }

@@ -97,7 +97,7 @@ pub spec fn before_credit(line: Line, year: Int, offered: Catalog, deal: Deal) -
 // How much of a credit a line has room for. A share has none.
 pub spec fn room_on(line: Line, year: Int, offered: Catalog, deal: Deal) -> Int {
   if line.seats is none { return 0 }
-  before_credit(line, year, offered, deal) - line.prices.floor.units
+  max(before_credit(line, year, offered, deal) - line.prices.floor.units, 0)
 }
 
 pub spec fn rooms_in(years: [Year], offered: Catalog, deal: Deal) -> [[Int]] {

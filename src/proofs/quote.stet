@@ -270,9 +270,7 @@ proof fn schedule_gets_the_whole_credit(years: [Year], offered: Catalog, deal: D
         rules.credit_on(years, index, at, offered, deal),
         offered,
         deal,
-      )
-        and rules.room_on(line, year.year, offered, deal) >= 0
-        and (line.seats is none or line.base is none)
+      ) and (line.seats is none or line.base is none)
     }
   }
 
