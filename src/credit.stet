@@ -61,12 +61,6 @@ fn pay_off_year(edit items: [Item], credit: Money) -> Money {
 
   var left = credit
   for at in 0..items.size {
-    invariant left.units == max(credit.units - rooms[..at].sum(), 0)
-    invariant differ_only_in_credit(items, old items)
-    invariant every done in 0..at {
-      items[done].credit.units == min(max(credit.units - rooms[..done].sum(), 0), rooms[done])
-    }
-
     items[at].credit = min(left, room_on(items[at]))
     left -= items[at].credit
   }

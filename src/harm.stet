@@ -58,10 +58,6 @@ pub proof fn extra_margin_changes_no_price(
     rules.cost_no_more(second.years, first.years) and rules.cost_no_more(first.years, second.years)
   }
 
-  prove every product: Product {
-    every year in 1..=a.years { rules.differ_only_in_points(a, b, product, year) }
-  }
-
   // One use for each direction.
   quote.points_cost_no_more(offered, a, b)
   quote.points_cost_no_more(offered, b, a)

@@ -76,7 +76,6 @@ pub proof fn less_room_leaves_less(credit_a: Int, credit_b: Int, a: [[Int]], b: 
     }
   } by {
     total_is_no_more(a, b, index)
-    sum_is_no_more(year, b[index], at)
   }
 }
 
