@@ -34,6 +34,18 @@ It prints [examples/capped_quote.txt](examples/capped_quote.txt), which ends:
 
     Combined discount: 2.91% (1,478.40 off 75,660.00 discountable, plus 720.00 extra margin). Approval: rep.
 
+[examples/credit_deal.json](examples/credit_deal.json) has an amount with neither `products` nor
+`years`, which is a *credit* on the whole deal:
+
+    {"name": "signing credit", "off": {"amount": 20000}}
+
+A credit pays off the discountable lines that are sold by the seat, one at a time, and each as far as
+its floor: year 1's in the schedule's order, then year 2's, and so on. In
+[examples/credit_quote.txt](examples/credit_quote.txt), that's 8,000.00 off crm and 400.00 off
+analytics in year 1, and the other 11,600.00 off crm in year 2. It comes off after each line's caps,
+percentages and own amounts, and skips shares. Several credits add up, and if any is left after the
+last year, the deal is refused with the amount that's left.
+
 The command exits with 1 if the deal is refused, 2 if an input can't be read or isn't valid,
 and 3 if the output was lost.
 
@@ -62,14 +74,14 @@ Each line has these prices in each year.
 | `standard` | after the volume breaks, which is the price if nothing is conceded |
 | `opening` | for a share of `net` prices, after the discounts on the products behind it |
 | `capped` | the seats after any caps on their increases, and their breaks. Otherwise it's `opening` |
-| `conceded` | after the line's own percentages and amounts |
+| `conceded` | after the line's own percentages and amounts, and then its part of any credit |
 | `net` | after its part of a requested total: what the customer pays, and never below `floor` |
 | `proceeds` | after the reseller's `margin`, which includes any `extra_margin` |
 
 ## Approval
 The *combined discount* is how far the `net` total of the deal's discountable lines is below their
-`standard` total, plus any extra margin, over the whole term, rounded up to 0.01%. A cap counts
-through `net`. Every concession needs the lowest level whose limit covers the combined discount.
+`standard` total, plus any extra margin, over the whole term, rounded up to 0.01%. A cap or a credit
+counts through `net`. Every concession needs the lowest level whose limit covers the combined discount.
 
 A line that isn't discountable counts on neither side, even if it's a share that falls with its
 sources. A discountable share counts in full, even the part of its price that comes from a line that
@@ -105,7 +117,7 @@ an unknown field is an error. A field with a `?` may be left out.
 | `years` | the length of the term |
 | `lines` | `product`, and for one that's sold by the seat, `seats` for each year. A one-time fee is `[1, 0, 0]` |
 | `concessions`? | `name`, `off`, `products`? and `years`? |
-| `off` | `{"percent": 8}`, `{"amount": 5000}`, `{"increase_cap": 3}` or `{"extra_margin": 3}`. All but an amount are from 0 to 100. An amount needs one product and one year, a cap can't name a share, and extra margin needs a reseller |
+| `off` | `{"percent": 8}`, `{"amount": 5000}`, `{"increase_cap": 3}` or `{"extra_margin": 3}`. All but an amount are from 0 to 100. An amount needs one product and one year, or neither for a credit. A cap can't name a share, and extra margin needs a reseller |
 | `requested_total`? | what the customer is to pay over the whole term |
 | `reseller`? | a name from the catalog |
 
@@ -120,9 +132,12 @@ Proved of every quote that `price` returns, against the catalog and the deal tha
 - No line is below the catalog's floor, and one that isn't discountable gets no discount of its own.
 - A line's `capped` price is that of its seats, risen each year by the lowest of the catalog's
   increase and the caps that cover it. A share's is its `opening` price.
-- Each line's `conceded` price is `capped`, less exactly the percentages and amounts that cover it.
-  Only in a deal with a requested total can `net` be lower still, or a floor cut short those on a
-  share of `net` prices.
+- Each line's `conceded` price is `capped`, less exactly the percentages and amounts that cover it, and
+  its part of any credit. Only in a deal with a requested total can `net` be lower still, or a floor
+  cut short those on a share of `net` prices.
+- A line's part of a credit is what the lines and years before it have no room for, as far as its
+  floor, and a share has none. The parts add up to the deal's credits, to the cent, and each credit
+  is listed at its full amount.
 - The deal's reseller is in the catalog, and its concessions name only years of the term and
   discountable products that are in the deal. No cap names a share, and extra margin has a reseller.
 - The approval's three totals are those of the lines that the catalog calls discountable, and its
@@ -137,11 +152,13 @@ Also proved:
   same `standard`, `net` and `extra_margin`, in any order, whatever other lines they have.
 - Two quotes from one catalog with the same combined discount need the same level.
 - Two quotes have the same prices and approval if their deals differ only in their concessions, and
-  those come to the same percentage, amount, points and lowest cap on each line in each year. So
-  reordering concessions, or dividing a percentage or points among several, changes neither.
-- Adding a cap to a deal with no requested total raises nothing that the customer pays, on any line
-  in any year. Adding extra margin to any deal changes none of it.
-- With no cap, `capped` is `opening`, and with no points, there's no extra margin.
+  those come to the same credit, and the same percentage, amount, points and lowest cap on each line
+  in each year. So reordering concessions, or dividing a percentage, an amount, a credit or points
+  among several, changes neither.
+- Adding a cap or a credit to a deal with no requested total raises nothing that the customer pays, on
+  any line in any year. Adding extra margin to any deal changes none of it.
+- With no cap, `capped` is `opening`, and with no points, there's no extra margin. With no credit,
+  only a line's own percentages and amounts come between `capped` and `conceded`.
 - A catalog finds each product and reseller as it was listed, and keeps the listed approval levels.
 
 The claims are on `price` in src/quote.stet, in src/division.stet, src/padding.stet and src/harm.stet,
@@ -159,7 +176,9 @@ Only tested, by examples and by comparing random deals with a slow model:
 - That a spread is found, that it's in proportion to within a cent, and that at most two lines move
   by up to 1.00 more.
 - That a total that can't be made is refused as beyond approval only if both of its offers would be.
-- The amount that's listed for each concession, and that lines otherwise keep the deal's order.
+- The amount that's listed for each concession but a credit, and that lines otherwise keep the deal's
+  order.
+- That a credit that fits gets the same prices, approval or refusal as the amounts split by hand.
 
 Only tested by examples: reading JSON, refusing a bad catalog, what the command prints, and that
 another project can add the library.
