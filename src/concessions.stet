@@ -28,9 +28,9 @@ pub fn Concession.credit(self) -> Money? {
 // Years count from 1. A credit covers no line, since credit.stet divides it among them.
 pub fn Concession.covers(self, product: Product, year: Int) -> Bool {
   product.discountable
-    and @credit() is none
     and (@products?.has(product.name) else true)
     and (@years?.has(year) else true)
+    and @credit() is none
 }
 
 // What's conceded on one line in one year, caps and credit apart. Percentages are added up before
