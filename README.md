@@ -127,43 +127,52 @@ an unknown field is an error. A field with a `?` may be left out.
 Proved of every quote that `price` returns, against the catalog and the deal that it was given:
 - Each year has each of the deal's lines once, and every share comes after its sources.
 - A line that's sold by the seat has the deal's seats, at the catalog's price, increases and breaks.
-- A share is the catalog's percentage of its sources' final prices on the base that it names, or its
-  minimum if that's more and any seats are behind it.
-- No line is below the catalog's floor, and one that isn't discountable gets no discount of its own.
+- Before its own discounts, a share costs the catalog's percentage of its sources' prices in the quote,
+  on the base that it names. In a year with any seats behind it, it costs at least its minimum.
+- No line is below the catalog's floor. One that isn't discountable gets no discount, cap or extra
+  margin of its own.
 - A line's `capped` price is that of its seats, risen each year by the lowest of the catalog's
   increase and the caps that cover it. A share's is its `opening` price.
-- Each line's `conceded` price is `capped`, less exactly the percentages and amounts that cover it, and
-  its part of any credit. Only in a deal with a requested total can `net` be lower still, or a floor
-  cut short those on a share of `net` prices.
-- A line's part of a credit is what the lines and years before it have no room for, as far as its
-  floor, and a share has none. The parts add up to the deal's credits, to the cent, and each credit
-  is listed at its full amount.
+- Each line's `conceded` price is `capped`, less exactly its percentages, its amounts and its part of
+  any credit. The exception is a share of `net` prices in a deal with a requested total, which may
+  reach its floor before it has had them all.
+- With no requested total, the customer pays each line's `conceded` price.
+- A credit pays off the lines in the order that the quote lists them, each as far as its floor, and
+  skips shares. Every credit is given in full, to the cent, and listed at its full amount.
 - The deal's reseller is in the catalog, and its concessions name only years of the term and
   discountable products that are in the deal. No cap names a share, and extra margin has a reseller.
 - The approval's three totals are those of the lines that the catalog calls discountable, and its
-  allowance and combined discount are as described above. No other line has a cap or extra margin.
+  allowance and combined discount are as described above.
 - Every concession is listed, and needs the lowest level that covers the combined discount.
-- Each margin is the reseller's percentage for that product plus the points that cover it, which
-  together don't pass 100. Margin and proceeds add up to what the customer pays.
+- Each margin is the reseller's percentage for that product plus any extra points, which together
+  don't pass 100. Margin and proceeds add up to what the customer pays.
 - Each of a total's eleven prices is the sum of its lines'.
-
-Also proved:
-- Two quotes from one catalog have the same approval if they have the same discountable lines at the
-  same `standard`, `net` and `extra_margin`, in any order, whatever other lines they have.
-- Two quotes from one catalog with the same combined discount need the same level.
-- Two quotes have the same prices and approval if their deals differ only in their concessions, and
-  those come to the same credit, and the same percentage, amount, points and lowest cap on each line
-  in each year. So reordering concessions, or dividing a percentage, an amount, a credit or points
-  among several, changes neither.
-- Adding a cap or a credit to a deal with no requested total raises nothing that the customer pays, on
-  any line in any year. Adding extra margin to any deal changes none of it.
 - With no cap, `capped` is `opening`, and with no points, there's no extra margin. With no credit,
   only a line's own percentages and amounts come between `capped` and `conceded`.
-- A catalog finds each product and reseller as it was listed, and keeps the listed approval levels.
+
+Proved of two deals from one catalog, if both get a quote:
+- The same combined discount needs the same level.
+- They have the same approval if their discountable lines have the same `standard`, `net` and
+  `extra_margin`, in any order, whatever other lines they have.
+- Reordering a deal's concessions changes no price or approval. Nor does dividing them differently, as
+  long as they come to the same credit, and to the same percentage, amount, points and lowest cap on
+  each line in each year.
+- Adding a cap or a credit to a deal with no requested total raises nothing that the customer pays, on
+  any line in any year. Adding extra margin to any deal changes none of it.
+
+It's also proved that a catalog finds each product and reseller as it was listed, and keeps the listed
+approval levels.
+
+What the proofs leave out:
+- Whether a deal gets a quote, or a call can panic. Adding a cap or a credit can get a deal refused, by
+  leaving another concession too little room above a floor.
+- The order of a quote's lines, except that each share follows its sources. That order decides which
+  line gets a credit. So in a deal with a credit, reordering the lines or adding a share can change
+  prices, proceeds and the approval. [REVIEWS.md](REVIEWS.md) has a case.
+- Reading the JSON, and printing the quote.
 
 The claims are on `price` in src/quote.stet, in src/division.stet, src/padding.stet and src/harm.stet,
-and on `Catalog.new`, and src/rules.stet defines their terms. They start after the JSON is read, and
-stop before the quote is printed. They don't say that a deal gets a quote, or that a call can't panic.
+and on `Catalog.new`, and src/rules.stet defines their terms.
 
 Checked on every call:
 - A quote's total equals the requested total.
@@ -176,8 +185,8 @@ Only tested, by examples and by comparing random deals with a slow model:
 - That a spread is found, that it's in proportion to within a cent, and that at most two lines move
   by up to 1.00 more.
 - That a total that can't be made is refused as beyond approval only if both of its offers would be.
-- The amount that's listed for each concession but a credit, and that lines otherwise keep the deal's
-  order.
+- The amount that's listed for each concession but a credit.
+- That the lines that no share is priced from keep the deal's order.
 - That a credit that fits gets the same prices, approval or refusal as the amounts split by hand.
 
 Only tested by examples: reading JSON, refusing a bad catalog, what the command prints, and that
