@@ -67,3 +67,61 @@ Earlier tickets accepted these, which are still so:
 - Odd JSON: repeated and misspelled fields, nulls, exponents, too many decimals, the largest amounts,
   and files that are cut short, doubled or in UTF-16. Names with control or wide characters.
 - A chain of 50,000 lines, pipes as inputs, a full disk, and a caller that builds its deal without JSON.
+
+## 2027-01-08, of 34d82a5: a second review
+
+### No new bug
+The code hasn't changed since the review above, and its bug is still there.
+
+### For the owner to decide
+These are new, and are numbered on from the list above. Each follows a fair reading of the rules, and
+was seen in the built program. The levels are the example's, a license is 100.00, and a deal is for
+one year unless it says otherwise.
+
+6. **Should a rep be able to give a line's whole price to the reseller?** With the example catalog,
+   take 80 crm and 20 analytics through northwind, with 85 extra points on analytics. Its `proceeds`
+   are 0.00, against a floor of 7,200.00, and the deal needs only the rep (6.54%). Floors limit only
+   what the customer pays.
+7. **Should a total be refused as beyond approval when other prices for it could be approved?** Take
+   100 licenses, 100 seats of storage at 100.00, and support that isn't discountable, at 20% of the
+   license's `net`. A total of 14,000 is refused at 36.37%. But 50% off the license and 20% off storage
+   come to 14,000.00, and the cfo may approve that (35.00%).
+8. **Should one cent of a spread raise the approval?** With the example catalog, take five years of crm
+   `[42, 160, 260, 348, 373]`, analytics `[20, 30, 50, 50, 90]` and support. 10% off comes to
+   1,573,927.52 and needs the rep. Asking for that total instead needs the director (10.01%).
+9. **Should a spread take more off a discountable share of `net` prices?** Take 100 licenses with such
+   support at 20%, and ask for 7,800. The license goes from a `conceded` of 10,000.00 to 7,000.00 (30%),
+   and support from 1,400.00 to 800.00 (43%). NOTES.md's "in proportion to the lines' conceded prices"
+   holds for the 2,000.00 that support cost before the spread, and not for the quote's own `conceded`.
+10. **Should a capped price be able to rise by more than the cap?** It can in three ways, with no warning.
+    - A million seats at 0.50 rise 4% a year. Under a cap of 3 they still go from 500,000.00 to
+      520,000.00, since the seat's price rounds up. That's 5,000.00 past the cap, which is listed at 0.00.
+    - Under a cap of 3, 100 and then 99 of the example's crm cost 110,000.00 and then 122,364.00, since
+      they lose their break.
+    - With 100 licenses that rise 10% a year, and a cap of 0, support at 20% of `standard` still goes
+      from 2,000.00 to 2,200.00.
+11. **Should a share's minimum dilute the discount?** With discountable support at 20% of `net` and a
+    minimum of 5,000.00, five licenses at 100% off need only the rep (9.10%). Yet that support can't be
+    discounted at all: with 100 licenses, 1% off everything is refused for breaking its floor. README.md
+    warns of dilution only where a share has a source that isn't discountable.
+12. **Should these likely slips be refused?** Each gets a quote.
+    - The example's signing credit, pasted twice under the same name, is given twice.
+    - 50% off a deal that has only onboarding gives nothing, and is listed at 0.00.
+    - A credit written `20.000` is read as 20.00, though README.md allows two decimal places.
+
+### What else was tried, and found nothing
+- 23,500 quoted deals of extreme values: free and one-cent seats, floors at the price, breaks from one
+  seat, chained shares from 0% to 250%, a level of 0%, and margins of 100%. Shuffling the catalog and
+  each `of`, or adding an unused product, changed no quote. These deals listed sources first, and all
+  kept their order. Asking for a deal's own total changed no price or approval.
+- 118,000 requested totals on those deals, most within two cents of a bound. None panicked. The 98,000
+  that were quoted were exact, kept every floor, raised no line's `net`, and listed amounts that add up.
+- 10,800 ordinary deals that ask for the total that 10%, 20% or 35% off gives. All were quoted, and all
+  but four at the same level (question 8).
+- 2,470 changes of one value in the example's catalog or deal: out of range, of the wrong kind, removed
+  or doubled. Amounts as strings, with commas or signs. A byte-order mark, and a million open brackets.
+- Wrong or swapped arguments, folders as inputs, a closed output, and a quote piped back in as a deal.
+- A caller that writes a listing, deals and quotes as JSON and reads them back, and that catches
+  refusals by their kind.
+- Totals that can be met for 200 lines over 10 years, under one share of nearly all of them. 14 of 15
+  took README.md's 10 ms, and the other took 0.7 s.
