@@ -713,3 +713,45 @@ test "a credit hides no broken floor, and can leave a share too little for its o
   terms = conceding([credit_of_1500, `{"amount": 5}, "products": ["support"], "years": [1]`])
   expect quote_for([license, support], terms, with_net_support) fails :below_floor("support", 1, 0)
 }
+
+fn Quote.first_year(self) -> Text {
+  @years[0].lines.map(line => "{line.product} {line.prices.net}").join(", ")
+}
+
+test "neither where a share is listed nor the order of its sources moves a credit" {
+  terms = through_northwind([`{"amount": 4000}`, `{"extra_margin": 11}, "products": ["crm"]`])
+  var lines: List<Str> = [`{"product": "analytics", "seats": [100]}`, twenty_crm]
+  support_last = one_year_of(example_catalog, lines + [support], terms)
+  expect support_last.first_year() == "analytics 36000.00, crm 24000.00, support 10800.00"
+  expect support_last.total.proceeds == 58_620 and support_last.approval.extra_margin == 2640
+  expect support_last.verdict() == "director: 10.38%, from 64000.00 to 60000.00 with 0.00 excused"
+
+  lines.insert(each(0, 1, 2), support)
+  sources = each(`["crm", "analytics"]`, `["analytics", "crm"]`)
+  items = example_catalog.utf8_lossy().replace(`["crm", "analytics"]`, sources)
+  expect one_year_of(items, lines, terms) == support_last
+}
+
+test "a share waits for its sources, and no longer" {
+  items = `
+    {"approvals": [
+      {"name": "rep", "up_to": 10}, {"name": "director", "up_to": 20}, {"name": "cfo", "up_to": 35}],
+     "products": [
+      {"name": "license", "pricing": {"per_seat": {"price": 100}}},
+      {"name": "storage", "pricing": {"per_seat": {"price": 50}}},
+      {"name": "support", "pricing": {"share": {"percent": 20, "of": ["license"], "base": "net"}}},
+      {"name": "premium", "pricing": {"share": {"percent": 50, "of": ["support"], "base": "net"}}}]}
+    `
+
+  premium = `{"product": "premium"}`
+  ten_licenses = `{"product": "license", "seats": [10]}`
+  ten_storage = `{"product": "storage", "seats": [10]}`
+  terms = conceding([`{"amount": 150}`])
+  quote = one_year_of(items, [premium, support, ten_storage, ten_licenses], terms)
+  expect quote.first_year() == "storage 350.00, license 1000.00, support 200.00, premium 100.00"
+  expect quote.verdict() == "rep: 8.34%, from 1800.00 to 1650.00 with 0.02 excused"
+
+  swapped = one_year_of(items, [premium, support, ten_licenses, ten_storage], terms)
+  expect swapped.first_year() == "license 850.00, support 170.00, premium 85.00, storage 500.00"
+  expect swapped.verdict() == "director: 10.84%, from 1800.00 to 1605.00 with 0.02 excused"
+}
