@@ -1,4 +1,4 @@
-// Rules 9, 10 and 12 of NOTES.md: what caps, credits and extra margin may never do to the customer.
+// Rules 9, 10, 12 and 13 of NOTES.md: what caps, credits, extra margin and shares may never do.
 // None of this is built.
 import ./catalog { Catalog, Product }
 import ./concessions { Concession }
@@ -122,6 +122,19 @@ pub proof fn no_credit_takes_nothing(offered: Catalog, deal: Deal) {
     prove every index, year in priced.years {
       every at in 0..year.lines.size {
         rules.credit_on(priced.years, index, at, offered, deal) == 0
+      }
+    }
+  }
+}
+
+// A credit pays these lines off in the quote's order, so no share may rearrange them.
+pub proof fn seat_lines_keep_the_deals_order(offered: Catalog, deal: Deal) {
+  claim if quote.price(offered, deal) returns priced {
+    every year in priced.years {
+      every at, line in year.lines {
+        line.seats is none or every ahead in 0..at {
+          not rules.is_listed_before(line.product, year.lines[ahead].product, deal.lines)
+        }
       }
     }
   }

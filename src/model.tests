@@ -170,20 +170,24 @@ fn Model.credit_left(self) -> Int {
   }) - @credits.values().sum()
 }
 
-// Adds a line to the schedule, after any of its sources that aren't there yet.
-fn Model.schedule(self, edit names: List<Text>, name: Str) {
-  if names.has(name) or not @has_line(name) { return }
-  if @product(name).pricing is :share(share) {
-    for source in share.of { @schedule(edit names, source) }
+// The next line is always the deal's first remaining one that has no source among those remaining.
+fn Model.schedule(self) -> List<Text> {
+  var names = List<Text>(), remaining = @deal.lines.map(line => Text(line.product))
+  while not remaining.is_empty() {
+    next = remaining.find_where(name => {
+      @product(name).pricing is not :share(share) or not share.of.any(one => remaining.has(one))
+    })
+
+    names.push(remaining.remove(next else panic("there's no cycle")))
   }
 
-  names.push(name)
+  names
 }
 
 // Pays off the lines that are sold by the seat, one at a time, as far as their floors.
 fn Model.credited(self) -> Model {
-  var model = Model { ..self, credits: Map() }, names = List<Text>()
-  for line in @deal.lines { @schedule(edit names, line.product) }
+  var model = Model { ..self, credits: Map() }
+  names = @schedule()
   for year in 1..=@deal.years {
     for name in names {
       if @product(name).pricing is :share(_) { continue }
@@ -293,24 +297,9 @@ fn Model.combined_discount(self) -> Int {
 fn Model.expect_lines(self, priced: Quote) {
   expect priced.years.map(year => year.year) == List.filled_by(@deal.years, at => at + 1)
   for year in priced.years {
-    @expect_order(year.lines.map(line => line.product))
+    expect year.lines.map(line => line.product) == @schedule()
     for line in year.lines { @expect_line(line, year.year) }
   }
-}
-
-// Each share is after its sources, and the lines that aren't sources are in the deal's order.
-fn Model.expect_order(self, names: [Text]) {
-  ordered = @deal.lines.map(line => Text(line.product))
-  expect names.sorted() == ordered.sorted()
-  var sources = Set<Text>()
-  for at, name in names {
-    :share(share) = @product(name).pricing else continue
-    expect not share.of.any(source => names[at..].has(source))
-    for source in share.of { sources.add(source) }
-  }
-
-  expect names.filter(name => not sources.has(name))
-    == ordered.filter(name => not sources.has(name))
 }
 
 fn Model.expect_line(self, line: Line, year: Int) {

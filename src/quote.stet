@@ -39,7 +39,8 @@ spec fn lists_each_concession(granted: [Granted], deal: Deal) -> Bool {
 }
 
 pub fn price(offered: Catalog, deal: Deal) -> Quote {
-  // Each year of the term has each of the deal's lines, with every share after its sources.
+  // Each year of the term has each of the deal's lines, in the deal's order, except that a share
+  // waits for its sources.
   claim if succeeds {
     result.years.size == deal.years and every index, year in result.years {
       year.year == index + 1

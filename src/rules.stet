@@ -316,7 +316,8 @@ pub spec fn first_of(a: Base, b: Base) -> Base {
   :net
 }
 
-// Whether these are the deal's products, once each, with every share after its sources.
+// Whether these are the deal's products, once each, and the next is always the deal's first
+// remaining line that has no source among the remaining lines.
 pub spec fn is_in_pricing_order(names: [Text], offered: Catalog, orders: [Order]) -> Bool {
   names.size == orders.size
     and names.all_distinct(name => name)
@@ -324,10 +325,31 @@ pub spec fn is_in_pricing_order(names: [Text], offered: Catalog, orders: [Order]
     and (every name in names {
       any order in orders { order.product == name }
     })
+    and wait_only_for_sources(names, offered, orders)
     and every at, name in names {
       offered.product(name) is some(product)
         and every later in at..names.size { not product.is_priced_from(names[later]) }
     }
+}
+
+// Whether a line is only passed over while one of its sources remains.
+pub spec fn wait_only_for_sources(names: [Text], offered: Catalog, orders: [Order]) -> Bool {
+  opaque
+
+  every at, name in names {
+    every later in at + 1..names.size {
+      if is_listed_before(names[later], name, orders) {
+        offered.product(names[later]) is some(product)
+          and any source in at..names.size { product.is_priced_from(names[source]) }
+      }
+    }
+  }
+}
+
+pub spec fn is_listed_before(a: Text, b: Text, orders: [Order]) -> Bool {
+  any second in 0..orders.size {
+    orders[second].product == b and any first in 0..second { orders[first].product == a }
+  }
 }
 
 // Whether the deal plans this many seats of a product in a year. Years count from 1.
