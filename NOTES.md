@@ -28,6 +28,8 @@ Each says what the program does today.
     margin pays only the catalog's.
 11. A credit is given in full, to the cent, or the deal is refused.
 12. A deal with no credit is priced by its caps, percentages, amounts and requested total alone.
+13. Lines that are sold by the seat keep the deal's order. So neither where a share is listed, nor the
+    order of its `of`, changes which line a credit pays off.
 
 ## Other rules
 - The combined discount is one figure for the deal: how far the `net` total of its discountable lines
@@ -53,8 +55,6 @@ Each says what the program does today.
 - A cap is listed at what it saves beyond the caps before it, without what it passes on to shares.
   Extra margin is listed at what it adds to the extra margin before it. Only in print is its name
   followed by " (extra margin)".
-- A credit follows the schedule's order, so a share that moves its sources ahead can change which
-  line gets it.
 - A share of `net` prices falls with the sources that a credit pays off, as far as its minimum. That
   fall uses none of the credit. If the share's own concessions then break its floor, the deal is
   refused.
@@ -85,6 +85,6 @@ Each says what the program does today.
 - The bound in the refusal of a total that's too low or too high isn't an offer, and may be beyond
   approval.
 - A deal with no discount gets the lowest level, and one beyond the highest level is refused.
-- A product may be on only one line of a deal. Lines keep the deal's order, except that a share's
-  sources are moved ahead of it.
+- A product may be on only one line of a deal. The schedule's next line is always the deal's first
+  remaining line that has no source among the remaining lines.
 - All amounts are in one currency. A deal is refused if one exceeds 2^63 - 1 cents.

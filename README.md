@@ -40,7 +40,7 @@ It prints [examples/capped_quote.txt](examples/capped_quote.txt), which ends:
     {"name": "signing credit", "off": {"amount": 20000}}
 
 A credit pays off the discountable lines that are sold by the seat, one at a time, and each as far as
-its floor: year 1's in the schedule's order, then year 2's, and so on. In
+its floor: year 1's in the deal's order, then year 2's, and so on. In
 [examples/credit_quote.txt](examples/credit_quote.txt), that's 8,000.00 off crm and 400.00 off
 analytics in year 1, and the other 11,600.00 off crm in year 2. It comes off after each line's caps,
 percentages and own amounts, and skips shares. Several credits add up, and if any is left after the
@@ -125,7 +125,9 @@ an unknown field is an error. A field with a `?` may be left out.
 
 ## How far it's checked
 Proved of every quote that `price` returns, against the catalog and the deal that it was given:
-- Each year has each of the deal's lines once, and every share comes after its sources.
+- Each year has each of the deal's lines once. The next is always the deal's first remaining line that
+  has no source among those remaining. So a share waits for its sources, and the lines that are sold by
+  the seat keep the deal's order.
 - A line that's sold by the seat has the deal's seats, at the catalog's price, increases and breaks.
 - Before its own discounts, a share costs the catalog's percentage of its sources' prices in the quote,
   on the base that it names. In a year with any seats behind it, it costs at least its minimum.
@@ -166,9 +168,6 @@ approval levels.
 What the proofs leave out:
 - Whether a deal gets a quote, or a call can panic. Adding a cap or a credit can get a deal refused, by
   leaving another concession too little room above a floor.
-- The order of a quote's lines, except that each share follows its sources. That order decides which
-  line gets a credit. So in a deal with a credit, reordering the lines or adding a share can change
-  prices, proceeds and the approval. [REVIEWS.md](REVIEWS.md) has a case.
 - Reading the JSON, and printing the quote.
 
 The claims are on `price` in src/quote.stet, in src/division.stet, src/padding.stet and src/harm.stet,
@@ -186,7 +185,6 @@ Only tested, by examples and by comparing random deals with a slow model:
   by up to 1.00 more.
 - That a total that can't be made is refused as beyond approval only if both of its offers would be.
 - The amount that's listed for each concession but a credit.
-- That the lines that no share is priced from keep the deal's order.
 - That a credit that fits gets the same prices, approval or refusal as the amounts split by hand.
 
 Only tested by examples: reading JSON, refusing a bad catalog, what the command prints, and that

@@ -4,6 +4,7 @@ import json { Json }
 import ./approval { Ladder }
 import ./money { Money, Portion, Rate }
 import ./seats { PerSeat }
+import ./turns
 
 pub type Name = Text where not it.is_blank(), "can't be blank"
 pub type Names = List<Name> where not it.is_empty(), "can't be empty"
@@ -84,7 +85,7 @@ pub fn Catalog.new(listing: Listing) -> Catalog fails CatalogError {
     for name, _ in reseller.product_margins { refuse_unknown(name, reseller.name, products) }
   }
 
-  _ = pricing_order(listing.products)
+  refuse_cycles(listing.products)
   Catalog { products, approvals: listing.approvals, resellers: listing.resellers }
 }
 
@@ -114,41 +115,51 @@ pub spec fn Product.is_priced_from(self, name: Text) -> Bool {
   @pricing is :share(share) and any source in share.of { source == name }
 }
 
-// The positions of `products`, in an order that has each after those of them that it's priced from.
+// The positions of some of a catalog's products, in their own order, except that each waits for
+// those of them that it's priced from.
 pub fn pricing_order(products: [Product]) -> List<Int> {
   proved require products.all_distinct(product => product.name)
 
-  claim if succeeds {
-    result.size == products.size and (every at in result { 0 <= at < products.size })
+  claim result.size == products.size and (every at in result { 0 <= at < products.size })
+  claim every at in 0..products.size { result.has(at) }
+  claim result.all_distinct(at => at)
+  claim every turn, at in result {
+    every later in result[turn..] { not products[at].is_priced_from(products[later].name) }
   }
 
-  claim if succeeds {
-    every at in 0..products.size { result.has(at) }
-  }
-
-  claim if succeeds { result.all_distinct(at => at) }
-  claim if succeeds {
-    every turn, at in result {
-      every later in result[turn..] { not products[at].is_priced_from(products[later].name) }
+  claim every turn, at in result {
+    every later in turn + 1..result.size {
+      result[later] > at or any source in turn..result.size {
+        products[result[later]].is_priced_from(products[result[source]].name)
+      }
     }
   }
 
   edges = dependencies(products)
-  needs = graph.Graph.from_edges(products.size, edges) else panic("a catalog has under 2^30 links")
-  sorted = needs.reverse_toposort() catch cycle {
-    names = cycle.nodes.map(at => Text(products[at].name))
-    fail CatalogError.cycle(names + [names[0]])
-  }
-
-  order = sorted.map(at => Int(at))
-  proof pigeonhole(range_list(0, products.size), at => at, order)
+  order = turns.in_order(products.size, edges)
   prove every turn, at in order {
-    every source in 0..products.size {
-      if edges.has((at, source)) { order[..turn].has(source) }
+    every later in turn + 1..order.size {
+      if order[later] <= at {
+        any source in turn..order.size { edges.has((order[later], order[source])) }
+      }
     }
+  } by {
+    prove not order[..turn].has(order[later])
+    prove not turns.is_ready(order[later], order[..turn], edges)
   }
 
   order
+}
+
+fn refuse_cycles(products: [Product]) {
+  proved require products.all_distinct(product => product.name)
+
+  edges = dependencies(products)
+  needs = graph.Graph.from_edges(products.size, edges) else panic("a catalog has under 2^30 links")
+  _ = needs.reverse_toposort() catch cycle {
+    names = cycle.nodes.map(at => Text(products[at].name))
+    fail CatalogError.cycle(names + [names[0]])
+  }
 }
 
 // The position of each product, paired with that of each of its sources that's in the list.
@@ -159,6 +170,12 @@ fn dependencies(products: [Product]) -> List<(Int, Int)> {
     every source, other in products {
       if product.is_priced_from(other.name) { result.has((at, source)) }
     }
+  }
+
+  claim every (at, source) in result {
+    0 <= at < products.size
+      and 0 <= source < products.size
+      and products[at].is_priced_from(products[source].name)
   }
 
   positions = positions_of(products)

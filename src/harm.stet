@@ -138,4 +138,21 @@ pub proof fn seat_lines_keep_the_deals_order(offered: Catalog, deal: Deal) {
       }
     }
   }
+
+  if quote.price(offered, deal) returns priced {
+    prove every year in priced.years {
+      every at, line in year.lines {
+        every ahead in 0..at {
+          if line.seats is not none {
+            not rules.is_listed_before(line.product, year.lines[ahead].product, deal.lines)
+          }
+        }
+      }
+    } by {
+      names = rules.names_in(year.lines)
+      prove names[at] == line.product and names[ahead] == year.lines[ahead].product
+      prove offered.product(line.product) is some(product) and product.pricing is :per_seat(_)
+      prove rules.wait_only_for_sources(names, offered, deal.lines)
+    }
+  }
 }

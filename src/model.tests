@@ -596,9 +596,9 @@ test "most of the model's deals get a quote" {
   var endings = Map<Text, Int>()
   for seed in 0..3000 { endings.increment(compare(seed, :discounts)) }
   expect endings == Map.of_pairs([
-    ("quoted", 1683),
+    ("quoted", 1681),
     ("quoted without a source", 389),
-    ("quoted with a move", 7),
+    ("quoted with a move", 9),
     ("refused", 842),
     ("no source", 69),
     ("not exact", 10),
@@ -624,10 +624,10 @@ test "the model's deals with credits end in every way" {
   var endings = Map<Text, Int>()
   for seed in 0..2000 { endings.increment(compare(seed, :with_credits)) }
   expect endings == Map.of_pairs([
-    ("quoted", 739),
+    ("quoted", 738),
     ("quoted without a source", 152),
     ("quoted with a move", 4),
-    ("refused", 618),
+    ("refused", 619),
     ("credit left", 428),
     ("no source", 56),
     ("not exact", 3),

@@ -19,7 +19,7 @@ spec fn charges(lines: [Line]) -> [Charge] {
   })
 }
 
-// The lines may be in any order, since adding a share moves its sources ahead of it.
+// The lines may be in any order, since adding a source can make its share wait.
 spec fn charge_the_same(a: [Line], b: [Line]) -> Bool { is_permutation(charges(a), charges(b)) }
 
 pub proof fn other_lines_do_not_matter(offered: Catalog, a: Deal, b: Deal) {

@@ -87,9 +87,16 @@ fn Lineup.new(offered: Catalog, orders: [Order], years: Term) -> Lineup {
   }
 
   listed = listed_products(offered, orders)
-  turns = catalog.pricing_order(listed) catch _ { panic("a catalog has no cycles") }
+  turns = catalog.pricing_order(listed)
   products = List.filled_by(turns.size, turn => listed[turns[turn]])
   spec names = names_of(products)
+  prove every at, name in names {
+    every later in at + 1..names.size {
+      if rules.is_listed_before(names[later], name, orders) { turns[later] < turns[at] }
+    }
+  }
+
+  prove rules.wait_only_for_sources(names, offered, orders)
   prove are_the_products(products, offered, orders)
   positions = catalog.positions_of(products)
   prove every name: Text { positions.get(name) == names.find(name) }

@@ -639,8 +639,8 @@ test "a credit pays off a year's lines in the schedule's order" {
   expect swapped.nets("license") == [100, 11_000] and swapped.nets("storage") == [0, 200]
   expect swapped.approval == quote.approval
 
-  // Support moves the license ahead of storage.
-  expect quote_for([support, storage, license], terms, with_storage).nets("storage") == [100, 200]
+  // Support waits for the license, which stays behind storage.
+  expect quote_for([support, storage, license], terms, with_storage).nets("storage") == [0, 200]
 }
 
 test "a credit comes off after the caps, percentages and amounts that follow it" {
