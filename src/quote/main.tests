@@ -33,6 +33,7 @@ fn with_tool(scene: fn()) {
   files = [
     ("catalog", example_catalog.utf8_lossy()),
     ("deal", example_deal.utf8_lossy()),
+    ("dotted", example_catalog.utf8_lossy().replace("15000", "15.000")),
     ("supported", Text(with_discountable_support)),
     ("storage", Text(with_storage)),
   ]
@@ -325,5 +326,42 @@ test "input that can't be read exits with 2" with scenarios {
       exit_code: 2,
       stderr: "quote: can't read the deal: \"lines\": can't be empty\n",
     }
+  })
+}
+
+const credit_deal: [u8] = embed "../../examples/credit_deal.json"
+const credit_quote: [u8] = embed "../../examples/credit_quote.txt"
+
+fn too_many_places(input: Str, field: Str) -> CommandResult {
+  CommandResult {
+    exit_code: 2,
+    stderr: "quote: can't read the {input}: \"{field}\": must have at most 2 digits after the point\n",
+  }
+}
+
+test "a credit with more than two digits after the point exits with 2, even if they're zeros"
+    with scenarios {
+  with_tool(() => {
+    for amount in ["20.001", "20.000", "20.500", `"20.000"`, "2.0000e4"] {
+      expect run_on(credit_deal.utf8_lossy().replace("20000", amount))
+        == too_many_places("deal", "concessions[0].off.amount")
+    }
+
+    for amount in ["20000.00", `"20000"`, "2e4"] {
+      expect run_on(credit_deal.utf8_lossy().replace("20000", amount))
+        == CommandResult { stdout: credit_quote.utf8_lossy() }
+    }
+  })
+}
+
+test "a price or a percentage can't have three zeros after the point, and a name can"
+    with scenarios {
+  with_tool(() => {
+    expect run_command("dotted deal")
+      == too_many_places("catalog", "products[2].pricing.per_seat.price")
+    expect run_on(example_deal.utf8_lossy().replace(`"percent": 8`, `"percent": 8.000`))
+      == too_many_places("deal", "concessions[0].off.percent")
+    expect run_on(example_deal.utf8_lossy().replace("competitive", "20.000"))
+      == CommandResult { stdout: example_quote.utf8_lossy().replace("competitive", "20.000     ") }
   })
 }
