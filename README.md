@@ -101,8 +101,9 @@ off shows as 10.01% and needs the next level. The last printed line shows any al
 `less 0.01 for rounding`.
 
 ## The inputs
-[examples/](examples) has one of each. Amounts and percentages have at most two decimal places, and
-an unknown field is an error. A field with a `?` may be left out.
+[examples/](examples) has one of each. An amount or a percentage is written with at most two digits
+after the point, even if they're zeros, so `20.000`, `"20.000"` and `2.0000e4` aren't valid. An unknown
+field is an error. A field with a `?` may be left out.
 
 | In the catalog | Fields |
 |-|-|

@@ -1,4 +1,6 @@
 // Exact amounts of money, and arithmetic on them that fails instead of overflowing.
+import format
+import json { Json }
 
 // A difference between two amounts, which may be negative.
 pub type Usd = Decimal(2)
@@ -12,6 +14,41 @@ pub type Rate = Percent where it >= 0
 
 // A percentage that's part of a whole, such as a discount.
 pub type Portion = Percent where 0 <= it <= 100
+
+pub Usd is Json {
+  fn put_to(self, edit out: json.Out, _: format.Levels) { out.put_units(@units, 2) }
+  fn get_from<I: format.Reader of json.In>(edit input: I, _: format.Levels) -> Usd? {
+    Usd.units(try read_hundredths(edit input))
+  }
+}
+
+pub Percent is Json {
+  fn put_to(self, edit out: json.Out, _: format.Levels) { out.put_units(@units, 2) }
+  fn get_from<I: format.Reader of json.In>(edit input: I, _: format.Levels) -> Percent? {
+    Percent.units(try read_hundredths(edit input))
+  }
+}
+
+// A Decimal's usual reader drops extra zeros, but many people write twenty thousand as 20.000. So a
+// copy of the reader looks ahead at how the figure is written.
+fn read_hundredths<I: format.Reader of json.In>(edit input: I) -> Int? {
+  written = input.own(reader => {
+    var ahead = copy reader
+    ahead.digits()
+  })
+
+  if written is some(figure) and digits_after_the_point(figure) > 2 {
+    _ = try input.skip()  // Until the value is passed, a refusal is about the field's name.
+    return input.read_or_unfit(none, "must have at most 2 digits after the point")
+  }
+
+  input.units(2)
+}
+
+fn digits_after_the_point(figure: Str) -> Int {
+  rest = figure.cut('.').1 else return 0
+  rest.bytes.find_where(byte => not byte.is_digit()) else rest.size
+}
 
 // The units of a Percent that make 100%.
 pub const whole = 10_000
