@@ -365,3 +365,40 @@ test "a price or a percentage can't have three zeros after the point, and a name
       == CommandResult { stdout: example_quote.utf8_lossy().replace("competitive", "20.000     ") }
   })
 }
+
+const signing_credit = `{"name": "signing credit", "off": {"amount": 20000}}`
+
+fn credit_deal_plus(concessions: Str) -> Text {
+  credit_deal.utf8_lossy().replace(signing_credit, "{signing_credit}, {concessions}")
+}
+
+test "a concession that's listed twice exits with 1, and is named" with scenarios {
+  with_tool(() => {
+    another = `{"name": "competitive", "off": {"percent": 1}}`
+    for again in [
+      Text(signing_credit),
+      signing_credit.replace("20000", "20000.00"),
+      "{another}, {signing_credit}",
+    ] {
+      expect run_on(credit_deal_plus(again))
+        == refusal("signing credit is listed twice, with the same terms")
+    }
+
+    loyalty = `{"name": "loyalty", "off": {"percent": 1}, "products": ["crm"], "years": [1, 2]}`
+    expect run_on(example_plus(loyalty + ", " + loyalty.replace("[1, 2]", "[2, 1]")))
+      == refusal("loyalty is listed twice, with the same terms")
+  })
+}
+
+test "concessions that differ only in name or in year are both given" {
+  offered = Catalog.read(example_catalog)
+  renamed = credit_deal_plus(signing_credit.replace("signing", "second"))
+  both = deal_quote.price(offered, Deal.read(renamed))
+  expect both.total.net == 196_412.25 and both.approval.combined_discount == 19.50
+
+  next_year = example_plus(
+    `{"name": "signing credit", "off": {"amount": 5000}, "products": ["crm"], "years": [2]}`
+  )
+  yearly = deal_quote.price(offered, Deal.read(next_year))
+  expect yearly.total.net == 660_901.65 and yearly.approval.combined_discount == 9.66
+}
