@@ -162,6 +162,24 @@ fn is_credit(concession: Concession) -> Bool {
   concession.off is :amount(_) and concession.products is none and concession.years is none
 }
 
+// The name of the first concession that repeats an earlier one.
+fn Model.repeated(self) -> Text? {
+  terms = @deal.concessions.map(one => {
+    (
+      one.name,
+      one.off,
+      one.products.map(names => Set.of(names)),
+      one.years.map(years => Set.of(years)),
+    )
+  })
+
+  for at, one in terms {
+    if terms[..at].has(one) { return one.0 }
+  }
+
+  none
+}
+
 fn Model.credit_left(self) -> Int {
   @deal.concessions.sum(one => if is_credit(one) and one.off is :amount(amount) {
     amount.units
@@ -504,8 +522,13 @@ fn random_discounted_model(edit rng: random.Rng) -> Model {
 }
 
 // Quotes a random deal, checks the answer against the model, and says how it ended.
-fn compare(seed: Int, kinds: Kinds) -> Str {
-  var rng = random.new(seed), model = random_model(edit rng, kinds)
+fn compare(seed: Int, kinds: Kinds) -> Text {
+  var rng = random.new(seed)
+  model = random_model(edit rng, kinds)
+  compare_with(model, edit rng)
+}
+
+fn compare_with(take model: Model, edit rng: random.Rng) -> Text {
   if model.deal.lines.any(line => model.lacks_every_source(line.product)) {
     _ = quote.price(Catalog.new(model.listing), model.deal) catch DealError(:no_source(name)) {
       expect model.has_line(name) and model.lacks_every_source(name)
@@ -513,6 +536,11 @@ fn compare(seed: Int, kinds: Kinds) -> Str {
     }
 
     panic("a share was quoted with none of its sources")
+  }
+
+  if model.repeated() is some(name) {
+    expect model.outcome() == "{name} is listed twice, with the same terms"
+    return "repeated"
   }
 
   breaks_a_floor = model.cells().any(((name, year)) => {
@@ -632,6 +660,47 @@ test "the model's deals with credits end in every way" {
     ("no source", 56),
     ("not exact", 3),
   ])
+}
+
+// A copy of a concession, with one of its four parts drawn again, or its lists written another way.
+fn Model.lookalike(self, edit rng: random.Rng, one: Concession) -> Concession {
+  way = rng.below(5)
+  if way == 0 { return Concession { ..one, name: "other {one.name}" } }
+  if way == 1 {
+    // A percentage of the same figure is a repeat only of a percentage.
+    hundredths = match one.off {
+      :percent(figure) | :increase_cap(figure) | :extra_margin(figure) => figure.units
+      :amount(amount) => amount.units % 1000
+    }
+
+    return Concession { ..one, off: :percent(Percent.units(hundredths + rng.below(2))) }
+  }
+
+  if one.off is :amount(_) { return one }
+  drawn = @random_scope(edit rng, one.off)
+  match way {
+    2 => Concession { ..one, products: drawn.products }
+    3 => Concession { ..one, years: drawn.years }
+    else => {
+      var again = one
+      if one.products is some(names) { again.products = names.reversed() + names }
+      if one.years is some(years) { again.years = years.reversed() + years }
+      again
+    }
+  }
+}
+
+test "a concession that looks like another is refused just if it's a repeat" {
+  set_time_limit(120s)
+  var rng = random.new(1), endings = Map<Text, Int>()
+  for _ in 0..1000 {
+    var model = random_model(edit rng, :with_credits)
+    again = model.lookalike(edit rng, rng.choice(model.deal.concessions) else panic("it has some"))
+    model.deal.concessions.insert(rng.below(model.deal.concessions.size + 1), again)
+    endings.increment(compare_with(model.credited(), edit rng))
+  }
+
+  expect endings["repeated"] > 100 and endings["quoted"] > 100
 }
 
 // Two concessions that together concede what this one does, divided by year, by product or by size.

@@ -89,6 +89,9 @@ pub fn price(offered: Catalog, deal: Deal) -> Quote {
       and every concession in deal.concessions { rules.is_in_scope(concession, offered, deal) }
   }
 
+  // No concession is given twice.
+  claim if succeeds { rules.has_no_repeats(deal.concessions) }
+
   // The approval's three totals are those of the discountable lines, and of no others.
   claim if succeeds {
     result.approval.discountable_standard.units

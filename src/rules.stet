@@ -151,6 +151,24 @@ pub spec fn is_in_scope(concession: Concession, offered: Catalog, deal: Deal) ->
   }) and every year in concession.years else [] { 1 <= year <= deal.years }
 }
 
+pub spec fn has_no_repeats(all: [Concession]) -> Bool {
+  every at, one in all {
+    every earlier in 0..at { not is_a_repeat(one, all[earlier]) }
+  }
+}
+
+// A concession's lists can't be empty, so one that's left out matches only another that's left out.
+pub spec fn is_a_repeat(a: Concession, b: Concession) -> Bool {
+  a.name == b.name
+    and a.off == b.off
+    and have_the_same_members(a.products else [], b.products else [])
+    and have_the_same_members(a.years else [], b.years else [])
+}
+
+spec fn have_the_same_members<T: Exact + Equal>(a: [T], b: [T]) -> Bool {
+  (every member in a { b.has(member) }) and every member in b { a.has(member) }
+}
+
 pub spec fn has_a_known_reseller(deal: Deal, offered: Catalog) -> Bool {
   deal.reseller is not some(name) or offered.reseller(name)?.name == name
 }
