@@ -58,6 +58,8 @@ Each says what the program does today.
 - A share of `net` prices falls with the sources that a credit pays off, as far as its minimum. That
   fall uses none of the credit. If the share's own concessions then break its floor, the deal is
   refused.
+- A repeated concession is refused after a wrong line, a concession that names what it can't cover or
+  a missing or unknown reseller, and ahead of a margin past 100 or a broken floor.
 - A broken floor is refused ahead of credit that's left over, and that ahead of a requested total or
   an approval that can't be had.
 - Each year's own seat count chooses its break. With `all_seats`, one more seat can lower the price.

@@ -122,6 +122,10 @@ field is an error. A field with a `?` may be left out.
 | `requested_total`? | what the customer is to pay over the whole term |
 | `reseller`? | a name from the catalog |
 
+A deal is refused if two of its concessions have the same `name`, `off`, `products` and `years`. Figures
+compare by value, and lists by their members, in any order. A list that's left out matches only another
+that's left out. To give two equal concessions on purpose, name them differently.
+
 [NOTES.md](NOTES.md) has the finer rules, and the questions that the spec leaves open.
 
 ## How far it's checked
@@ -144,6 +148,7 @@ Proved of every quote that `price` returns, against the catalog and the deal tha
   skips shares. Every credit is given in full, to the cent, and listed at its full amount.
 - The deal's reseller is in the catalog, and its concessions name only years of the term and
   discountable products that are in the deal. No cap names a share, and extra margin has a reseller.
+- No two of the deal's concessions have the same name and terms.
 - The approval's three totals are those of the lines that the catalog calls discountable, and its
   allowance and combined discount are as described above.
 - Every concession is listed, and needs the lowest level that covers the combined discount.

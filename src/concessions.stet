@@ -1,7 +1,10 @@
 // The discounts that a salesperson negotiates, and how several of them combine on a line.
+part proofs/concessions
+
 import json { Json }
 import ./catalog { Name, Names, Product }
 import ./money { Money, Portion, Rate, TooLarge, Usd }
+import ./rules
 
 pub type Off =
   | percent(Portion)
@@ -31,6 +34,54 @@ pub fn Concession.covers(self, product: Product, year: Int) -> Bool {
     and (@products?.has(product.name) else true)
     and (@years?.has(year) else true)
     and @credit() is none
+}
+
+// The position of the first concession that has the same name and terms as an earlier one.
+pub fn find_repeat(all: [Concession]) -> Size? {
+  claim (result is none) == rules.has_no_repeats(all)
+  claim if result is some(at) {
+    at < all.size and any earlier in 0..at { rules.is_a_repeat(all[at], all[earlier]) }
+  }
+
+  listed = all.map(concession => concession.terms())
+  prove every at, terms in listed {
+    every earlier in 0..at {
+      (terms == listed[earlier]) == rules.is_a_repeat(all[at], all[earlier])
+    }
+  } by {
+    only_repeats_share_terms(all[at], terms, all[earlier], listed[earlier])
+  }
+
+  var seen = Set<Terms>()
+  for at, terms in listed {
+    invariant every other: Terms { seen.has(other) == listed[..at].has(other) }
+    invariant listed[..at].all_distinct(one => one)
+
+    if seen.has(terms) { return at }
+    seen.add(terms)
+  }
+
+  none
+}
+
+// A concession in the one form that all its repeats share. A list that's left out is empty here.
+data Terms { name: Name, off: Off, products: List<Name>, years: List<Int> }
+
+fn Concession.terms(self) -> Terms {
+  claim result.are_of(self)
+
+  Terms {
+    name: @name,
+    off: @off,
+    products: members(@products else []),
+    years: members(@years else []),
+  }
+}
+
+fn members<T: Ordered + Equal + Owned>(take items: List<T>) -> List<T> {
+  items.sort()
+  items.dedup()
+  items
 }
 
 // What's conceded on one line in one year, caps and credit apart. Percentages are added up before

@@ -36,6 +36,7 @@ pub type DealError =
   | caps_a_share(concession: Text, product: Text)
   | outside_term(concession: Text, year: Int)
   | no_reseller(concession: Text)
+  | repeated_concession(name: Text)
   | margin_too_high(product: Text, year: Int)
   | below_floor(product: Text, year: Int, floor: Money)
   | credit_left(amount: Money)
@@ -58,6 +59,7 @@ pub DealError is Shown {
         "{concession} names {product}, which is a share, and has no increase of its own to cap"
       :outside_term(concession, year) => "{concession} names year {year}, which isn't in the term"
       :no_reseller(concession) => "{concession} is extra margin, and the deal has no reseller"
+      :repeated_concession(name) => "{name} is listed twice, with the same terms"
       :margin_too_high(product, year) =>
         "the concessions take the margin on {product} past 100% in year {year}"
       :below_floor(product, year, floor) =>

@@ -738,6 +738,11 @@ fn Model.divide(self, edit rng: random.Rng, concession: Concession) -> List<Conc
   parts.map(off => Concession { ..concession, off })
 }
 
+// Gives each concession a name of its own, so that two equal ones aren't refused as a repeat.
+fn Model.number_the_concessions(edit self) {
+  for at in 0..@deal.concessions.size { @deal.concessions[at].name = "number {at}" }
+}
+
 // All of a quote but its list of concessions, or else the refusal.
 fn Model.outcome(self) -> Text {
   priced = quote.price(Catalog.new(@listing), @deal) catch e { return "{e}" }
@@ -754,9 +759,11 @@ test "dividing and reordering the concessions changes no price, approval or refu
       model.deal.requested_total = Usd.units(model.total(:net) * 95 / 100)
     }
 
+    model.number_the_concessions()
     undivided = model.outcome()
     for _ in 0..3 {
       model.deal.concessions = model.deal.concessions.flat_map(one => model.divide(edit rng, one))
+      model.number_the_concessions()
       rng.shuffle(edit model.deal.concessions)
       expect model.outcome() == undivided
     }
@@ -855,15 +862,15 @@ test "extra margin changes nothing that the customer pays, even under a requeste
   }
 
   before = model.all_prices()?.map(prices => prices.net)
-  model.deal.concessions.push(
-    model.random_scope(edit rng, :extra_margin(Percent.units(rng.below(5000))))
-  )
+  points = model.random_scope(edit rng, :extra_margin(Percent.units(rng.below(5000))))
+  model.deal.concessions.push(Concession { ..points, name: "more points" })
   expect model.all_prices()?.map(prices => prices.net) == before
 }
 
 test "a credit is quoted as if it had been split by hand" (seed: u32) {
   var rng = random.new(seed), model = random_model(edit rng, :with_credits)
   if model.credit_left() > 0 { return }
+  model.number_the_concessions()
   if rng.below(2) == 0 {
     model.deal.requested_total = Usd.units(model.total(:net) * 95 / 100)
   }

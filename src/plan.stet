@@ -25,6 +25,7 @@ data Use { basis: Basis, is_in_use: Bool }
 pub fn Plan.new(offered: Catalog, deal: Deal) -> Plan {
   claim if succeeds { result.follows(offered, deal) }
   claim if succeeds { result.divides(rules.credit_in(deal.concessions)) }
+  claim if succeeds { rules.has_no_repeats(deal.concessions) }
   claim if succeeds {
     result.has_the_bases_of(Lineup.new(offered, deal.lines, deal.years))
   }
@@ -37,6 +38,10 @@ pub fn Plan.new(offered: Catalog, deal: Deal) -> Plan {
   Lineup { products, positions, lines } = Lineup.new(offered, deal.lines, deal.years)
   for concession in deal.concessions { check_scope(concession, products, positions, deal) }
   margins = margins_on(products, offered, deal)
+  if concessions.find_repeat(deal.concessions) is some(at) {
+    fail DealError.repeated_concession(deal.concessions[at].name)
+  }
+
   savings = savings_on(products, lines, deal)
   var years = List<List<Item>>()
   for index in 0..deal.years {

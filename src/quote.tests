@@ -111,11 +111,10 @@ test "concessions may reach a floor, but not pass it" {
     1,
     80,
   )
-  expect quote_for([crm], conceding([`{"percent": 100}`, `{"percent": 100}`])) fails :below_floor(
-    "crm",
-    1,
-    600,
-  )
+  expect quote_for([crm], conceding([
+    `{"percent": 100}`,
+    `{"percent": 100}, "products": ["crm"]`,
+  ])) fails :below_floor("crm", 1, 600)
 }
 
 test "a concession can't name what it wouldn't cover" {
@@ -754,4 +753,30 @@ test "a share waits for its sources, and no longer" {
   swapped = one_year_of(items, [premium, support, ten_licenses, ten_storage], terms)
   expect swapped.first_year() == "license 850.00, support 170.00, premium 85.00, storage 500.00"
   expect swapped.verdict() == "director: 10.84%, from 1800.00 to 1605.00 with 0.02 excused"
+}
+
+test "lists compare by their members, and one that's left out matches no list" {
+  both = `{"percent": 1}, "products": ["crm", "reports"], "years": [1, 2]`
+  again = `{"percent": 1.00}, "products": ["reports", "crm", "crm"], "years": [2, 1, 2]`
+  expect quote_for([crm, reports], conceding([both, again])) fails :repeated_concession("offer")
+
+  left_out = [
+    `{"percent": 1}`,
+    `{"percent": 1}, "years": [1, 2]`,
+    `{"percent": 1}, "products": ["crm", "reports"]`,
+    both,
+  ]
+  expect quote_for([crm, reports], conceding(left_out)).approval.combined_discount == 4
+}
+
+test "a repeat is refused ahead of whatever else it would cause" {
+  off = each(
+    `{"percent": 30}`,
+    `{"amount": 1000}`,
+    `{"extra_margin": 50}`,
+    `{"percent": 18}`,
+    `{"increase_cap": 3}`,
+  )
+  terms = conceding([off, off]) + `, "reseller": "north"` + each("", `, "requested_total": 1`)
+  expect quote_for([crm], terms) fails :repeated_concession("offer")
 }

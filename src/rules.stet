@@ -165,7 +165,7 @@ pub spec fn is_a_repeat(a: Concession, b: Concession) -> Bool {
     and have_the_same_members(a.years else [], b.years else [])
 }
 
-spec fn have_the_same_members<T: Exact + Equal>(a: [T], b: [T]) -> Bool {
+pub spec fn have_the_same_members<T: Exact + Equal>(a: [T], b: [T]) -> Bool {
   (every member in a { b.has(member) }) and every member in b { a.has(member) }
 }
 

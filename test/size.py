@@ -57,11 +57,11 @@ assert net_total(quote(18, requested)) == requested
 
 # Each cap is tighter than the last, so every one of them saves something.
 caps = [{"name": "cap", "off": {"increase_cap": (299 - n) / 100}} for n in range(200)]
-points = [{"name": "points", "off": {"extra_margin": 0.01}}] * 200
+points = [{"name": f"points{n}", "off": {"extra_margin": 0.01}} for n in range(200)]
 assert net_total(quote(18, requested * 9 // 10, caps + points)) == requested * 9 // 10
 
 # Together these take every line to its floor in the first few years.
-credits = [{"name": "credit", "off": {"amount": requested // 1000}}] * 200
+credits = [{"name": f"credit{n}", "off": {"amount": requested // 1000}} for n in range(200)]
 assert net_total(quote(18, requested * 7 // 10, credits)) == requested * 7 // 10
 
 # With support at 100%, every total is an even number of cents.
