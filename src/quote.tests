@@ -780,3 +780,33 @@ test "a repeat is refused ahead of whatever else it would cause" {
   terms = conceding([off, off]) + `, "reseller": "north"` + each("", `, "requested_total": 1`)
   expect quote_for([crm], terms) fails :repeated_concession("offer")
 }
+
+// Quotes these seats of a license, whose `per_seat` JSON is given, under one cap.
+fn capped_license(pricing: Str, seats: [Int], cap: money.Portion) -> Quote {
+  items = `{"approvals": [{"name": "rep", "up_to": 10}], "products": [{"name": "license", `
+    + "\"pricing\": \{\"per_seat\": {pricing}}}]}"
+  line = "\{\"product\": \"license\", \"seats\": {seats}}"
+  term_of(seats.size, items, [line], conceding(["\{\"increase_cap\": {cap}}"]))
+}
+
+test "rounding doesn't take a cheap seat past its cap" {
+  quote = capped_license(`{"price": 0.50, "yearly_increase": 4}`, [1_000_000, 1_000_000], 3)
+  expect quote.years[1].total.standard == 520_000 and quote.years[1].total.capped == 510_000
+  expect quote.amounts() == [10_000]
+  expect quote.verdict() == "rep: 0.99%, from 1020000.00 to 1010000.00 with 0.00 excused"
+}
+
+test "a cap at or above the catalog's increase still stops it from rounding past the cap" {
+  pricing = `{"price": 12.50, "yearly_increase": 3, "breaks": [{"from": 1000, "price": 10.50}]}`
+  cases: List<(money.Portion, List<Money>, Money)> = [
+    (3, [1250, 1287, 11_130], 11),
+    (3.04, [1250, 1288, 11_130], 10),
+    (4, [1250, 1288, 11_140], 0),
+  ]
+
+  for (cap, capped, saved) in cases {
+    quote = capped_license(pricing, [100, 100, 1000], cap)
+    expect quote.years.map(year => year.total.standard) == [1250, 1288, 11_140]
+    expect quote.years.map(year => year.total.capped) == capped and quote.amounts() == [saved]
+  }
+}
