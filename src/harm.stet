@@ -1,9 +1,9 @@
-// Rules 9, 10, 12 and 13 of NOTES.md: what caps, credits, extra margin and shares may never do.
+// Rules 9, 10 and 12 to 14 of NOTES.md: what caps, credits, extra margin and shares may never do.
 // None of this is built.
 import ./catalog { Catalog, Product }
 import ./concessions { Concession }
 import ./deal { Deal }
-import ./quote
+import ./quote { Line }
 import ./rules
 import ./seats
 
@@ -26,6 +26,29 @@ pub proof fn a_cap_raises_no_price(offered: Catalog, a: Deal, b: Deal, cap: Conc
   }
 
   quote.tighter_caps_cost_no_more(offered, b, a)
+}
+
+// A line that keeps its seats into a year that a cap covers is billed at most that much more.
+pub proof fn no_bill_passes_its_cap(offered: Catalog, deal: Deal, one: Concession, index: Int, before: Line, after: Line) {
+  require deal.concessions.has(one), 1 <= index < deal.years
+  require before.product == after.product, before.seats == after.seats, after.seats is not none
+
+  claim if quote.price(offered, deal) returns priced
+      and priced.years[index - 1].lines.has(before)
+      and priced.years[index].lines.has(after)
+      and offered.product(after.product) is some(product)
+      and rules.applies(one, product, index + 1)
+      and one.off is :increase_cap(cap) {
+    seats.is_within(cap, before.prices.capped.units, after.prices.capped.units)
+  }
+
+  if offered.product(after.product) is some(product)
+      and product.pricing is :per_seat(pricing)
+      and after.seats is some(count)
+      and rules.applies(one, product, index + 1)
+      and one.off is :increase_cap(cap) {
+    seats.no_price_passes_its_cap(pricing, count, index, rules.caps_on(product, deal.years, deal.concessions), cap)
+  }
 }
 
 pub proof fn a_credit_raises_no_price(

@@ -83,7 +83,7 @@ fn Model.seats_price(
       var rise = nearest(price, pricing.yearly_increase)
       for concession in @deal.concessions[..capping] {
         if concession.off is :increase_cap(cap) and @is_covered(name, into, concession) {
-          rise = min(rise, nearest(price, cap))
+          rise = min(rise, price * cap.units / 10_000)
         }
       }
 

@@ -98,3 +98,19 @@ proof fn tighter_caps_raise_less(pricing: PerSeat, cents: Int, increases: Int, a
 
   if increases > 0 { tighter_caps_raise_less(pricing, cents, increases - 1, a, b) }
 }
+
+// Whether a price has risen by no more than a cap, with no rounding.
+pub spec fn is_within(cap: Portion, before: Int, after: Int) -> Bool {
+  (after - before) * 10_000 <= before * cap.units
+}
+
+// It holds of one seat, at whichever break this many seats reach, and so of them all.
+pub proof fn no_price_passes_its_cap(pricing: PerSeat, seats: Int, year: Int, caps: [Cap], cap: Portion) {
+  require seats >= 0, 1 <= year < caps.size, is_as_tight(caps[year], cap)
+  decreases seats
+
+  claim is_within(cap, pricing.seat_cents(seats, year - 1, caps), pricing.seat_cents(seats, year, caps))
+  claim is_within(cap, pricing.cents_for(seats, year - 1, caps), pricing.cents_for(seats, year, caps))
+
+  if seats > 0 { no_price_passes_its_cap(pricing, seats - 1, year, caps, cap) }
+}
