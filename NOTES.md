@@ -30,6 +30,7 @@ Each says what the program does today.
 12. A deal with no credit is priced by its caps, percentages, amounts and requested total alone.
 13. Lines that are sold by the seat keep the deal's order. So neither where a share is listed, nor the
     order of its `of`, changes which line a credit pays off.
+14. Going into a year that a cap covers, no seat's or break's capped price rises by more than the cap.
 
 ## Other rules
 - The combined discount is one figure for the deal: how far the `net` total of its discountable lines
@@ -42,9 +43,10 @@ Each says what the program does today.
 - Floors and requested totals are about what the customer pays. The margin comes off afterward.
 - An increase compounds on the year before's seat price, rounded to the cent. Breaks' prices rise in
   the same way, and floors don't.
-- Going into a year, capped prices rise by the lowest of the catalog's increase and the caps that
-  cover that year. They compound in the same way, even through a year with no seats, so a saving
-  carries into years that no cap covers. A cap on year 1 changes nothing.
+- Going into a year that a cap covers, the capped price of a seat, and of each break, rises by the lower
+  of two amounts: the catalog's increase on it, to the nearest cent, and the lowest cap on it, rounded
+  down. In any other year it rises by the first. It compounds even through a year with no seats, so a
+  saving carries into years that no cap covers. A cap on year 1 changes nothing.
 - Percentages and amounts come off the `capped` price, wherever the cap is in the deal's order.
 - A cap that names a share is refused, and one that names no products skips shares. A share falls
   with capped sources only if its base is `net`.

@@ -138,8 +138,11 @@ Proved of every quote that `price` returns, against the catalog and the deal tha
   on the base that it names. In a year with any seats behind it, it costs at least its minimum.
 - No line is below the catalog's floor. One that isn't discountable gets no discount, cap or extra
   margin of its own.
-- A line's `capped` price is that of its seats, risen each year by the lowest of the catalog's
-  increase and the caps that cover it. A share's is its `opening` price.
+- A line's `capped` price is that of its seats, each risen every year by the lower of the catalog's
+  increase, to the nearest cent, and any cap that covers that year, rounded down. A share's is its
+  `opening` price.
+- Going into a year that a cap covers, no seat's or break's capped price rises by more than the cap.
+  Nor does the `capped` price of a line that keeps the same seats.
 - Each line's `conceded` price is `capped`, less exactly its percentages, its amounts and its part of
   any credit. The exception is a share of `net` prices in a deal with a requested total, which may
   reach its floor before it has had them all.

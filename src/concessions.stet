@@ -3,7 +3,7 @@ part proofs/concessions
 
 import json { Json }
 import ./catalog { Name, Names, Product }
-import ./money { Money, Portion, Rate, TooLarge, Usd }
+import ./money { Money, Portion, Rate }
 import ./rules
 
 pub type Off =
@@ -106,19 +106,14 @@ pub spec fn Discount.cents_off(self, cents: Int) -> Int {
 pub fn Discount.off(self, price: Money) -> Money {
   claim if succeeds { result.units == @cents_off(price.units) }
 
-  money.add(rounded_down(price, @percent), @amount)
+  money.add(money.share_rounded_down(price, @percent), @amount)
 }
 
 // What this adds to the reseller's margin. It's rounded down for the same reason.
 pub fn Discount.extra_margin(self, net: Money) -> Money {
   claim if succeeds { result.units == net.units * @points.units / 10_000 }
 
-  rounded_down(net, @points)
-}
-
-fn rounded_down(price: Money, rate: Rate) -> Money {
-  if rate == 0 { return 0 }  // Dividing is slow, and a spread prices each line many times.
-  Usd.units(price.units.mul_div(rate.units, money.whole, :down) else fail TooLarge {})
+  money.share_rounded_down(net, @points)
 }
 
 expect Discount {}.plus(:percent(10)).plus(:amount(5)).plus(:percent(10)).off(100.04) == 25

@@ -29,7 +29,14 @@ pub proof fn a_cap_raises_no_price(offered: Catalog, a: Deal, b: Deal, cap: Conc
 }
 
 // A line that keeps its seats into a year that a cap covers is billed at most that much more.
-pub proof fn no_bill_passes_its_cap(offered: Catalog, deal: Deal, one: Concession, index: Int, before: Line, after: Line) {
+pub proof fn no_bill_passes_its_cap(
+  offered: Catalog,
+  deal: Deal,
+  one: Concession,
+  index: Int,
+  before: Line,
+  after: Line,
+) {
   require deal.concessions.has(one), 1 <= index < deal.years
   require before.product == after.product, before.seats == after.seats, after.seats is not none
 
@@ -47,7 +54,13 @@ pub proof fn no_bill_passes_its_cap(offered: Catalog, deal: Deal, one: Concessio
       and after.seats is some(count)
       and rules.applies(one, product, index + 1)
       and one.off is :increase_cap(cap) {
-    seats.no_price_passes_its_cap(pricing, count, index, rules.caps_on(product, deal.years, deal.concessions), cap)
+    seats.no_price_passes_its_cap(
+      pricing,
+      count,
+      index,
+      rules.caps_on(product, deal.years, deal.concessions),
+      cap,
+    )
   }
 }
 

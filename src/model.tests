@@ -638,9 +638,9 @@ test "most of the model's deals with caps or extra margin get a quote" {
   var endings = Map<Text, Int>()
   for seed in 0..2000 { endings.increment(compare(seed, :all_four)) }
   expect endings == Map.of_pairs([
-    ("quoted", 1084),
+    ("quoted", 1086),
     ("quoted without a source", 255),
-    ("quoted with a move", 7),
+    ("quoted with a move", 5),
     ("refused", 594),
     ("no source", 56),
     ("not exact", 4),
@@ -652,9 +652,9 @@ test "the model's deals with credits end in every way" {
   var endings = Map<Text, Int>()
   for seed in 0..2000 { endings.increment(compare(seed, :with_credits)) }
   expect endings == Map.of_pairs([
-    ("quoted", 738),
+    ("quoted", 740),
     ("quoted without a source", 152),
-    ("quoted with a move", 4),
+    ("quoted with a move", 2),
     ("refused", 619),
     ("credit left", 428),
     ("no source", 56),

@@ -69,6 +69,11 @@ pub fn share(amount: Money, rate: Rate) -> Money {
   Usd.units(amount.units.mul_div(rate.units, whole, :half_up) else fail TooLarge {})
 }
 
+pub fn share_rounded_down(amount: Money, rate: Rate) -> Money {
+  if rate == 0 { return 0 }  // Dividing is slow, and a spread prices each line many times.
+  Usd.units(amount.units.mul_div(rate.units, whole, :down) else fail TooLarge {})
+}
+
 pub fn add(a: Money, b: Money) -> Money { a.checked_add(b) else fail TooLarge {} }
 
 pub fn total(amounts: [Money]) -> Money {

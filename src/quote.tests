@@ -486,9 +486,9 @@ const gap_year = `{"product": "license", "seats": [3, 0, 3]}`
 test "a cap compounds through a year with no seats, and doesn't reach a share of standard prices" {
   quote = term_of(3, with_standard_support, [gap_year, support], conceding([`{"increase_cap": 2}`]))
   last_year = quote.prices_of("license")[2]
-  expect last_year.standard == 339.11 and last_year.capped == 291.58
+  expect last_year.standard == 339.11 and last_year.capped == 291.56
   expect quote.nets("support")[2] == 67.82
-  expect quote.verdict() == "rep: 7.68%, from 619.36 to 571.83 with 0.00 excused"
+  expect quote.verdict() == "rep: 7.68%, from 619.36 to 571.81 with 0.00 excused"
 
   uncapped = term_of(3, with_standard_support, [gap_year, support], conceding([]))
   expect quote.prices_of("support") == uncapped.prices_of("support")

@@ -94,12 +94,15 @@ spec fn cents_at(price: Money, breaks: [Break], count: Int) -> Int {
 spec fn PerSeat.raised(self, cents: Int, increases: Int, caps: [Cap]) -> Int {
   decreases increases
 
+  claim if cents >= 0 { result >= 0 }
+
   if increases <= 0 { return cents }
   before = @raised(cents, increases - 1, caps)
-  if caps.get(increases) is some(some(cap)) and cap < @yearly_increase {
-    before + money.exact_share(before, cap)
+  rise = money.exact_share(before, @yearly_increase)
+  if caps.get(increases) is some(some(cap)) {
+    before + min(rise, before * cap.units / 10_000)
   } else {
-    before + money.exact_share(before, @yearly_increase)
+    before + rise
   }
 }
 
@@ -139,9 +142,9 @@ fn PerSeat.price_under(self, caps: [Cap], seats_by_year: [Seats]) -> List<SeatPr
     invariant @has_risen_to(price, breaks, year - 1, caps)
 
     if year > 0 {
-      rate = @increase_into(year, caps)
-      price = increase(price, rate)
-      for edit tier in breaks { tier.price = increase(tier.price, rate) }
+      cap: Cap = caps.get(year) else none
+      price = @increase(price, cap)
+      for edit tier in breaks { tier.price = @increase(tier.price, cap) }
     }
 
     prove @has_risen_to(price, breaks, year, caps)
@@ -168,11 +171,12 @@ fn PerSeat.price_under(self, caps: [Cap], seats_by_year: [Seats]) -> List<SeatPr
   term
 }
 
-fn PerSeat.increase_into(self, year: Int, caps: [Cap]) -> Rate {
-  if caps.get(year) is some(some(cap)) { min(cap, @yearly_increase) } else { @yearly_increase }
+// The amounts are compared, and not the rates, since an increase within a cap can round up past it.
+fn PerSeat.increase(self, price: Money, cap: Cap) -> Money {
+  var rise = money.share(price, @yearly_increase)
+  if cap is some(most) { rise = min(rise, money.share_rounded_down(price, most)) }
+  money.add(price, rise)
 }
-
-fn increase(price: Money, rate: Rate) -> Money { money.add(price, money.share(price, rate)) }
 
 fn at_deepest_break(price: Money, breaks: [Break], seats: Seats) -> Money {
   claim if succeeds { result.units == cents_at(price, breaks, seats) * seats }

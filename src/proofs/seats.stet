@@ -105,12 +105,34 @@ pub spec fn is_within(cap: Portion, before: Int, after: Int) -> Bool {
 }
 
 // It holds of one seat, at whichever break this many seats reach, and so of them all.
-pub proof fn no_price_passes_its_cap(pricing: PerSeat, seats: Int, year: Int, caps: [Cap], cap: Portion) {
+pub proof fn no_price_passes_its_cap(
+  pricing: PerSeat,
+  seats: Int,
+  year: Int,
+  caps: [Cap],
+  cap: Portion,
+) {
   require seats >= 0, 1 <= year < caps.size, is_as_tight(caps[year], cap)
   decreases seats
 
-  claim is_within(cap, pricing.seat_cents(seats, year - 1, caps), pricing.seat_cents(seats, year, caps))
-  claim is_within(cap, pricing.cents_for(seats, year - 1, caps), pricing.cents_for(seats, year, caps))
+  claim is_within(
+    cap,
+    pricing.seat_cents(seats, year - 1, caps),
+    pricing.seat_cents(seats, year, caps),
+  )
+  claim is_within(
+    cap,
+    pricing.cents_for(seats, year - 1, caps),
+    pricing.cents_for(seats, year, caps),
+  )
 
+  first = cents_at(pricing.price, pricing.breaks, seats)
+  rises_within_its_cap(pricing, first, year, caps, cap)
   if seats > 0 { no_price_passes_its_cap(pricing, seats - 1, year, caps, cap) }
+}
+
+proof fn rises_within_its_cap(pricing: PerSeat, cents: Int, year: Int, caps: [Cap], cap: Portion) {
+  require cents >= 0, 1 <= year < caps.size, is_as_tight(caps[year], cap)
+
+  claim is_within(cap, pricing.raised(cents, year - 1, caps), pricing.raised(cents, year, caps))
 }
