@@ -1,11 +1,7 @@
 # Notes
 
 ## Open questions
-Each says what the program does today.
-
-1. **Should a credit pay off a line past its floor, or one that isn't discountable?** It doesn't,
-   because of rule 3, though a credit is to pay off "the lines that are sold by the seat". It stops at
-   each floor, skips a line that isn't discountable, and carries on to the next.
+None.
 
 ## Rules that must always hold
 1. A product priced from other products is calculated after them, on the base that its definition
@@ -57,6 +53,7 @@ Each says what the program does today.
 - A cap is listed at what it saves beyond the caps before it, without what it passes on to shares.
   Extra margin is listed at what it adds to the extra margin before it. Only in print is its name
   followed by " (extra margin)".
+- A credit stops at each floor, skips a line that isn't discountable, and carries on to the next.
 - A share of `net` prices falls with the sources that a credit pays off, as far as its minimum. That
   fall uses none of the credit. If the share's own concessions then break its floor, the deal is
   refused.
@@ -81,8 +78,8 @@ Each says what the program does today.
   concessions show the smaller amounts that they really give.
 - A requested total only lowers prices, so one above the conceded total is refused. It's listed as
   the last concession, named "requested total".
-- It's spread in proportion to the lines' conceded prices, and a line that reaches its floor leaves
-  the rest to the others. To land on the cent, one or two lines may move by up to 1.00 more.
+- It's spread in proportion to what the lines cost before the spread, and a line that reaches its floor
+  leaves the rest to the others. To land on the cent, one or two lines may move by up to 1.00 more.
 - A requested total is for the whole deal, and its approval comes from the prices that it's spread to.
 - A total that can't be made to the cent is refused with one on either side. The lower is left out if
   it's beyond approval. If both are, that's the refusal, with the discount of the higher.

@@ -100,6 +100,17 @@ If such a share is priced from another share, it can round by more than its cent
 off shows as 10.01% and needs the next level. The last printed line shows any allowance, as in
 `less 0.01 for rounding`.
 
+## Limits
+- A share's minimum counts in full, so it can dilute a small deal's discount. With discountable support
+  at a minimum of 5,000.00, giving away 500.00 of licenses is only 9.10%.
+- Floors don't limit extra margin. They're about what the customer pays, so a line's `proceeds` can be
+  below its floor, or nothing.
+- A cap limits each seat price, and not a bill that loses its break, or a share. Either of those can
+  rise by more than the cap.
+- A very cheap seat can lose its increase to rounding. At 4% a year, 0.10 stays 0.10.
+- A requested total isn't spread to get the lowest approval. Other prices for the same total may need a
+  lower level, or be approved where the spread is refused.
+
 ## The inputs
 [examples/](examples) has one of each. An amount or a percentage is written with at most two digits
 after the point, even if they're zeros, so `20.000`, `"20.000"` and `2.0000e4` aren't valid. An unknown
@@ -189,15 +200,15 @@ Checked on every call:
 
 Only tested, by examples and by comparing random deals with a slow model:
 - That a valid deal is quoted, which refusal any other gets, and the figures in it. That dividing or
-  reordering concessions doesn't change a refusal is tested on random deals too.
+  reordering concessions doesn't change a refusal, if their names differ, is tested on random deals too.
 - That a spread is found, that it's in proportion to within a cent, and that at most two lines move
   by up to 1.00 more.
 - That a total that can't be made is refused as beyond approval only if both of its offers would be.
 - The amount that's listed for each concession but a credit.
 - That a credit that fits gets the same prices, approval or refusal as the amounts split by hand.
 
-Only tested by examples: reading JSON, refusing a bad catalog, what the command prints, and that
-another project can add the library.
+Only tested by examples: reading JSON, including a third digit after the point in each field, refusing
+a bad catalog, what the command prints, and that another project can add the library.
 
 In a deal with a share of `net` prices, some totals can't be made, since one cent off a license can
 take two off the total. The refusal then offers a total on either side, if it may be approved.

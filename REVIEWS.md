@@ -1,4 +1,6 @@
 # Reviews
+All that these two reviews raised is settled. The bug is fixed, as are a cap that's passed by rounding,
+a concession that's pasted twice and `20.000`. The owner kept the rest as built.
 
 ## 2027-01-08, of 7dc6545
 
