@@ -97,13 +97,15 @@ spec fn PerSeat.raised(self, cents: Int, increases: Int, caps: [Cap]) -> Int {
   claim if cents >= 0 { result >= 0 }
 
   if increases <= 0 { return cents }
-  before = @raised(cents, increases - 1, caps)
-  rise = money.exact_share(before, @yearly_increase)
-  if caps.get(increases) is some(some(cap)) {
-    before + min(rise, before * cap.units / 10_000)
-  } else {
-    before + rise
-  }
+  @raised_once(@raised(cents, increases - 1, caps), caps.get(increases) else none)
+}
+
+spec fn PerSeat.raised_once(self, cents: Int, cap: Cap) -> Int {
+  opaque
+
+  uncapped = cents + money.exact_share(cents, @yearly_increase)
+  most = cap else return uncapped
+  min(uncapped, cents + cents * most.units / 10_000)
 }
 
 // Prices each year of a term, given the number of seats in each.
@@ -173,6 +175,8 @@ fn PerSeat.price_under(self, caps: [Cap], seats_by_year: [Seats]) -> List<SeatPr
 
 // The amounts are compared, and not the rates, since an increase within a cap can round up past it.
 fn PerSeat.increase(self, price: Money, cap: Cap) -> Money {
+  claim if succeeds { result.units == @raised_once(price.units, cap) }
+
   var rise = money.share(price, @yearly_increase)
   if cap is some(most) { rise = min(rise, money.share_rounded_down(price, most)) }
   money.add(price, rise)
