@@ -145,7 +145,6 @@ pub fn pricing_order(products: [Product]) -> List<Int> {
     }
   } by {
     prove not order[..turn].has(order[later])
-    prove not turns.is_ready(order[later], order[..turn], edges)
   }
 
   order

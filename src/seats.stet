@@ -141,6 +141,7 @@ fn PerSeat.price_under(self, caps: [Cap], seats_by_year: [Seats]) -> List<SeatPr
 
   var term = List<SeatPrices>(), price = @price, breaks = copy @breaks
   for year, seats in seats_by_year {
+    // Each year starts from the prices of the year before.
     invariant @has_risen_to(price, breaks, year - 1, caps)
 
     if year > 0 {

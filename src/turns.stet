@@ -71,11 +71,11 @@ pub fn in_order(count: Size, waits: [(Int, Int)]) -> List<Int> {
 
 fn is_lower(a: Int, b: Int) -> Bool { a < b }
 
-pub spec fn is_ready(at: Int, done: [Int], waits: [(Int, Int)]) -> Bool {
+spec fn is_ready(at: Int, done: [Int], waits: [(Int, Int)]) -> Bool {
   every (waiter, other) in waits { waiter != at or done.has(other) }
 }
 
-pub spec fn takes_the_first_that_is_ready(order: [Int], waits: [(Int, Int)]) -> Bool {
+spec fn takes_the_first_that_is_ready(order: [Int], waits: [(Int, Int)]) -> Bool {
   every turn, at in order {
     is_ready(at, order[..turn], waits) and every lower in 0..at {
       order[..turn].has(lower) or not is_ready(lower, order[..turn], waits)
