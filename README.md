@@ -191,9 +191,11 @@ What the proofs leave out:
 - Reading the JSON, and printing the quote.
 
 The claims are on `price` in src/quote.stet, in src/division.stet, src/padding.stet and src/harm.stet,
-and on `Catalog.new`, and src/rules.stet defines their terms.
+and on `Catalog.new`, and src/rules.stet defines their terms. The one about each seat's cap is in
+src/proofs/seats.stet.
 
 Checked on every call:
+- No line is left out of the schedule, still waiting for its sources.
 - A quote's total equals the requested total.
 - Each total that's offered in place of one that can't be made gets a quote. It's quoted before it's
   offered, and src/offers.stet proves that no offer skips that.
