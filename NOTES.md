@@ -4,29 +4,23 @@
 None.
 
 ## Rules that must always hold
-1. A product priced from other products is calculated after them, on the base that its definition
-   names, even when a requested total changes that base.
-2. A requested total is met to the cent, or refused.
-3. No line is sold below its floor, and a line that isn't discountable is never discounted.
-4. Approval depends on the combined discount, however it's divided among concessions, discountable
-   lines and years. Nobody is asked to approve more than their limit, apart from the excused cents.
-5. Every cent is accounted for: what the customer pays is the reseller's margin plus the vendor's
-   proceeds, and each total is the sum of its lines.
-6. Two quotes from one catalog whose discountable lines have the same prices, extra margin included,
-   need the same approval, whatever other lines they have.
-7. Every total that a refusal offers gets a quote.
-8. Whatever a deal gives away, by price, credit, cap or margin, counts toward one combined discount.
-   Reordering concessions, or dividing points or a credit among several, changes no price and no
-   approval.
-9. A cap never raises a price, though a requested total is spread anew, which can raise one line's
-   `net`. Extra margin never changes what the customer pays.
-10. A deal with no cap has `capped` prices equal to its `opening` ones, and a deal with no extra
-    margin pays only the catalog's.
-11. A credit is given in full, to the cent, or the deal is refused.
-12. A deal with no credit is priced by its caps, percentages, amounts and requested total alone.
-13. Lines that are sold by the seat keep the deal's order. So neither where a share is listed, nor the
-    order of its `of`, changes which line a credit pays off.
-14. Going into a year that a cap covers, no seat's or break's capped price rises by more than the cap.
+- A product priced from other products is calculated after them, on the base that its definition
+  names, even when a requested total changes that base.
+- Lines that are sold by the seat keep the deal's order. So neither where a share is listed, nor the
+  order of its `of`, changes which line a credit pays off.
+- No line is sold below its floor, and a line that isn't discountable is never discounted.
+- A requested total is met to the cent, or refused. Every total that a refusal offers gets a quote.
+- A credit is given in full, to the cent, or the deal is refused.
+- A cap never raises a price, though a requested total is spread anew, which can raise one line's
+  `net`. Going into a year that a cap covers, no seat's or break's capped price rises by more than the
+  cap.
+- Extra margin never changes what the customer pays.
+- Approval depends on one combined discount, which counts whatever a deal gives away by price, credit,
+  cap or margin, however that's divided among concessions, discountable lines and years, and whatever
+  other lines the deal has. Reordering concessions, or dividing one among several, changes no price and
+  no approval. Nobody is asked to approve more than their limit, apart from the excused cents.
+- Every cent is accounted for: what the customer pays is the reseller's margin plus the vendor's
+  proceeds, and each total is the sum of its lines.
 
 ## Other rules
 - The combined discount is one figure for the deal: how far the `net` total of its discountable lines

@@ -1,5 +1,4 @@
-// Rules 4 and 8 of NOTES.md, which compare two quotes: how a discount is divided changes no price
-// and no approval. None of this is built.
+// How a discount is divided changes no price and no approval. None of this is built.
 import ./catalog { Catalog, Product }
 import ./concessions { Concession, Off }
 import ./deal { Deal }

@@ -1,5 +1,4 @@
-// Rules 9, 10 and 12 to 14 of NOTES.md: what caps, credits, extra margin and shares may never do.
-// None of this is built.
+// What caps, credits, extra margin and shares may never do. None of this is built.
 import ./catalog { Catalog, Product }
 import ./concessions { Concession }
 import ./deal { Deal }

@@ -1,5 +1,4 @@
-// Rule 7 of NOTES.md, which compares two calls: every total that a refusal offers gets a quote.
-// None of this is built.
+// Every total that a refusal offers gets a quote. None of this is built.
 import ./catalog { Catalog }
 import ./deal { Deal }
 import ./quote

@@ -1,5 +1,5 @@
-// Rule 6 of NOTES.md, which compares two quotes: lines that aren't discountable change no approval.
-// None of this is built.
+// Padding a deal with lines that aren't discountable changes no approval, so long as the
+// discountable lines keep their prices. None of this is built.
 import ./catalog { Base, Catalog }
 import ./deal { Deal }
 import ./money { Money }
