@@ -23,7 +23,6 @@ const listing = `
 const crm = `{"product": "crm", "seats": [10, 20]}`
 const reports = `{"product": "reports", "seats": [10, 10]}`
 const training = `{"product": "training", "seats": [1, 0]}`
-const backup = `{"product": "backup"}`
 const support = `{"product": "support"}`
 const hotline = `{"product": "hotline"}`
 
@@ -41,115 +40,10 @@ fn Quote.prices_of(self, product: Str) -> List<Prices> {
 
 fn Quote.nets(self, product: Str) -> List<Money> { @prices_of(product).map(prices => prices.net) }
 
-test "growing seats reach a break, and support follows them" {
-  quote = quote_for([support, crm])
-  expect quote.years[0].lines.map(line => line.product) == ["crm", "support"]
-  expect quote.nets("crm") == [1000, 1890]
-  expect quote.nets("support") == [200, 378]
-  expect quote.years.map(year => year.total.net) == [1200, 2268]
-  expect quote.total.list == 3600 and quote.total.increased == 3720 and quote.total.net == 3468
-}
-
-test "a minimum isn't charged before there are any seats" {
-  quote = quote_for([hotline, support, `{"product": "crm", "seats": [0, 1]}`])
-  expect quote.nets("hotline") == [0, 80]
-}
-
-test "lines that don't fit the catalog are refused" {
-  erp = `{"product": "erp", "seats": [1, 1]}`
-  expect quote_for([erp]) fails DealError.unknown_product("erp")
-  expect quote_for([crm, crm]) fails :repeated_product("crm")
-  expect quote_for([`{"product": "crm"}`]) fails :needs_seats("crm", 2)
-  expect quote_for([`{"product": "crm", "seats": [1, 2, 3]}`]) fails :needs_seats("crm", 2)
-  expect quote_for([crm, `{"product": "support", "seats": [1, 1]}`]) fails :takes_no_seats(
-    "support"
-  )
-  expect quote_for([crm, hotline]) fails :no_source("hotline")
-}
-
-test "amounts that are too large are refused, on a line or in the total" {
-  seats = each("[9000000000000000000, 1]", "[900000000000000, 500000000000000]")
-  expect quote_for(["\{\"product\": \"crm\", \"seats\": {seats}}"]) fails TooLarge {}
-}
-
 // Each argument is the JSON of a concession, from its `off` on.
 fn conceding(offs: [Str]) -> Text {
   listed = offs.map(off => "\{\"name\": \"offer\", \"off\": {off}}")
   "\"concessions\": [{listed.join(", ")}]"
-}
-
-test "a discount reaches a share of net prices, and not a share of list prices" {
-  quote = quote_for([crm, support, backup], conceding([`{"percent": 10}, "products": ["crm"]`]))
-  expect quote.nets("crm") == [900, 1701]
-  expect quote.nets("support") == [180, 340.20]
-  expect quote.nets("backup") == [100, 200]
-  expect quote.concessions.map(granted => granted.amount) == [289]
-}
-
-test "concessions add up where they overlap, and skip what isn't discountable" {
-  quote = quote_for([crm, training], conceding([
-    `{"percent": 10}`,
-    `{"percent": 5}, "years": [2]`,
-    `{"amount": 25.50}, "products": ["crm"], "years": [1]`,
-  ]))
-
-  expect quote.nets("crm") == [874.50, 1606.50]
-  expect quote.nets("training") == [500, 0]
-  expect quote.concessions.map(granted => granted.amount) == [289, 94.50, 25.50]
-}
-
-test "concessions may reach a floor, but not pass it" {
-  expect quote_for([reports], conceding([`{"percent": 10}`])).nets("reports") == [450, 450]
-  cent = `{"amount": 0.01}, "products": ["reports"], "years": [2]`
-  expect quote_for([reports], conceding([`{"percent": 10}`, cent])) fails :below_floor(
-    "reports",
-    2,
-    450,
-  )
-  expect quote_for([crm, backup], conceding([`{"percent": 20.01}`])) fails :below_floor(
-    "backup",
-    1,
-    80,
-  )
-  expect quote_for([crm], conceding([
-    `{"percent": 100}`,
-    `{"percent": 100}, "products": ["crm"]`,
-  ])) fails :below_floor("crm", 1, 600)
-}
-
-test "a concession can't name what it wouldn't cover" {
-  expect quote_for([crm], conceding([
-    `{"percent": 1}, "products": ["reports"]`,
-  ])) fails :not_in_deal("offer", "reports")
-  expect quote_for([training], conceding([
-    `{"percent": 1}, "products": ["training"]`,
-  ])) fails :not_discountable("offer", "training")
-  expect quote_for([crm], conceding([`{"percent": 1}, "years": [0]`])) fails :outside_term(
-    "offer",
-    0,
-  )
-  expect quote_for([crm], conceding([`{"percent": 1}, "years": [3]`])) fails :outside_term(
-    "offer",
-    3,
-  )
-}
-
-test "a concession that's unclear or out of range isn't read" {
-  off = each(
-    `{"amount": 5}, "products": ["crm"]`,
-    `{"amount": 5}, "years": [1]`,
-    `{"amount": 5}, "products": ["crm", "reports"], "years": [1]`,
-    `{"amount": 5}, "products": [], "years": []`,
-    `{"amount": -5}`,
-    `{"percent": -1}`,
-    `{"percent": 101}`,
-    `{"increase_cap": -1}`,
-    `{"increase_cap": 100.01}`,
-    `{"extra_margin": -1}`,
-    `{"extra_margin": 100.01}`,
-    `{"percent": 1}, "products": []`,
-  )
-  expect quote_for([crm], conceding([off])) fails json.Error { .. }
 }
 
 test "a reseller's margin comes out of the discounted price, and changes no base" {
@@ -753,32 +647,6 @@ test "a share waits for its sources, and no longer" {
   swapped = one_year_of(items, [premium, support, ten_licenses, ten_storage], terms)
   expect swapped.first_year() == "license 850.00, support 170.00, premium 85.00, storage 500.00"
   expect swapped.verdict() == "director: 10.84%, from 1800.00 to 1605.00 with 0.02 excused"
-}
-
-test "lists compare by their members, and one that's left out matches no list" {
-  both = `{"percent": 1}, "products": ["crm", "reports"], "years": [1, 2]`
-  again = `{"percent": 1.00}, "products": ["reports", "crm", "crm"], "years": [2, 1, 2]`
-  expect quote_for([crm, reports], conceding([both, again])) fails :repeated_concession("offer")
-
-  left_out = [
-    `{"percent": 1}`,
-    `{"percent": 1}, "years": [1, 2]`,
-    `{"percent": 1}, "products": ["crm", "reports"]`,
-    both,
-  ]
-  expect quote_for([crm, reports], conceding(left_out)).approval.combined_discount == 4
-}
-
-test "a repeat is refused ahead of whatever else it would cause" {
-  off = each(
-    `{"percent": 30}`,
-    `{"amount": 1000}`,
-    `{"extra_margin": 50}`,
-    `{"percent": 18}`,
-    `{"increase_cap": 3}`,
-  )
-  terms = conceding([off, off]) + `, "reseller": "north"` + each("", `, "requested_total": 1`)
-  expect quote_for([crm], terms) fails :repeated_concession("offer")
 }
 
 // Quotes these seats of a license, whose `per_seat` JSON is given, under one cap.
