@@ -24,7 +24,6 @@ const crm = `{"product": "crm", "seats": [10, 20]}`
 const reports = `{"product": "reports", "seats": [10, 10]}`
 const training = `{"product": "training", "seats": [1, 0]}`
 const support = `{"product": "support"}`
-const hotline = `{"product": "hotline"}`
 
 // Prices two years of these lines. `terms` is the rest of the deal's JSON.
 fn quote_for(lines: [Str], terms: Str = "", items: Str = listing) -> Quote {
@@ -66,175 +65,10 @@ fn Quote.verdict(self) -> Text {
   "{level}: {combined_discount}%, {totals} with {allowance} excused"
 }
 
-test "dividing a discount doesn't lower its approval" {
-  divided = each(
-    conceding([`{"percent": 18}`]),
-    conceding([`{"percent": 9}`, `{"percent": 9}, "products": ["crm"]`]),
-    conceding([`{"percent": 18}, "years": [1]`, `{"percent": 18}, "years": [2]`]),
-    conceding([`{"percent": 9}`, `{"amount": 260.10}, "products": ["crm"], "years": [1]`]),
-  )
-
-  quote = quote_for([crm, support], divided)
-  expect quote.total.net == 2843.76 and quote.approval.combined_discount == 18
-  expect quote.concessions.all(granted => granted.needs == "manager")
-}
-
-test "volume breaks and a reseller's margin aren't discretionary" {
-  quote = quote_for([crm, support], `"reseller": "north"`)
-  expect quote.approval.combined_discount == 0 and quote.approval.level == "rep"
-}
-
-test "a discount that nobody may approve is refused" {
-  too_deep = conceding([`{"percent": 40}, "years": [1]`, `{"percent": 35}, "years": [2]`])
-  expect quote_for([crm], too_deep) fails approval.BeyondApproval { .. }
-}
-
-test "rounding a share doesn't push a discount over its limit" {
-  items = `
-    {"approvals": [{"name": "rep", "up_to": 10}], "products": [
-      {"name": "a", "pricing": {"per_seat": {"price": 99.90}}},
-      {"name": "b", "pricing": {"share": {"percent": 22, "of": ["a"], "base": "net"}}}]}
-    `
-
-  text = `
-    {"years": 1, "lines": [{"product": "a", "seats": [1]}, {"product": "b"}],
-     "concessions": [{"name": "offer", "off": {"percent": 10}, "products": ["a"]}]}
-    `
-
-  // 10% of the standard price is 12.188, and the discount is 12.19.
-  quote = price(Catalog.read(items), Deal.read(text))
-  expect quote.total.standard == 121.88 and quote.total.net == 109.69
-  expect quote.approval.combined_discount == 10
-}
-
-test "a year with no seats doesn't lower the approval" {
-  one_year = `{"product": "crm", "seats": [1, 0]}`
-
-  // This is 12.02 off 120.00, and only the first year's support can have been rounded.
-  credit = conceding([`{"amount": 10.02}, "products": ["crm"], "years": [1]`])
-  all_discountable = listing.replace("false", "true")
-  expect quote_for([one_year, support], credit, all_discountable).verdict()
-    == "manager: 10.01%, from 120.00 to 107.98 with 0.01 excused"
-  expect quote_for([one_year, support], credit).verdict()
-    == "manager: 10.02%, from 100.00 to 89.98 with 0.00 excused"
-}
-
-test "a share of a share can round by more than its cent, which matters only if it's discountable" {
-  items = `
-    {"approvals": [{"name": "rep", "up_to": 10}, {"name": "manager", "up_to": 20}], "products": [
-      {"name": "a", "pricing": {"per_seat": {"price": 101.20}}},
-      {"name": "b", "discountable": false, "pricing": {"share": {
-        "percent": 18, "of": ["a"], "base": "net"}}},
-      {"name": "c", "discountable": false, "pricing": {"share": {
-        "percent": 75, "of": ["b"], "base": "net"}}}]}
-    `
-
-  text = `
-    {"years": 1, "lines": [{"product": "a", "seats": [1]}, {"product": "b"}, {"product": "c"}],
-     "concessions": [{"name": "offer", "off": {"percent": 10}, "products": ["a"]}]}
-    `
-
-  // 10% of the standard price is 13.309, and the discount is 13.33.
-  fixed = price(Catalog.read(items), Deal.read(text))
-  expect fixed.total.standard == 133.09 and fixed.total.net == 119.76
-  expect fixed.verdict() == "rep: 10.00%, from 101.20 to 91.08 with 0.00 excused"
-
-  discountable = price(Catalog.read(items.replace("false", "true")), Deal.read(text))
-  expect discountable.verdict() == "manager: 10.01%, from 133.09 to 119.76 with 0.02 excused"
-}
-
 fn requesting(total: Money) -> Text { "\"requested_total\": {total}" }
-
-test "a requested total is shared in proportion, among the discountable lines" {
-  quote = quote_for([crm, reports, training], requesting(4195.50))
-  expect quote.nets("crm") == [950, 1795.50]
-  expect quote.nets("reports") == [475, 475]
-  expect quote.nets("training") == [500, 0]
-  expect quote.concessions == [Granted { name: "requested total", amount: 194.50, needs: "rep" }]
-}
-
-test "a line stops at its floor, and the others make up for it" {
-  quote = quote_for([crm, reports], requesting(3212))
-  expect quote.nets("crm") == [800, 1512]
-  expect quote.nets("reports") == [450, 450]
-}
-
-test "a requested total allows for the support that it lowers, and counts for approval" {
-  quote = quote_for([crm, support], conceding([`{"percent": 10}`]) + ", " + requesting(2843.76))
-  expect quote.nets("crm") == [820, 1549.80]
-  expect quote.nets("support") == [164, 309.96]
-  expect quote.concessions.map(granted => granted.needs) == ["manager", "manager"]
-}
-
-test "a requested total has to be between the floors and the conceded price" {
-  expect quote_for([reports], requesting(900)).nets("reports") == [450, 450]
-  expect quote_for([reports], requesting(1000)).nets("reports") == [500, 500]
-  expect quote_for([reports], requesting(899.99)) fails :too_low(900)
-  expect quote_for([reports], requesting(1000.01)) fails :too_high(1000)
-  expect quote_for([training], requesting(499.99)) fails :too_low(500)
-}
-
-test "a total that falls between two prices is refused, with both of them" {
-  lines = [`{"product": "crm", "seats": [10, 0]}`, support]
-  expect quote_for(lines, requesting(1199.97)) fails :not_exact(1199.96, 1199.98)
-}
-
-test "a refusal offers no total that's beyond approval" {
-  items = Catalog.read(`
-    {"approvals": [{"name": "rep", "up_to": 10}], "products": [
-      {"name": "a", "pricing": {"per_seat": {"price": 103}}},
-      {"name": "b", "discountable": false, "pricing": {"share": {
-        "percent": 18, "of": ["a"], "base": "net"}}}]}
-    `)
-
-  // Neither total can be made. The first is refused with the discount of 109.32, which is 10.36 off
-  // 103.00. The second is a cent below the least that rep may approve.
-  (requested, refusal) = each(
-    (Money.units(10_931), "the combined discount is 10.06%, and rep may approve only 10.00%"),
-    (
-      Money.units(10_938),
-      "found no spread that meets the requested total to the cent; 109.39 can be met",
-    ),
-  )
-
-  wanted = Deal.read(`{"years": 1, "lines": [{"product": "a", "seats": [1]}, {"product": "b"}]}`)
-  _ = price(items, Deal { ..wanted, requested_total: requested }) catch e {
-    expect "{e}" == refusal
-    return
-  }
-
-  panic("a total that can't be made was quoted")
-}
-
-test "a refusal offers no total if the deal's list price is too large to quote" {
-  items = Catalog.read(`
-    {"approvals": [{"name": "rep", "up_to": 10}], "products": [
-      {"name": "a", "pricing": {"per_seat": {
-        "price": 30000000000000000, "breaks": [{"from": 1, "price": 100}]}}},
-      {"name": "b", "discountable": false, "pricing": {"share": {
-        "percent": 100, "of": ["a"], "base": "net"}}}]}
-    `)
-
-  wanted = Deal.read(`{"years": 2, "lines": [{"product": "a", "seats": [1, 1]}, {"product": "b"}]}`)
-  requested = Money.units(each(39_998, 39_999, 40_000))
-  expect price(items, Deal { ..wanted, requested_total: requested }) fails TooLarge {}
-}
-
-test "a share's floor holds when a requested total shrinks its base" {
-  credit = conceding([`{"amount": 20}, "products": ["hotline"], "years": [1]`])
-  lines = [`{"product": "crm", "seats": [10, 0]}`, support, hotline]
-  quote = quote_for(lines, credit + ", " + requesting(1160))
-  expect quote.nets("crm") == [900, 0] and quote.nets("hotline") == [80, 0]
-  expect quote.concessions.map(granted => granted.amount) == [10, 100]
-}
 
 const example_catalog: [u8] = embed "../examples/catalog.json"
 const example_deal: [u8] = embed "../examples/deal.json"
-
-test "the example's discount is measured on its crm and analytics" {
-  expect price(Catalog.read(example_catalog), Deal.read(example_deal)).verdict()
-    == "rep: 8.83%, from 605841.60 to 552374.28 with 0.00 excused"
-}
 
 fn term_of(years: Int, items: [u8], lines: [Str], terms: Str) -> Quote {
   text = "\{\"years\": {years}, \"lines\": [{lines.join(", ")}], {terms}}"
@@ -244,75 +78,6 @@ fn term_of(years: Int, items: [u8], lines: [Str], terms: Str) -> Quote {
 fn one_year_of(items: [u8], lines: [Str], terms: Str) -> Quote { term_of(1, items, lines, terms) }
 
 const twenty_crm = `{"product": "crm", "seats": [20]}`
-const four_onboardings = `{"product": "onboarding", "seats": [4]}`
-
-test "padding a deal with services doesn't lower its approval" {
-  lines = [twenty_crm, four_onboardings, support]
-  expect one_year_of(example_catalog, lines[..each(1, 2, 3)], conceding([`{"percent": 30}`]))
-      .verdict()
-    == "cfo: 30.00%, from 24000.00 to 16800.00 with 0.00 excused"
-}
-
-test "a requested total is for the whole deal, and is approved on the discountable lines" {
-  lines = [twenty_crm, four_onboardings]
-  expect one_year_of(example_catalog, lines, requesting(81_600)).verdict()
-    == "rep: 10.00%, from 24000.00 to 21600.00 with 0.00 excused"
-  expect one_year_of(example_catalog, lines, requesting(81_599.99)).verdict()
-    == "director: 10.01%, from 24000.00 to 21599.99 with 0.00 excused"
-}
-
-test "there's no discount if the discountable lines cost nothing, or there are none" {
-  lines = [four_onboardings, `{"product": "crm", "seats": [0]}`]
-  expect one_year_of(example_catalog, lines[..each(1, 2)], conceding([`{"percent": 30}`])).verdict()
-    == "rep: 0.00%, from 0.00 to 0.00 with 0.00 excused"
-}
-
-const without_floors = `
-  {
-    "products": [
-      {"name": "license", "pricing": {"per_seat": {"price": 100}}},
-      {"name": "fee", "discountable": false, "pricing": {"per_seat": {"price": 900}}},
-      {"name": "support", "discountable": false, "pricing": {"share": {
-        "percent": 18, "of": ["license"], "base": "net"}}},
-      {"name": "care", "pricing": {"share": {"percent": 18, "of": ["license"], "base": "net"}}}
-    ],
-    "approvals": [
-      {"name": "rep", "up_to": 10}, {"name": "director", "up_to": 20}, {"name": "cfo", "up_to": 35}]
-  }
-  `
-
-// Prices a license and one other line, and returns the verdict or else the refusal.
-fn license_with(line: Str, terms: Str) -> Text {
-  lines = [`{"product": "license", "seats": [1]}`, line]
-  quote = one_year_of(without_floors, lines, terms) catch e { return "{e}" }
-  quote.verdict()
-}
-
-test "a license can't be given away beside a fee" {
-  expect license_with(`{"product": "fee", "seats": [1]}`, conceding([`{"percent": 100}`]))
-    == "the combined discount is 100.00%, and cfo may approve only 35.00%"
-}
-
-test "a discountable share counts in full, with what's passed on to it" {
-  care = `{"product": "care"}`
-  expect license_with(care, conceding([`{"percent": 10}, "products": ["license"]`]))
-    == "rep: 10.00%, from 118.00 to 106.20 with 0.01 excused"
-  expect license_with(care, conceding([`{"percent": 10}`]))
-    == "director: 11.37%, from 118.00 to 104.58 with 0.01 excused"
-}
-
-test "support that isn't discountable excuses nothing of a requested total" {
-  expect license_with(support, requesting(76.70))
-    == "cfo: 35.00%, from 100.00 to 65.00 with 0.00 excused"
-  expect license_with(support, requesting(76.69))
-    == "the combined discount is 35.01%, and cfo may approve only 35.00%"
-  expect license_with(support, requesting(76.73))
-    == "found no spread that meets the requested total to the cent; 76.72 or 76.74 can be met"
-
-  // This can't be made either. 60.01 would be 49.14% off, and 60.03 is 49.13%.
-  expect license_with(support, requesting(60.02))
-    == "the combined discount is 49.13%, and cfo may approve only 35.00%"
-}
 
 fn Quote.amounts(self) -> List<Money> { @concessions.map(granted => granted.amount) }
 

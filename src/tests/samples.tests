@@ -1,7 +1,7 @@
 // The catalogs and deals that tests share, and short ways to build others.
 import deal_quote {
-  Concession, Deal, Listing, Money, Name, Names, Off, Order, Orders, PerSeat, Product, Seats, Share,
-  YearNumbers,
+  Concession, Deal, Level, Listing, Money, Name, Names, Off, Order, PerSeat, Product, Reseller,
+  Seats, Share, YearNumbers,
 }
 import json
 
@@ -40,9 +40,24 @@ pub const support = Order { product: "support" }
 pub const backup = Order { product: "backup" }
 pub const hotline = Order { product: "hotline" }
 
-// These products, with the example's reseller and its levels: rep to 10%, director to 20% and cfo
-// to 35%.
-pub fn listing_of(products: [Product]) -> Listing { Listing { ..example, products } }
+// These products, with the example's levels: rep to 10%, director to 20% and cfo to 35%.
+pub fn listing_of(products: [Product]) -> Listing {
+  northwind = Reseller { name: "northwind", margin: 15 }
+  Listing { products, approvals: example.approvals, resellers: [northwind] }
+}
+
+// The listing with nobody who may approve more than 10%.
+pub fn with_only_the_rep(listing: Listing) -> Listing {
+  Listing { ..listing, approvals: [Level { name: "rep", up_to: 10 }] }
+}
+
+pub fn with_discountable(take listing: Listing, names: [Name]) -> Listing {
+  for edit product in listing.products {
+    if names.has(product.name) { product.discountable = true }
+  }
+
+  listing
+}
 
 pub fn by_seat(name: Name, pricing: PerSeat, discountable: Bool = true) -> Product {
   Product { name, pricing: :per_seat(pricing), discountable }
@@ -61,7 +76,7 @@ pub fn offer(off: Off, products: Names? = none, years: YearNumbers? = none) -> C
 
 // The term has a year for each seat count of the first line that has any.
 pub fn deal_of(
-  lines: Orders,
+  lines: [Order],
   concessions: [Concession] = [],
   requested_total: Money? = none,
   reseller: Name? = none,
