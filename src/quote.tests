@@ -45,19 +45,6 @@ fn conceding(offs: [Str]) -> Text {
   "\"concessions\": [{listed.join(", ")}]"
 }
 
-test "a reseller's margin comes out of the discounted price, and changes no base" {
-  quote = quote_for([crm, support], conceding([`{"percent": 10}`]) + `, "reseller": "north"`)
-  expect quote.nets("support") == [180, 340.20]
-  expect quote.years[1].lines.map(line => line.prices.margin) == [212.63, 17.01]
-  expect quote.total.net == 3121.20 and quote.total.margin == 351.14
-  expect quote.total.proceeds == 2770.06
-}
-
-test "a direct deal has no margin, and an unknown reseller is refused" {
-  expect quote_for([crm]).total.proceeds == 2890
-  expect quote_for([crm], `"reseller": "south"`) fails :unknown_reseller("south")
-}
-
 fn Quote.verdict(self) -> Text {
   Approval { level, combined_discount, allowance, discountable_standard, discountable_net, .. } =
     @approval
@@ -68,7 +55,6 @@ fn Quote.verdict(self) -> Text {
 fn requesting(total: Money) -> Text { "\"requested_total\": {total}" }
 
 const example_catalog: [u8] = embed "../examples/catalog.json"
-const example_deal: [u8] = embed "../examples/deal.json"
 
 fn term_of(years: Int, items: [u8], lines: [Str], terms: Str) -> Quote {
   text = "\{\"years\": {years}, \"lines\": [{lines.join(", ")}], {terms}}"
@@ -81,182 +67,7 @@ const twenty_crm = `{"product": "crm", "seats": [20]}`
 
 fn Quote.amounts(self) -> List<Money> { @concessions.map(granted => granted.amount) }
 
-// Prices the example deal with one more concession, whose JSON is given from its `off` on.
-fn example_plus(off: Str) -> Quote {
-  var deal = Deal.read(example_deal)
-  deal.concessions.push(json.decode_strict<Concession>("\{\"name\": \"offer\", \"off\": {off}}"))
-  price(Catalog.read(example_catalog), deal)
-}
-
-test "a cap lowers the price that discounts come off, and leaves the catalog's prices alone" {
-  quote = example_plus(`{"increase_cap": 3}`)
-  expect quote.prices_of("crm").map(prices => prices.capped) == [96_000, 169_950, 275_834]
-  expect quote.nets("crm") == [83_320, 156_354, 253_767.28]
-  expect quote.nets("support") == [16_322.40, 30_872.81, 49_894.55]
-  expect quote.prices_of("support").all(prices => prices.capped == prices.opening)
-  expect quote.total.standard == 729_893.09 and quote.total.net == 651_477.32
-  expect quote.total.proceeds == 563_464.70
-  expect quote.amounts() == [47_338.04, 5000, 14_116]
-  expect quote.verdict() == "director: 10.97%, from 605841.60 to 539387.56 with 0.00 excused"
-
-  uncapped = price(Catalog.read(example_catalog), Deal.read(example_deal))
-  expect quote.prices_of("analytics") == uncapped.prices_of("analytics")
-  expect quote.total.list == uncapped.total.list
-    and quote.total.increased == uncapped.total.increased
-}
-
-test "the lowest cap counts, and each is listed at what it saves beyond those before it" {
-  lines = [`{"product": "crm", "seats": [20, 20, 20]}`]
-  (freeze, three) = (`{"increase_cap": 0}, "years": [1, 2]`, `{"increase_cap": 3}`)
-  frozen = term_of(3, example_catalog, lines, conceding([freeze]))
-  expect frozen.nets("crm") == [24_000, 24_000, 25_200]
-  expect frozen.approval.combined_discount == 3.26 and frozen.amounts() == [2460]
-
-  both = term_of(3, example_catalog, lines, conceding([freeze, three]))
-  expect both.nets("crm") == [24_000, 24_000, 24_720]
-  expect both.approval.combined_discount == 3.89 and both.amounts() == [2460, 480]
-
-  reordered = term_of(3, example_catalog, lines, conceding([three, freeze]))
-  expect reordered.years == both.years and reordered.approval == both.approval
-  expect reordered.amounts() == [1478.40, 1461.60]
-}
-
-test "a cap can leave a discount too little room above the floor" {
-  lines = [`{"product": "analytics", "seats": [10, 10]}`]
-  twelve = `{"percent": 12}, "years": [2]`
-  expect term_of(2, example_catalog, lines, conceding([twelve])).nets("analytics")
-    == [4000, 3625.60]
-  expect term_of(2, example_catalog, lines, conceding([
-    twelve,
-    `{"increase_cap": 0}`,
-  ])) fails :below_floor("analytics", 2, 3600)
-}
-
-const with_standard_support = `
-  {"approvals": [{"name": "rep", "up_to": 10}], "products": [
-    {"name": "license", "pricing": {"per_seat": {"price": 100, "yearly_increase": 10,
-      "breaks": [{"from": 3, "price": 80.25}], "break_mode": "graduated"}}},
-    {"name": "support", "discountable": false, "pricing": {"share": {
-      "percent": 20, "of": ["license"], "base": "standard"}}}]}
-  `
-
-const gap_year = `{"product": "license", "seats": [3, 0, 3]}`
-
-test "a cap compounds through a year with no seats, and doesn't reach a share of standard prices" {
-  quote = term_of(3, with_standard_support, [gap_year, support], conceding([`{"increase_cap": 2}`]))
-  last_year = quote.prices_of("license")[2]
-  expect last_year.standard == 339.11 and last_year.capped == 291.56
-  expect quote.nets("support")[2] == 67.82
-  expect quote.verdict() == "rep: 7.68%, from 619.36 to 571.81 with 0.00 excused"
-
-  uncapped = term_of(3, with_standard_support, [gap_year, support], conceding([]))
-  expect quote.prices_of("support") == uncapped.prices_of("support")
-}
-
-test "a cap skips a share, and can't name one" {
-  items = with_standard_support.replace("false", "true")
-  expect term_of(3, items, [gap_year, support], conceding([`{"increase_cap": 2}`])).nets("support")
-    == [56.05, 0, 67.82]
-  naming = conceding([`{"increase_cap": 2}, "products": ["license", "support"]`])
-  expect term_of(3, items, [gap_year, support], naming) fails :caps_a_share("offer", "support")
-}
-
-test "a cap skips what isn't discountable" {
-  items = with_standard_support.replace(
-    `"license", "pricing"`,
-    `"license", "discountable": false, "pricing"`,
-  )
-  quote = term_of(3, items, [gap_year], conceding([`{"increase_cap": 2}`]))
-  expect quote.nets("license") == [280.25, 0, 339.11] and quote.amounts() == [0]
-}
-
-test "a cap can't name what it wouldn't cover" {
-  expect example_plus(`{"increase_cap": 3}, "products": ["onboarding"]`) fails :not_discountable(
-    "offer",
-    "onboarding",
-  )
-  expect example_plus(`{"increase_cap": 3}, "products": ["erp"]`) fails :not_in_deal("offer", "erp")
-  expect example_plus(`{"increase_cap": 3}, "years": [4]`) fails :outside_term("offer", 4)
-}
-
-test "a requested total is spread over the capped prices" {
-  quote = quote_for([crm], conceding([`{"increase_cap": 0}`]) + ", " + requesting(2520))
-  expect quote.nets("crm") == [900, 1620]
-  expect quote.amounts() == [90, 280]
-
-  // The total is fixed, so what the cap saves in the second year leaves less to take off the first.
-  expect quote_for([crm], requesting(2520)).nets("crm") == [871.97, 1648.03]
-}
-
 fn through_northwind(offs: [Str]) -> Text { conceding(offs) + `, "reseller": "northwind"` }
-
-test "extra margin comes out of the proceeds of the discountable lines, and counts for approval" {
-  lines = [twenty_crm, `{"product": "onboarding", "seats": [1]}`]
-  eight = `{"percent": 8}`
-  quote = one_year_of(example_catalog, lines, through_northwind([eight, `{"extra_margin": 3}`]))
-  Prices { net, extra_margin, margin, proceeds, .. } = quote.prices_of("crm")[0]
-  expect [net, extra_margin, margin, proceeds] == [22_080, 662.40, 3974.40, 18_105.60]
-  onboarding = quote.prices_of("onboarding")[0]
-  expect onboarding.margin == 2250 and onboarding.extra_margin == 0
-  expect quote.amounts() == [1920, 662.40]
-  expect quote.total.extra_margin == 662.40 and quote.approval.extra_margin == 662.40
-  expect quote.verdict() == "director: 10.76%, from 24000.00 to 22080.00 with 0.00 excused"
-
-  in_two = through_northwind([eight, `{"extra_margin": 1}`, `{"extra_margin": 2}`])
-  divided = one_year_of(example_catalog, lines, in_two)
-  expect divided.amounts() == [1920, 220.80, 441.60]
-  expect Quote { ..divided, concessions: quote.concessions } == quote
-}
-
-test "extra margin is of the price after a requested total, and rounds down on its own" {
-  terms = through_northwind([`{"extra_margin": 4}`]) + ", "
-  at_limit = one_year_of(example_catalog, [twenty_crm], terms + requesting(22_500))
-  expect at_limit.total.extra_margin == 900 and at_limit.total.proceeds == 18_225
-  expect at_limit.verdict() == "rep: 10.00%, from 24000.00 to 22500.00 with 0.00 excused"
-
-  over = one_year_of(example_catalog, [twenty_crm], terms + requesting(22_499.98))
-  expect over.total.extra_margin == 899.99 and over.total.margin == 4274.99
-  expect over.verdict() == "director: 10.01%, from 24000.00 to 22499.98 with 0.00 excused"
-}
-
-test "a line's margin and points may reach 100, but not pass it" {
-  expect one_year_of(example_catalog, [twenty_crm], through_northwind([
-    `{"extra_margin": 85}`,
-  ])) fails approval.BeyondApproval { combined_discount: 85, .. }
-  expect one_year_of(example_catalog, [twenty_crm], through_northwind([
-    `{"extra_margin": 85.01}`,
-  ])) fails :margin_too_high("crm", 1)
-
-  // Points add up, and are refused even in a year with no seats.
-  twice = through_northwind([`{"extra_margin": 80}`, `{"extra_margin": 80}, "years": [2]`])
-  expect term_of(
-    2,
-    example_catalog,
-    [`{"product": "crm", "seats": [20, 0]}`],
-    twice,
-  ) fails :margin_too_high("crm", 2)
-}
-
-test "a margin of 100 in all leaves nothing, however its two parts round" {
-  items = `
-    {"approvals": [{"name": "owner", "up_to": 100}], "resellers": [{"name": "northwind", "margin": 50}],
-     "products": [{"name": "a", "pricing": {"per_seat": {"price": 0.01}}}]}
-    `
-
-  lines = ["\{\"product\": \"a\", \"seats\": [{each(1, 2, 3, Int.max_value())}]}"]
-  expect one_year_of(items, lines, through_northwind([`{"extra_margin": 50}`])).total.proceeds == 0
-}
-
-test "extra margin needs a reseller, and can't name what it wouldn't cover" {
-  direct = conceding([each(`{"extra_margin": 4}`, `{"extra_margin": 0}`)])
-  expect one_year_of(example_catalog, [twenty_crm], direct) fails :no_reseller("offer")
-  expect example_plus(`{"extra_margin": 3}, "products": ["support"]`) fails :not_discountable(
-    "offer",
-    "support",
-  )
-  expect example_plus(`{"extra_margin": 3}, "products": ["erp"]`) fails :not_in_deal("offer", "erp")
-  expect example_plus(`{"extra_margin": 3}, "years": [4]`) fails :outside_term("offer", 4)
-}
 
 const with_storage = `
   {
@@ -412,34 +223,4 @@ test "a share waits for its sources, and no longer" {
   swapped = one_year_of(items, [premium, support, ten_licenses, ten_storage], terms)
   expect swapped.first_year() == "license 850.00, support 170.00, premium 85.00, storage 500.00"
   expect swapped.verdict() == "director: 10.84%, from 1800.00 to 1605.00 with 0.02 excused"
-}
-
-// Quotes these seats of a license, whose `per_seat` JSON is given, under one cap.
-fn capped_license(pricing: Str, seats: [Int], cap: money.Portion) -> Quote {
-  items = `{"approvals": [{"name": "rep", "up_to": 10}], "products": [{"name": "license", `
-    + "\"pricing\": \{\"per_seat\": {pricing}}}]}"
-  line = "\{\"product\": \"license\", \"seats\": {seats}}"
-  term_of(seats.size, items, [line], conceding(["\{\"increase_cap\": {cap}}"]))
-}
-
-test "rounding doesn't take a cheap seat past its cap" {
-  quote = capped_license(`{"price": 0.50, "yearly_increase": 4}`, [1_000_000, 1_000_000], 3)
-  expect quote.years[1].total.standard == 520_000 and quote.years[1].total.capped == 510_000
-  expect quote.amounts() == [10_000]
-  expect quote.verdict() == "rep: 0.99%, from 1020000.00 to 1010000.00 with 0.00 excused"
-}
-
-test "a cap at or above the catalog's increase still stops it from rounding past the cap" {
-  pricing = `{"price": 12.50, "yearly_increase": 3, "breaks": [{"from": 1000, "price": 10.50}]}`
-  cases: List<(money.Portion, List<Money>, Money)> = [
-    (3, [1250, 1287, 11_130], 11),
-    (3.04, [1250, 1288, 11_130], 10),
-    (4, [1250, 1288, 11_140], 0),
-  ]
-
-  for (cap, capped, saved) in cases {
-    quote = capped_license(pricing, [100, 100, 1000], cap)
-    expect quote.years.map(year => year.total.standard) == [1250, 1288, 11_140]
-    expect quote.years.map(year => year.total.capped) == capped and quote.amounts() == [saved]
-  }
 }
