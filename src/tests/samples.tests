@@ -1,7 +1,7 @@
 // The catalogs and deals that tests share, and short ways to build others.
 import deal_quote {
-  Concession, Deal, Level, Listing, Money, Name, Names, Off, Order, PerSeat, Product, Reseller,
-  Seats, Share, YearNumbers,
+  Base, Concession, Deal, Level, Listing, Money, Name, Names, Off, Order, PerSeat, Product,
+  Reseller, Seats, Share, YearNumbers,
 }
 import json
 
@@ -39,6 +39,19 @@ pub const training: Order = seats_of("training", [1, 0])
 pub const support = Order { product: "support" }
 pub const backup = Order { product: "backup" }
 pub const hotline = Order { product: "hotline" }
+
+// A catalog with no floors, so that a credit can pay off whole lines.
+pub fn storage_listing(support_base: Base = :standard) -> Listing {
+  listing_of([
+    by_seat("license", PerSeat { price: 100, yearly_increase: 10 }),
+    by_seat("storage", PerSeat { price: 50 }),
+    as_share("support", Share { percent: 20, of: ["license"], base: support_base }),
+  ])
+}
+
+// Its lines that are sold by the seat, over two years.
+pub const license: Order = seats_of("license", [10, 100])
+pub const storage: Order = seats_of("storage", [4, 4])
 
 // These products, with the example's levels: rep to 10%, director to 20% and cfo to 35%.
 pub fn listing_of(products: [Product]) -> Listing {
