@@ -2,7 +2,12 @@
 import deal_quote { Concession, Deal }
 import json
 import ./quoting { amounts, nets, quote_for }
-import ./samples { assorted, backup, crm, deal_of, offer, reports, support, training, with_more }
+import ./samples {
+  assorted, backup, credit_deal, crm, deal_of, example, example_deal, named, offer, reports,
+  support, training, with_more,
+}
+
+// What comes off
 
 test "a discount reaches a share of net prices, and not a share of list prices" {
   deal = deal_of([crm, support, backup], [offer(:percent(10), products: ["crm"])])
@@ -41,6 +46,8 @@ test "concessions may reach a floor, but not pass it" {
   expect quote_for(assorted, twice_free) fails :below_floor("crm", 1, 600)
 }
 
+// What a concession may say
+
 test "a concession can't name what it wouldn't cover" {
   absent = deal_of([crm], [offer(:percent(1), products: ["reports"])])
   expect quote_for(assorted, absent) fails :not_in_deal("offer", "reports")
@@ -72,6 +79,8 @@ test "a concession that's unclear or out of range isn't read" {
   expect Deal.read(start + `"off": {"amount": 5}` + "}]}").concessions.size == 1
 }
 
+// Repeats
+
 test "lists compare by their members, and one that's left out matches no list" {
   both = offer(:percent(1), products: ["crm", "reports"], years: [1, 2])
   again = offer(:percent(1), products: ["reports", "crm", "crm"], years: [2, 1, 2])
@@ -96,4 +105,13 @@ test "figures compare by their values, however they're written" {
     [{"name": "offer", "off": {"percent": 1}}, {"name": "offer", "off": {"percent": 1.00}}]
     `)
   expect quote_for(assorted, deal_of([crm], twice)) fails :repeated_concession("offer")
+}
+
+test "concessions that differ only in name or in year are both given" {
+  both = quote_for(example, with_more(credit_deal, [named("second credit", :amount(20_000))]))
+  expect both.total.net == 196_412.25 and both.approval.combined_discount == 19.50
+
+  next_year = named("signing credit", :amount(5000), products: ["crm"], years: [2])
+  yearly = quote_for(example, with_more(example_deal, [next_year]))
+  expect yearly.total.net == 660_901.65 and yearly.approval.combined_discount == 9.66
 }

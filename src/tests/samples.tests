@@ -7,9 +7,11 @@ import json
 
 pub const example_catalog_json: [u8] = embed "../../examples/catalog.json"
 pub const example_deal_json: [u8] = embed "../../examples/deal.json"
+pub const credit_deal_json: [u8] = embed "../../examples/credit_deal.json"
 
 pub const example: Listing = json.decode_strict<Listing>(example_catalog_json)
 pub const example_deal: Deal = Deal.read(example_deal_json)
+pub const credit_deal: Deal = Deal.read(credit_deal_json)
 
 // A catalog with a product of every kind, at prices that are easy to work out by hand.
 pub const assorted: Listing = json.decode_strict<Listing>(`
@@ -82,9 +84,18 @@ pub fn as_share(name: Name, share: Share, discountable: Bool = true) -> Product 
 
 pub fn seats_of(product: Name, take seats: List<Seats>) -> Order { Order { product, seats } }
 
-// A concession that's named "offer".
+pub fn named(
+  name: Name,
+  off: Off,
+  products: Names? = none,
+  years: YearNumbers? = none,
+) -> Concession {
+  Concession { name, off, products, years }
+}
+
+// A concession whose name doesn't matter.
 pub fn offer(off: Off, products: Names? = none, years: YearNumbers? = none) -> Concession {
-  Concession { name: "offer", off, products, years }
+  named("offer", off, products, years)
 }
 
 // The term has a year for each seat count of the first line that has any.
