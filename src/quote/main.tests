@@ -61,11 +61,13 @@ fn refusal(message: Str) -> CommandResult {
   CommandResult { exit_code: 1, stderr: "quote: refused: {message}\n" }
 }
 
-fn unreadable(input: Str, place: Str, reason: Str) -> CommandResult {
-  CommandResult { exit_code: 2, stderr: "quote: can't read the {input}: \"{place}\": {reason}\n" }
+fn unreadable(input: Str, reason: Str) -> CommandResult {
+  CommandResult { exit_code: 2, stderr: "quote: can't read the {input}: {reason}\n" }
 }
 
-const too_many_places = "must have at most 2 digits after the point"
+fn too_many_places(input: Str, field: Str) -> CommandResult {
+  unreadable(input, "\"{field}\": must have at most 2 digits after the point")
+}
 
 // The printed quote
 
@@ -89,6 +91,17 @@ test "the last line shows the cents that were excused" {
     deal_of(lines, [offer(:percent(10)), offer(:extra_margin(2))], reseller: "northwind")
   expect last_lines(run_on(discountable_support, with_points), 1)
     == "Combined discount: 13.14% (13.42 off 118.00 discountable, plus 2.09 extra margin, less 0.01 for rounding). Approval: director."
+}
+
+test "the last line counts a share's minimum in full" {
+  listing = listing_of([
+    by_seat("license", PerSeat { price: 100 }),
+    as_share("support", Share { percent: 20, of: ["license"], base: :net, minimum: 5000 }),
+  ])
+
+  deal = deal_of([seats_of("license", [5]), support], [offer(:percent(100), products: ["license"])])
+  expect last_lines(run_on(listing, deal), 1)
+    == "Combined discount: 9.10% (500.00 off 5,500.00 discountable, less 0.01 for rounding). Approval: rep."
 }
 
 test "a requested total is printed with the approval that it needs" {
@@ -266,13 +279,47 @@ test "a concession that's listed twice exits with 1, and is named" {
     == refusal("loyalty is listed twice, with the same terms")
 }
 
+test "a wrong line is refused first, then a wrong scope, then an unknown reseller, then a repeat" {
+  again = named("signing credit", :amount(20_000))
+  var deal = with_more(credit_deal, [again, named("loyalty", :percent(1), years: [4])])
+  deal.reseller = "southwind"
+  deal.lines.push(seats_of("erp", [1, 1, 1]))
+  expect run_on(example, deal) == refusal("erp isn't in the catalog")
+
+  deal.lines = credit_deal.lines
+  expect run_on(example, deal) == refusal("loyalty names year 4, which isn't in the term")
+
+  deal.concessions.retain(one => one.name != "loyalty")
+  expect run_on(example, deal) == refusal("southwind isn't a reseller in the catalog")
+
+  deal.reseller = none
+  expect run_on(example, deal) == refusal("signing credit is listed twice, with the same terms")
+}
+
 // Input that can't be read or isn't valid, which exits with 2
 
 test "input that can't be read exits with 2" {
   expect run_on(example, example_deal, "missing deal")
-    == unreadable("catalog", "missing", "no such file or folder")
+    == unreadable("catalog", `"missing": no such file or folder`)
   expect run_on_json(example_catalog_json, `{"years": 1, "lines": []}`)
-    == unreadable("deal", "lines", "can't be empty")
+    == unreadable("deal", `"lines": can't be empty`)
+}
+
+test "a catalog that names a level twice, or prices a product from itself, exits with 2" {
+  two_reps = with_field(example_catalog_json, "approvals.1.name", `"rep"`)
+  expect run_on_json(two_reps, example_deal_json) == unreadable("catalog", "rep is listed twice")
+
+  circular = with_field(example_catalog_json, "products.3.pricing.share.of", `["crm", "support"]`)
+  expect run_on_json(circular, example_deal_json)
+    == unreadable("catalog", "a product is priced from itself: support -> support")
+}
+
+test "a share's floor may reach its percentage, but not pass it" {
+  field = "products.3.pricing.share.floor_percent"
+  expect run_on_json(with_field(example_catalog_json, field, "18"), example_deal_json)
+    == CommandResult { stdout: example_quote.utf8_lossy() }
+  expect run_on_json(with_field(example_catalog_json, field, "18.01"), example_deal_json)
+    == unreadable("catalog", `"products[3].pricing.share": the percent is below the floor`)
 }
 
 test "a cap that's out of range exits with 2" {
@@ -291,8 +338,7 @@ test "any other amount without one product and one year exits with 2" {
   deal = with_field(example_deal_json, "concessions.1", concession)
   expect run_on_json(example_catalog_json, deal) == unreadable(
     "deal",
-    "concessions[1]",
-    "an amount needs one product and one year, or both may be left out for a credit on the whole deal",
+    `"concessions[1]": an amount needs one product and one year, or both may be left out for a credit on the whole deal`,
   )
 }
 
@@ -300,7 +346,7 @@ test "a credit with more than two digits after the point exits with 2, even if t
   for amount in ["20.001", "20.000", "20.500", `"20.000"`, "2.0000e4"] {
     deal = with_field(credit_deal_json, "concessions.0.off.amount", amount)
     expect run_on_json(example_catalog_json, deal)
-      == unreadable("deal", "concessions[0].off.amount", too_many_places)
+      == too_many_places("deal", "concessions[0].off.amount")
   }
 
   for amount in ["20000.00", `"20000"`, "2e4"] {
@@ -313,11 +359,11 @@ test "a credit with more than two digits after the point exits with 2, even if t
 test "a price or a percentage can't have three zeros after the point, and a name can" {
   dotted_price = with_field(example_catalog_json, "products.2.pricing.per_seat.price", "15.000")
   expect run_on_json(dotted_price, example_deal_json)
-    == unreadable("catalog", "products[2].pricing.per_seat.price", too_many_places)
+    == too_many_places("catalog", "products[2].pricing.per_seat.price")
 
   dotted_percent = with_field(example_deal_json, "concessions.0.off.percent", "8.000")
   expect run_on_json(example_catalog_json, dotted_percent)
-    == unreadable("deal", "concessions[0].off.percent", too_many_places)
+    == too_many_places("deal", "concessions[0].off.percent")
 
   // The name is printed in place of "competitive", and padded to the same width.
   dotted_name = with_field(example_deal_json, "concessions.0.name", `"20.000"`)
