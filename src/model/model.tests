@@ -1,15 +1,10 @@
 // Compares whole quotes with a slow model, which works in cents and shares no code with them.
-import json
+import deal_quote {
+  Base, BeyondApproval, Break, Concession, Deal, DealError, Ladder, Level, Line, Listing, Name, Off,
+  Order, PerSeat, Percent, Pricing, Product, Quote, Reseller, Seats, Share, SpreadError, Usd,
+}
 import random
-import ./approval { BeyondApproval, Level }
-import ./catalog { Base, Catalog, Listing, Name, Pricing, Product, Reseller, Share }
-import ./concessions { Concession, Off }
-import ./deal { Deal, DealError, Order }
-import ./money { Percent, Usd }
-import ./quote { Line, Quote }
-import ./seats { Break, PerSeat, Seats }
-import ./spread { SpreadError }
-import ./waterfall { Prices }
+import ./library
 
 // `extras` are the parts of a requested total, and `credits` those of the credit.
 data Model {
@@ -267,29 +262,9 @@ fn Model.spread_as(self, priced: Quote) -> Model {
   Model { ..self, extras }
 }
 
-fn Model.quote_at(self, total: Usd) -> Quote {
-  quote.price(Catalog.new(@listing), Deal { ..@deal, requested_total: total })
-}
-
-fn Model.without_limits(self) -> Model {
-  Model {
-    ..self,
-    listing: Listing { ..@listing, approvals: [Level { name: "owner", up_to: 100 }] },
-  }
-}
-
-// The totals that the library can make on either side of this one, or this one twice if it can.
-fn Model.totals_around(self, total: Int) -> (Int, Int) {
-  _ = @without_limits().quote_at(Usd.units(total)) catch SpreadError(:not_exact(below, above)) {
-    return (below.units, above.units)
-  }
-
-  (total, total)
-}
-
 // The prices that this total is spread to, whoever may approve them.
 fn Model.at_total(self, total: Int) -> Model {
-  priced = @without_limits().quote_at(Usd.units(total))
+  priced = library.spread_to(@listing, @deal, total)
   spread_out = @spread_as(priced)
   spread_out.expect_lines(priced)
   expect spread_out.total(:net) == total
@@ -504,7 +479,7 @@ fn random_discounted_model(edit rng: random.Rng) -> Model {
     .map(product => product.name)
   concessions = List.filled_by(rng.below(4), _ => random_concession(edit rng, discountable, years))
   north = Reseller { name: "north", margin: 17.5, product_margins: Map.of_pairs([("p1", 3.33)]) }
-  approvals: approval.Ladder = [
+  approvals: Ladder = [
     Level { name: "rep", up_to: 5 },
     Level { name: "manager", up_to: 20 },
     Level { name: "cfo", up_to: 50 },
@@ -530,7 +505,7 @@ fn compare(seed: Int, kinds: Kinds) -> Text {
 
 fn compare_with(take model: Model, edit rng: random.Rng) -> Text {
   if model.deal.lines.any(line => model.lacks_every_source(line.product)) {
-    _ = quote.price(Catalog.new(model.listing), model.deal) catch DealError(:no_source(name)) {
+    _ = library.quote(model.listing, model.deal) catch DealError(:no_source(name)) {
       expect model.has_line(name) and model.lacks_every_source(name)
       return "no source"
     }
@@ -539,7 +514,8 @@ fn compare_with(take model: Model, edit rng: random.Rng) -> Text {
   }
 
   if model.repeated() is some(name) {
-    expect model.outcome() == "{name} is listed twice, with the same terms"
+    expect library.outcome(model.listing, model.deal)
+      == "{name} is listed twice, with the same terms"
     return "repeated"
   }
 
@@ -555,7 +531,7 @@ fn compare_with(take model: Model, edit rng: random.Rng) -> Text {
     model.deal.requested_total = Usd.units(wanted)
   }
 
-  priced = quote.price(Catalog.new(model.listing), model.deal) catch e {
+  priced = library.quote(model.listing, model.deal) catch e {
     expect breaks_a_floor == (e is DealError(:below_floor(_, _, _)))
     expect (model.credit_left() > 0 and not breaks_a_floor) == (e is DealError(:credit_left(_)))
     match e {
@@ -575,12 +551,12 @@ fn compare_with(take model: Model, edit rng: random.Rng) -> Text {
       SpreadError(:not_exact_at_limit(above)) => {
         expect lowest < wanted < above.units <= highest
         expect model.rounded_lines().size > 0 and model.at_total(above.units).level() is not none
-        (lower, higher) = model.totals_around(wanted)
+        (lower, higher) = library.totals_around(model.listing, model.deal, wanted)
         expect model.at_total(lower).level() is none and higher == above.units
         return "not exact"
       }
       BeyondApproval(beyond) => {
-        (lower, higher) = model.totals_around(wanted)
+        (lower, higher) = library.totals_around(model.listing, model.deal, wanted)
         expect [lower, higher].all(total => model.at_total(total).level() is none)
         expect beyond.highest.name == "cfo"
         expect beyond.combined_discount.units == model.at_total(higher).combined_discount()
@@ -743,12 +719,6 @@ fn Model.number_the_concessions(edit self) {
   for at in 0..@deal.concessions.size { @deal.concessions[at].name = "number {at}" }
 }
 
-// All of a quote but its list of concessions, or else the refusal.
-fn Model.outcome(self) -> Text {
-  priced = quote.price(Catalog.new(@listing), @deal) catch e { return "{e}" }
-  json.encode(Quote { ..priced, concessions: [] })
-}
-
 test "dividing and reordering the concessions changes no price, approval or refusal" {
   set_time_limit(120s)
   var rng = random.new(1)
@@ -760,33 +730,28 @@ test "dividing and reordering the concessions changes no price, approval or refu
     }
 
     model.number_the_concessions()
-    undivided = model.outcome()
+    undivided = library.outcome(model.listing, model.deal)
     for _ in 0..3 {
       model.deal.concessions = model.deal.concessions.flat_map(one => model.divide(edit rng, one))
       model.number_the_concessions()
       rng.shuffle(edit model.deal.concessions)
-      expect model.outcome() == undivided
+      expect library.outcome(model.listing, model.deal) == undivided
     }
   }
 }
 
-fn Model.approval(self) -> approval.Approval? {
-  priced = quote.price(Catalog.new(@listing), @deal) catch _ { return none }
-  priced.approval
-}
-
 test "adding a year with no seats changes no approval" (seed: u32) {
   var rng = random.new(seed), model = random_model(edit rng, each(Kinds.all))
-  unpadded = model.approval()
+  unpadded = library.approval(model.listing, model.deal)
   model.deal.years += 1
   model.deal.lines =
     model.deal.lines.map(line => Order { ..line, seats: line.seats.map(counts => counts + [0]) })
-  expect model.approval() == unpadded
+  expect library.approval(model.listing, model.deal) == unpadded
 }
 
 test "adding a fee and a share that aren't discountable changes no approval" (seed: u32) {
   var rng = random.new(seed), model = random_model(edit rng, each(Kinds.all))
-  unpadded = model.approval()
+  unpadded = library.approval(model.listing, model.deal)
   fee = PerSeat { price: 900 }
   care = Share { percent: 18, of: model.deal.lines.map(line => line.product), base: :net }
   model.listing.products += [
@@ -796,7 +761,7 @@ test "adding a fee and a share that aren't discountable changes no approval" (se
 
   model.deal.lines.push(Order { product: "fee", seats: List.filled(model.deal.years, 1) })
   model.deal.lines.insert(0, Order { product: "care" })
-  expect model.approval() == unpadded
+  expect library.approval(model.listing, model.deal) == unpadded
 }
 
 test "every total that a refusal offers gets a quote, on either side of the highest limit" {
@@ -817,7 +782,7 @@ test "every total that a refusal offers gets a quote, on either side of the high
     model.deal.lines.push(Order { product: "care" })
     limit = model.furthest(tried => tried.level() is not none).total(:net)
     for cents in max(limit - 15, 0)..limit + 5 {
-      _ = model.quote_at(Usd.units(cents)) catch e {
+      _ = library.quote_at(model.listing, model.deal, Usd.units(cents)) catch e {
         offers: List<Usd> = match e {
           SpreadError(:not_exact(below, above)) => [below, above]
           SpreadError(:not_exact_at_limit(above)) => [above]
@@ -825,7 +790,9 @@ test "every total that a refusal offers gets a quote, on either side of the high
         }
 
         offer_counts.add(offers.size)
-        for offer in offers { expect model.quote_at(offer).total.net == offer }
+        for offer in offers {
+          expect library.quote_at(model.listing, model.deal, offer).total.net == offer
+        }
       }
     }
   }
@@ -833,19 +800,13 @@ test "every total that a refusal offers gets a quote, on either side of the high
   expect offer_counts == Set.of([1, 2])
 }
 
-// The prices of each line in each year, whoever may approve them, or none if the deal is refused.
-fn Model.all_prices(self) -> List<Prices>? {
-  priced = quote.price(Catalog.new(@without_limits().listing), @deal) catch _ { return none }
-  priced.years.flat_map(year => year.lines.map(line => line.prices))
-}
-
 test "one more cap raises no price, and no floor" (seed: u32) {
   var rng = random.new(seed), model = random_model(edit rng, each(:all_four, :with_credits))
-  before = model.all_prices() else return
+  before = library.all_prices(model.listing, model.deal) else return
   model.deal.concessions.push(
     model.random_scope(edit rng, :increase_cap(Percent.units(rng.below(1200))))
   )
-  after = model.all_prices() else return
+  after = library.all_prices(model.listing, model.deal) else return
   for at, prices in after {
     expect prices.standard == before[at].standard and prices.capped <= before[at].capped
     expect prices.net <= before[at].net and prices.floor <= before[at].floor
@@ -861,10 +822,10 @@ test "extra margin changes nothing that the customer pays, even under a requeste
     model.deal.requested_total = Usd.units(model.total(:net) * 95 / 100)
   }
 
-  before = model.all_prices()?.map(prices => prices.net)
+  before = library.all_prices(model.listing, model.deal)?.map(prices => prices.net)
   points = model.random_scope(edit rng, :extra_margin(Percent.units(rng.below(5000))))
   model.deal.concessions.push(Concession { ..points, name: "more points" })
-  expect model.all_prices()?.map(prices => prices.net) == before
+  expect library.all_prices(model.listing, model.deal)?.map(prices => prices.net) == before
 }
 
 test "a credit is quoted as if it had been split by hand" (seed: u32) {
@@ -875,12 +836,12 @@ test "a credit is quoted as if it had been split by hand" (seed: u32) {
     model.deal.requested_total = Usd.units(model.total(:net) * 95 / 100)
   }
 
-  whole = model.outcome()
+  whole = library.outcome(model.listing, model.deal)
   model.deal.concessions.retain(one => not is_credit(one))
   for (name, year), cents in model.credits {
     off = Off.amount(Usd.units(cents))
     model.deal.concessions.push(Concession { name: "part", off, products: [name], years: [year] })
   }
 
-  expect model.outcome() == whole
+  expect library.outcome(model.listing, model.deal) == whole
 }
