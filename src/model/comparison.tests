@@ -1,167 +1,156 @@
 // Compares the library's answer to a random deal with the model's.
-import deal_quote { Base, BeyondApproval, DealError, Line, Quote, SpreadError, Usd }
+import deal_quote { Approval, Base, BeyondApproval, DealError, Line, Quote, SpreadError }
 import random
-import ./draw { Kinds, random_lookalike, random_model }
+import ./draw { Kinds, random_lookalike, random_model, with_random_total }
 import ./library
 import ./model { Model }
 
-test "a quote agrees with the model" (seed: u32) { _ = compare(seed, each(Kinds.all)) }
+// How a comparison ended. The tests count these, to be sure that the random deals reach each.
+type Ending =
+  | quoted
+  | quoted_without_a_source
+  | quoted_with_a_move
+  | no_source
+  | repeated
+  | credit_left
+  | not_exact
+  | other_refusal
 
-test "most of the model's deals get a quote" {
+test "a quote agrees with the model" (seed: u32) { _ = compare_seed(seed, each(Kinds.all)) }
+
+test "the random deals end in every way, and many get a quote" {
   set_time_limit(120s)
-  var endings = Map<Text, Int>()
-  for seed in 0..3000 { endings.increment(compare(seed, :discounts)) }
-  expect endings == Map.of_pairs([
-    ("quoted", 1681),
-    ("quoted without a source", 389),
-    ("quoted with a move", 9),
-    ("refused", 842),
-    ("no source", 69),
-    ("not exact", 10),
-  ])
+  kinds = each(Kinds.all)
+  var endings = Map.of(Ending.all, ending => (ending, 0))
+  for seed in 0..(if kinds is :discounts { 3000 } else { 2000 }) {
+    endings.increment(compare_seed(seed, kinds))
+  }
+
+  expect endings == Map.of(Ending.all, ending => (ending, expected_counts(ending)[Int(kinds)]))
 }
 
-test "most of the model's deals with caps or extra margin get a quote" {
-  set_time_limit(120s)
-  var endings = Map<Text, Int>()
-  for seed in 0..2000 { endings.increment(compare(seed, :all_four)) }
-  expect endings == Map.of_pairs([
-    ("quoted", 1086),
-    ("quoted without a source", 255),
-    ("quoted with a move", 5),
-    ("refused", 594),
-    ("no source", 56),
-    ("not exact", 4),
-  ])
-}
-
-test "the model's deals with credits end in every way" {
-  set_time_limit(120s)
-  var endings = Map<Text, Int>()
-  for seed in 0..2000 { endings.increment(compare(seed, :with_credits)) }
-  expect endings == Map.of_pairs([
-    ("quoted", 740),
-    ("quoted without a source", 152),
-    ("quoted with a move", 2),
-    ("refused", 619),
-    ("credit left", 428),
-    ("no source", 56),
-    ("not exact", 3),
-  ])
+// How many of those deals end this way: with discounts, with caps and points, and with credits too.
+table expected_counts(ending: Ending) -> [Int; 3] {
+  :quoted                  => [1681, 1086, 740]
+  :quoted_without_a_source => [389, 255, 152]
+  :quoted_with_a_move      => [9, 5, 2]
+  :no_source               => [69, 56, 56]
+  :repeated                => [0, 0, 0]
+  :credit_left             => [0, 0, 428]
+  :not_exact               => [10, 4, 3]
+  :other_refusal           => [842, 594, 619]
 }
 
 test "a concession that looks like another is refused just if it's a repeat" {
   set_time_limit(120s)
-  var rng = random.new(1), endings = Map<Text, Int>()
+  var rng = random.new(1), endings = Map<Ending, Int>()
   for _ in 0..1000 {
-    var model = random_model(edit rng, :with_credits)
-    again = random_lookalike(
-      edit rng,
-      model,
-      rng.choice(model.deal.concessions) else panic("it has some"),
-    )
+    var model = random_model(edit rng, :with_credits_too)
+    original = rng.choice(model.deal.concessions) else panic("it has some")
+    again = random_lookalike(edit rng, model, original)
     model.deal.concessions.insert(rng.below(model.deal.concessions.size + 1), again)
-    endings.increment(compare_with(model.credited(), edit rng))
+    endings.increment(compare(with_random_total(edit rng, model.credited())))
   }
 
-  expect endings["repeated"] > 100 and endings["quoted"] > 100
+  expect endings[:repeated] > 100 and endings[:quoted] > 100
 }
 
-// Quotes a random deal, checks the answer against the model, and says how it ended.
-fn compare(seed: Int, kinds: Kinds) -> Text {
+fn compare_seed(seed: Int, kinds: Kinds) -> Ending {
   var rng = random.new(seed)
   model = random_model(edit rng, kinds)
-  compare_with(model, edit rng)
+  compare(with_random_total(edit rng, model))
 }
 
-fn compare_with(take model: Model, edit rng: random.Rng) -> Text {
-  if model.deal.lines.any(line => model.lacks_every_source(line.product)) {
-    _ = library.quote(model.listing, model.deal) catch DealError(:no_source(name)) {
-      expect model.has_line(name) and model.lacks_every_source(name)
-      return "no source"
-    }
-
-    panic("a share was quoted with none of its sources")
-  }
-
-  if model.repeated() is some(name) {
-    expect library.outcome(model.listing, model.deal)
-      == "{name} is listed twice, with the same terms"
-    return "repeated"
-  }
-
-  breaks_a_floor = model.cells().any(((name, year)) => {
-    model.asked(name, year, model.deal.concessions.size) < model.floor(name, year)
-  })
-
-  highest = model.total(:net)
-  lowest = Model { ..model, extras: Map.of(model.cells(), cell => (cell, highest)) }.total(:net)
-  var wanted = highest
-  if rng.below(3) > 0 {
-    wanted = max(lowest - 100 + rng.below(highest - lowest + 200), 0)
-    model.deal.requested_total = Usd.units(wanted)
-  }
-
+fn compare(model: Model) -> Ending {
   priced = library.quote(model.listing, model.deal) catch e {
-    expect breaks_a_floor == (e is DealError(:below_floor(_, _, _)))
-    expect (model.credit_left() > 0 and not breaks_a_floor) == (e is DealError(:credit_left(_)))
-    match e {
-      DealError(:below_floor(_, _, _)) => {}
-      DealError(:credit_left(left)) => {
-        expect left.units == model.credit_left()
-        return "credit left"
-      }
-      SpreadError(:too_low(least)) => expect wanted < lowest and least.units == lowest
-      SpreadError(:too_high(most)) => expect wanted > highest and most.units == highest
-      SpreadError(:not_exact(below, above)) => {
-        expect lowest <= below.units < wanted < above.units <= highest
-        expect model.rounded_lines().size > 0
-        expect [below, above].all(offer => at_total(model, offer.units).level() is not none)
-        return "not exact"
-      }
-      SpreadError(:not_exact_at_limit(above)) => {
-        expect lowest < wanted < above.units <= highest
-        expect model.rounded_lines().size > 0 and at_total(model, above.units).level() is not none
-        (lower, higher) = library.totals_around(model.listing, model.deal, wanted)
-        expect at_total(model, lower).level() is none and higher == above.units
-        return "not exact"
-      }
-      BeyondApproval(beyond) => {
-        (lower, higher) = library.totals_around(model.listing, model.deal, wanted)
-        expect [lower, higher].all(total => at_total(model, total).level() is none)
-        expect beyond.highest.name == "cfo"
-        expect beyond.combined_discount.units == at_total(model, higher).combined_discount()
-      }
+    return match e {
+      DealError(refusal) => compare_fault(model, refusal)
+      SpreadError(refusal) => compare_unmet_total(model, refusal)
+      BeyondApproval(refusal) => compare_beyond_approval(model, refusal)
       else => panic("the deal is valid, but: {e}")
     }
-
-    return "refused"
   }
 
-  model = spread_as(model, priced)
-  expect not breaks_a_floor and model.credit_left() == 0
+  expect model.first_fault() is none
+  compare_quote(spread_as(model, priced), priced, model.wanted_total())
+}
+
+// Refusals
+
+fn compare_fault(model: Model, refusal: DealError) -> Ending {
+  match model.first_fault() else panic("the deal is valid, but: {refusal}") {
+    :no_source => {
+      expect refusal is :no_source(name) and model.has_line(name) and model.lacks_every_source(name)
+      :no_source
+    }
+    :repeat(name) => {
+      expect "{refusal}" == "{name} is listed twice, with the same terms"
+      :repeated
+    }
+    :broken_floor => {
+      expect refusal is :below_floor(_, _, _)
+      :other_refusal
+    }
+    :credit_left(cents) => {
+      expect refusal is :credit_left(left) and left.units == cents
+      :credit_left
+    }
+  }
+}
+
+fn compare_unmet_total(model: Model, refusal: SpreadError) -> Ending {
+  expect model.first_fault() is none
+  (lowest, wanted, highest) = (model.lowest_total(), model.wanted_total(), model.highest_total())
+  match refusal {
+    :too_low(least) => {
+      expect wanted < lowest and least.units == lowest
+      :other_refusal
+    }
+    :too_high(most) => {
+      expect wanted > highest and most.units == highest
+      :other_refusal
+    }
+    :not_exact(below, above) => {
+      expect lowest <= below.units < wanted < above.units <= highest
+      expect model.rounded_lines().size > 0
+      expect [below, above].all(offer => spread_by_library(model, offer.units).level() is not none)
+      :not_exact
+    }
+    :not_exact_at_limit(above) => {
+      expect lowest < wanted < above.units <= highest
+      expect model.rounded_lines().size > 0
+      expect spread_by_library(model, above.units).level() is not none
+      (lower, higher) = library.totals_around(model.listing, model.deal, wanted)
+      expect spread_by_library(model, lower).level() is none and higher == above.units
+      :not_exact
+    }
+  }
+}
+
+fn compare_beyond_approval(model: Model, refusal: BeyondApproval) -> Ending {
+  expect model.first_fault() is none
+  (lower, higher) = library.totals_around(model.listing, model.deal, model.wanted_total())
+  expect [lower, higher].all(total => spread_by_library(model, total).level() is none)
+  expect refusal.highest.name == "cfo"
+  expect refusal.combined_discount.units == spread_by_library(model, higher).combined_discount()
+  :other_refusal
+}
+
+// Quotes
+
+fn compare_quote(model: Model, priced: Quote, wanted: Int) -> Ending {
   expect_lines(model, priced)
   expect priced.total.net.units == wanted and model.total(:net) == wanted
-  expect model.level() is some(at) and model.listing.approvals[at].name == priced.approval.level
-  expect priced.approval.combined_discount.units == model.combined_discount()
-  expect priced.approval.allowance.units == model.allowance()
-  expect priced.approval.discountable_standard.units == model.discountable_total(:standard)
-  expect priced.approval.discountable_net.units == model.discountable_total(:net)
-  expect priced.approval.extra_margin.units == model.all_extra_margin()
+  expect_approval(model, priced.approval)
   expect_concessions(model, priced)
-  expect priced.concessions.sum(granted => granted.amount)
-    == priced.total.opening - priced.total.net + priced.total.extra_margin
 
   // Only a share of net prices can make the spread jump past a total, and so call for a move.
   moves = model.moves(wanted)
   expect moves.size <= 2 and moves.all(cents => cents <= 100)
   expect moves.is_empty() or model.rounded_lines().size > 0
-  if not moves.is_empty() { return "quoted with a move" }
-  if model.deal.lines.any(line => model.lacks_a_source(line.product)) {
-    "quoted without a source"
-  } else {
-    "quoted"
-  }
+  if not moves.is_empty() { return :quoted_with_a_move }
+  lacks_a_source = model.deal.lines.any(line => model.lacks_a_source(line.product))
+  if lacks_a_source { :quoted_without_a_source } else { :quoted }
 }
 
 fn expect_lines(model: Model, priced: Quote) {
@@ -201,7 +190,20 @@ fn expect_concessions(model: Model, priced: Quote) {
   }
 
   expect priced.concessions.map(granted => (granted.name, granted.amount.units)) == expected
+  expect priced.concessions.sum(granted => granted.amount)
+    == priced.total.opening - priced.total.net + priced.total.extra_margin
 }
+
+fn expect_approval(model: Model, approval: Approval) {
+  expect model.level() is some(at) and model.listing.approvals[at].name == approval.level
+  expect approval.combined_discount.units == model.combined_discount()
+  expect approval.allowance.units == model.allowance()
+  expect approval.discountable_standard.units == model.discountable_total(:standard)
+  expect approval.discountable_net.units == model.discountable_total(:net)
+  expect approval.extra_margin.units == model.all_extra_margin()
+}
+
+// The spread, which the model takes from the library
 
 // Which lines take the odd cents is the library's choice, and the model checks all that follows.
 fn spread_as(model: Model, priced: Quote) -> Model {
@@ -215,8 +217,8 @@ fn spread_as(model: Model, priced: Quote) -> Model {
   Model { ..model, extras }
 }
 
-// The prices that this total is spread to, whoever may approve them.
-fn at_total(model: Model, total: Int) -> Model {
+// The model's prices once the library has spread this total, whoever may approve them.
+fn spread_by_library(model: Model, total: Int) -> Model {
   priced = library.spread_to(model.listing, model.deal, total)
   spread_out = spread_as(model, priced)
   expect_lines(spread_out, priced)

@@ -6,8 +6,8 @@ import deal_quote {
 import random
 import ./model { Model, is_credit }
 
-// Which kinds of concession a random deal may have.
-pub type Kinds = discounts | all_four | with_credits
+// Which kinds of concession a random deal may have. Each case adds to the one before it.
+pub type Kinds = discounts | with_caps_and_points | with_credits_too
 
 pub fn random_model(edit rng: random.Rng, kinds: Kinds) -> Model {
   var model = random_discounted_model(edit rng)
@@ -17,13 +17,23 @@ pub fn random_model(edit rng: random.Rng, kinds: Kinds) -> Model {
     model.deal.concessions.insert(rng.below(model.deal.concessions.size + 1), concession)
   }
 
-  if kinds is :all_four { return model }
+  if kinds is :with_caps_and_points { return model }
   for _ in 0..1 + rng.below(2) {
     concession = random_credit(edit rng, model)
     model.deal.concessions.insert(rng.below(model.deal.concessions.size + 1), concession)
   }
 
   model.credited()
+}
+
+// Two deals in three ask for a total, which may be up to 1.00 outside those that can be met.
+pub fn with_random_total(edit rng: random.Rng, take model: Model) -> Model {
+  // These are refused before they have any prices.
+  if model.first_fault() is some(:no_source | :repeat(_)) { return model }
+  if rng.below(3) == 0 { return model }
+  (lowest, highest) = (model.lowest_total(), model.highest_total())
+  model.deal.requested_total = Usd.units(max(lowest - 100 + rng.below(highest - lowest + 200), 0))
+  model
 }
 
 fn random_discounted_model(edit rng: random.Rng) -> Model {

@@ -60,6 +60,7 @@ test "adding a fee and a share that aren't discountable changes no approval" (se
 }
 
 test "every total that a refusal offers gets a quote, on either side of the highest limit" {
+  set_time_limit(120s)
   var rng = random.new(1), offer_counts = Set<Int>()
   kinds = each(Kinds.all)
   for _ in 0..200 {
@@ -96,7 +97,8 @@ test "every total that a refusal offers gets a quote, on either side of the high
 }
 
 test "one more cap raises no price, and no floor" (seed: u32) {
-  var rng = random.new(seed), model = random_model(edit rng, each(:all_four, :with_credits))
+  var rng = random.new(seed)
+  var model = random_model(edit rng, each(:with_caps_and_points, :with_credits_too))
   before = library.all_prices(model.listing, model.deal) else return
   model.deal.concessions.push(
     random_scope(edit rng, model, :increase_cap(Percent.units(rng.below(1200))))
@@ -111,7 +113,8 @@ test "one more cap raises no price, and no floor" (seed: u32) {
 test "extra margin changes nothing that the customer pays, even under a requested total" (
   seed: u32,
 ) {
-  var rng = random.new(seed), model = random_model(edit rng, each(:all_four, :with_credits))
+  var rng = random.new(seed)
+  var model = random_model(edit rng, each(:with_caps_and_points, :with_credits_too))
   model.deal.reseller = "north"
   if rng.below(2) == 0 {
     model.deal.requested_total = Usd.units(model.total(:net) * 95 / 100)
@@ -124,7 +127,7 @@ test "extra margin changes nothing that the customer pays, even under a requeste
 }
 
 test "a credit is quoted as if it had been split by hand" (seed: u32) {
-  var rng = random.new(seed), model = random_model(edit rng, :with_credits)
+  var rng = random.new(seed), model = random_model(edit rng, :with_credits_too)
   if model.credit_left() > 0 { return }
   number_the_concessions(edit model.deal)
   if rng.below(2) == 0 {
