@@ -190,15 +190,14 @@ What the proofs leave out:
   leaving another concession too little room above a floor.
 - Reading the JSON, and printing the quote.
 
-The claims are on `price` in src/quote.stet, in src/division.stet, src/padding.stet and src/harm.stet,
-and on `Catalog.new`, and src/rules.stet defines their terms. The one about each seat's cap is in
-src/proofs/seats.stet.
+The claims are on `price` in src/quote.stet, in src/claims/ and on `Catalog.new`, and
+src/rules.stet defines their terms.
 
 Checked on every call:
 - No line is left out of the schedule, still waiting for its sources.
 - A quote's total equals the requested total.
 - Each total that's offered in place of one that can't be made gets a quote. It's quoted before it's
-  offered, and src/offers.stet proves that no offer skips that.
+  offered, and src/claims/offers.stet proves that no offer skips that.
 
 Only tested, by examples and by comparing random deals with a slow model:
 - That a valid deal is quoted, which refusal any other gets, and the figures in it. That dividing or

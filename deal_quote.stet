@@ -1,5 +1,5 @@
 // Takes a multiyear software deal from list price to the vendor's proceeds. This is all that a
-// caller sees. The claims about a quote are on `price` in src/quote.stet.
+// caller sees. The claims about a quote are on `price` in src/quote.stet, and in src/claims/.
 pub module
 
 import ./src/approval

@@ -130,16 +130,10 @@ pub fn price(offered: Catalog, deal: Deal) -> Quote {
   }
 
   // Rounding excuses a cent for each discountable share of net prices in each year that it has a
-  // price.
+  // price. So padding a deal with lines or years that cost nothing can't hide any of its discount.
   claim if succeeds {
     result.approval.allowance.units == rules.discountable_lines(result.years, offered)
       .count(line => line.base is some(:net) and line.prices.standard > 0)
-  }
-
-  // Padding a deal with lines or years that cost nothing can't hide any of its discount.
-  claim if succeeds {
-    result.approval.allowance.units
-      <= rules.discountable_lines(result.years, offered).count(line => line.prices.standard > 0)
   }
 
   // Every concession is listed for approval, and after them any requested total.
@@ -152,7 +146,7 @@ pub fn price(offered: Catalog, deal: Deal) -> Quote {
       and every year in result.years { year.adds_up() }
   }
 
-  // The concessions reach the schedule only through the plan. division.stet builds on this.
+  // The concessions reach the schedule only through the plan. src/claims/ builds on this.
   claim if succeeds {
     result.years == schedule(
       Plan.new(offered, deal),

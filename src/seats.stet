@@ -75,12 +75,12 @@ pub spec fn PerSeat.cents_for(self, seats: Int, increases: Int, caps: [Cap]) -> 
   }
 }
 
-spec fn PerSeat.seat_cents(self, count: Int, increases: Int, caps: [Cap]) -> Int {
+pub spec fn PerSeat.seat_cents(self, count: Int, increases: Int, caps: [Cap]) -> Int {
   @raised(cents_at(@price, @breaks, count), increases, caps)
 }
 
 // The price of the last break that this count of seats has reached.
-spec fn cents_at(price: Money, breaks: [Break], count: Int) -> Int {
+pub spec fn cents_at(price: Money, breaks: [Break], count: Int) -> Int {
   claim result >= 0
 
   tier = breaks.last() else return price.units
@@ -106,6 +106,15 @@ spec fn PerSeat.raised_once(self, cents: Int, cap: Cap) -> Int {
   uncapped = cents + money.exact_share(cents, @yearly_increase)
   most = cap else return uncapped
   min(uncapped, cents + cents * most.units / 10_000)
+}
+
+pub spec fn is_as_tight(a: Cap, b: Cap) -> Bool {
+  b is not some(loose) or (a is some(tight) and tight <= loose)
+}
+
+// Whether a price has risen by no more than a cap, with no rounding.
+pub spec fn is_within(cap: Portion, before: Int, after: Int) -> Bool {
+  (after - before) * 10_000 <= before * cap.units
 }
 
 // Prices each year of a term, given the number of seats in each.

@@ -175,7 +175,7 @@ pub spec fn Plan.saves_as_much_as(self, other: Plan) -> Bool {
   }
 }
 
-pub proof fn tighter_caps_save_as_much(offered: Catalog, a: Deal, b: Deal) {
+pub proof fn more_caps_or_credit_save_as_much(offered: Catalog, a: Deal, b: Deal) {
   require a.years == b.years, a.lines == b.lines
   require rules.credit_in(a.concessions) >= rules.credit_in(b.concessions)
   require every product: Product {
@@ -237,6 +237,6 @@ pub proof fn only_points_differ(offered: Catalog, a: Deal, b: Deal) {
     first.saves_as_much_as(second) and first.without_points() == second.without_points()
   }
 
-  tighter_caps_save_as_much(offered, a, b)
-  tighter_caps_save_as_much(offered, b, a)
+  more_caps_or_credit_save_as_much(offered, a, b)
+  more_caps_or_credit_save_as_much(offered, b, a)
 }

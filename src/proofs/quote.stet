@@ -284,7 +284,7 @@ proof fn schedule_gets_the_whole_credit(years: [Year], offered: Catalog, deal: D
   )
 }
 
-pub proof fn tighter_caps_cost_no_more(offered: Catalog, a: Deal, b: Deal) {
+pub proof fn more_caps_or_credit_cost_no_more(offered: Catalog, a: Deal, b: Deal) {
   require a.years == b.years,
     a.lines == b.lines,
     a.requested_total is none,
@@ -298,7 +298,7 @@ pub proof fn tighter_caps_cost_no_more(offered: Catalog, a: Deal, b: Deal) {
     rules.cost_no_more(first.years, second.years)
   }
 
-  plan.tighter_caps_save_as_much(offered, a, b)
+  plan.more_caps_or_credit_save_as_much(offered, a, b)
   if Plan.new(offered, a) returns plan_a
       and Plan.new(offered, b) returns plan_b
       and final_prices(plan_a, none) returns priced_a
@@ -332,7 +332,7 @@ pub proof fn points_cost_no_more(offered: Catalog, a: Deal, b: Deal) {
     rules.cost_no_more(first.years, second.years)
   }
 
-  if a.requested_total is none { tighter_caps_cost_no_more(offered, a, b) }
+  if a.requested_total is none { more_caps_or_credit_cost_no_more(offered, a, b) }
   plan.only_points_differ(offered, a, b)
   if a.requested_total is some(requested)
       and Plan.new(offered, a) returns plan_a

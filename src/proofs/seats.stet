@@ -58,10 +58,6 @@ proof fn last_break_prices_the_rest(price: Money, breaks: [Break], seats: Int) {
   if seats > 0 { last_break_prices_the_rest(price, breaks, seats - 1) }
 }
 
-pub spec fn is_as_tight(a: Cap, b: Cap) -> Bool {
-  b is not some(loose) or (a is some(tight) and tight <= loose)
-}
-
 pub spec fn are_as_tight(a: [Cap], b: [Cap]) -> Bool {
   every year, cap in b { cap is none or (year < a.size and is_as_tight(a[year], cap)) }
 }
@@ -99,39 +95,13 @@ proof fn tighter_caps_raise_less(pricing: PerSeat, cents: Int, increases: Int, a
   if increases > 0 { tighter_caps_raise_less(pricing, cents, increases - 1, a, b) }
 }
 
-// Whether a price has risen by no more than a cap, with no rounding.
-pub spec fn is_within(cap: Portion, before: Int, after: Int) -> Bool {
-  (after - before) * 10_000 <= before * cap.units
-}
-
-// It holds of one seat, at whichever break this many seats reach, and so of them all.
-pub proof fn no_price_passes_its_cap(
+pub proof fn rises_within_its_cap(
   pricing: PerSeat,
-  seats: Int,
+  cents: Int,
   year: Int,
   caps: [Cap],
   cap: Portion,
 ) {
-  require seats >= 0, 1 <= year < caps.size, is_as_tight(caps[year], cap)
-  decreases seats
-
-  claim is_within(
-    cap,
-    pricing.seat_cents(seats, year - 1, caps),
-    pricing.seat_cents(seats, year, caps),
-  )
-  claim is_within(
-    cap,
-    pricing.cents_for(seats, year - 1, caps),
-    pricing.cents_for(seats, year, caps),
-  )
-
-  first = cents_at(pricing.price, pricing.breaks, seats)
-  rises_within_its_cap(pricing, first, year, caps, cap)
-  if seats > 0 { no_price_passes_its_cap(pricing, seats - 1, year, caps, cap) }
-}
-
-proof fn rises_within_its_cap(pricing: PerSeat, cents: Int, year: Int, caps: [Cap], cap: Portion) {
   require cents >= 0, 1 <= year < caps.size, is_as_tight(caps[year], cap)
 
   claim is_within(cap, pricing.raised(cents, year - 1, caps), pricing.raised(cents, year, caps))

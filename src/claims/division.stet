@@ -1,17 +1,11 @@
 // How a discount is divided changes no price and no approval. None of this is built.
-import ./catalog { Catalog, Product }
-import ./concessions { Concession, Off }
-import ./deal { Deal }
-import ./plan { Plan }
-import ./quote { Quote }
-import ./rules
-
-spec fn differ_only_in_concessions(a: Deal, b: Deal) -> Bool {
-  a.years == b.years
-    and a.lines == b.lines
-    and a.requested_total == b.requested_total
-    and a.reseller == b.reseller
-}
+import ../catalog { Catalog, Product }
+import ../concessions { Concession, Off }
+import ../deal { Deal }
+import ../plan
+import ../quote { Quote }
+import ../rules
+import ./two_deals { differ_only_in_concessions }
 
 spec fn have_the_same_prices_and_approval(a: Quote, b: Quote) -> Bool {
   a.years == b.years and a.total == b.total and a.approval == b.approval

@@ -1,10 +1,10 @@
 // Padding a deal with lines that aren't discountable changes no approval, so long as the
 // discountable lines keep their prices. None of this is built.
-import ./catalog { Base, Catalog }
-import ./deal { Deal }
-import ./money { Money }
-import ./quote { Line }
-import ./rules
+import ../catalog { Base, Catalog }
+import ../deal { Deal }
+import ../money { Money }
+import ../quote { Line }
+import ../rules
 
 // All that approval may know of a line. It leaves out the product, the year and the catalog's
 // margin.
