@@ -8,7 +8,7 @@ import ./seats { Cap, Seats }
 import ./waterfall { Basis }
 
 // What the caps save on a line in each year, given its basis in each.
-pub fn savings(product: Product, bases: [Basis], all: [Concession]) -> List<Money> {
+pub fn savings_by_year(product: Product, bases: [Basis], all: [Concession]) -> List<Money> {
   claim if succeeds {
     result.size == bases.size and every index, basis in bases {
       is_saving(result[index], product, basis, index, rules.caps_on(product, bases.size, all))
@@ -44,7 +44,7 @@ pub spec fn is_saving(
 }
 
 // What each concession saves on a line over the whole term, beyond the caps before it.
-pub fn amounts(product: Product, bases: [Basis], all: [Concession]) -> List<Money> {
+pub fn savings_by_concession(product: Product, bases: [Basis], all: [Concession]) -> List<Money> {
   claim if succeeds {
     result.size == all.size
       and every at, one in all { one.off is :increase_cap(_) or result[at] == 0 }

@@ -194,8 +194,8 @@ fn share_line(
 
   if order.seats is not none { fail DealError.takes_no_seats(order.product) }
   if sources.is_empty() { fail DealError.no_source(order.product) }
-  List.filled_by(years, year => {
-    is_in_use = sources.any(source => lines[source][year].is_in_use)
+  List.filled_by(years, index => {
+    is_in_use = sources.any(source => lines[source][index].is_in_use)
     this_year = YearShare {
       percent: share.percent,
       sources,
@@ -247,11 +247,11 @@ fn check_scope(
   }
 }
 
-fn discount_on(product: Product, year: Int, offered: [Concession]) -> Discount {
-  claim if succeeds { is_discount_on(result, product, year, offered) }
+fn discount_on(product: Product, year: Int, all: [Concession]) -> Discount {
+  claim if succeeds { is_discount_on(result, product, year, all) }
 
   var discount = Discount {}
-  for concession in offered {
+  for concession in all {
     if concession.covers(product, year) { discount = discount.plus(concession.off) }
   }
 
@@ -278,7 +278,7 @@ fn savings_on(products: [Product], lines: [List<Use>], deal: Deal) -> List<List<
 
   var savings = List<List<Money>>()
   for at, product in products {
-    savings.push(caps.savings(product, lines[at].map(use => use.basis), deal.concessions))
+    savings.push(caps.savings_by_year(product, lines[at].map(use => use.basis), deal.concessions))
   }
 
   savings

@@ -12,7 +12,7 @@ import ./money { Money, Rate }
 import ./plan { Plan }
 import ./rules
 import ./seats { Seats }
-import ./spread { Extras, SpreadError }
+import ./spread { Reductions, SpreadError }
 import ./waterfall { Item, Prices, YearShare }
 
 pub data Quote { years: List<Year>, total: Prices, concessions: List<Granted>, approval: Approval }
@@ -208,8 +208,8 @@ fn final_prices(laid_out: Plan, requested_total: Money?) -> List<List<Prices>> {
   claim if succeeds { cuts_only_net_shares_short(result, laid_out) }
   claim if succeeds { laid_out.credit_left == 0 }
   claim if succeeds and requested_total is some(requested) {
-    spread.meet(laid_out.without_points(), requested) returns extras
-      and take_their_extras(result, extras)
+    spread.meet(laid_out.without_points(), requested) returns reductions
+      and take_their_reductions(result, reductions)
   }
 
   conceded = price_years(laid_out, spread.nothing(laid_out.years))
@@ -228,12 +228,12 @@ fn final_prices(laid_out: Plan, requested_total: Money?) -> List<List<Prices>> {
   priced
 }
 
-fn price_years(laid_out: Plan, extras: Extras) -> List<List<Prices>> {
+fn price_years(laid_out: Plan, reductions: Reductions) -> List<List<Prices>> {
   claim if succeeds { are_prices_of(result, laid_out) }
-  claim if succeeds { take_their_extras(result, extras) }
+  claim if succeeds { take_their_reductions(result, reductions) }
 
   var priced = List<List<Prices>>()
-  for index, items in laid_out.years { priced.push(waterfall.price_year(items, extras[index])) }
+  for index, items in laid_out.years { priced.push(waterfall.price_year(items, reductions[index])) }
   priced
 }
 
@@ -302,7 +302,7 @@ fn concession_amounts(all: [Concession], laid_out: Plan, priced: [List<Prices>])
   var amounts: List<Money> = all.map(concession => concession.credit() else 0)
   for line, product in laid_out.products {
     bases = laid_out.years.map(items => items[line].basis)
-    for at, saved in caps.amounts(product, bases, all) { amounts[at] += saved }
+    for at, saved in caps.savings_by_concession(product, bases, all) { amounts[at] += saved }
   }
 
   for index, year_prices in priced {

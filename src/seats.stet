@@ -120,8 +120,8 @@ pub spec fn is_within(cap: Portion, before: Int, after: Int) -> Bool {
 // Prices each year of a term, given the number of seats in each.
 internal fn PerSeat.price_term(self, seats_by_year: [Seats]) -> List<SeatPrices> {
   claim if succeeds {
-    result.size == seats_by_year.size and every year, prices in result {
-      prices.seats == seats_by_year[year] and prices.are_from(self, year)
+    result.size == seats_by_year.size and every index, prices in result {
+      prices.seats == seats_by_year[index] and prices.are_from(self, index)
     }
   }
 
@@ -131,39 +131,39 @@ internal fn PerSeat.price_term(self, seats_by_year: [Seats]) -> List<SeatPrices>
 // How much less each year of a term costs under these caps, of which the first year's is unused.
 internal fn PerSeat.savings(self, seats_by_year: [Seats], caps: [Cap]) -> List<Money> {
   claim if succeeds {
-    result.size == seats_by_year.size and every year, seats in seats_by_year {
-      result[year].units == @cents_for(seats, year, []) - @cents_for(seats, year, caps)
+    result.size == seats_by_year.size and every index, seats in seats_by_year {
+      result[index].units == @cents_for(seats, index, []) - @cents_for(seats, index, caps)
     }
   }
 
   uncapped = @price_under([], seats_by_year)
   capped = @price_under(caps, seats_by_year)
-  List.filled_by(capped.size, year => uncapped[year].standard - capped[year].standard)
+  List.filled_by(capped.size, index => uncapped[index].standard - capped[index].standard)
 }
 
 fn PerSeat.price_under(self, caps: [Cap], seats_by_year: [Seats]) -> List<SeatPrices> {
   claim if succeeds {
-    result.size == seats_by_year.size and every year, prices in result {
-      prices.seats == seats_by_year[year] and prices.are_under(caps, self, year)
+    result.size == seats_by_year.size and every index, prices in result {
+      prices.seats == seats_by_year[index] and prices.are_under(caps, self, index)
     }
   }
 
   var term = List<SeatPrices>(), price = @price, breaks = copy @breaks
-  for year, seats in seats_by_year {
+  for index, seats in seats_by_year {
     // Each year starts from the prices of the year before.
-    invariant @has_risen_to(price, breaks, year - 1, caps)
+    invariant @has_risen_to(price, breaks, index - 1, caps)
 
-    if year > 0 {
-      cap: Cap = caps.get(year) else none
+    if index > 0 {
+      cap: Cap = caps.get(index) else none
       price = @increase(price, cap)
       for edit tier in breaks { tier.price = @increase(tier.price, cap) }
     }
 
-    prove @has_risen_to(price, breaks, year, caps)
+    prove @has_risen_to(price, breaks, index, caps)
     prove every count in 0..=seats {
-      cents_at(price, breaks, count) == @seat_cents(count, year, caps)
+      cents_at(price, breaks, count) == @seat_cents(count, index, caps)
     } by {
-      breaks_rise_together(self, price, breaks, year, caps, breaks.size, count)
+      breaks_rise_together(self, price, breaks, index, caps, breaks.size, count)
     }
 
     standard = match @break_mode {

@@ -1,13 +1,13 @@
-// Spreads a requested total across a deal's lines, as an extra discount on each.
+// Spreads a requested total across a deal's lines, as a reduction on each.
 //
 // A cent off one line also lowers the shares that are priced from it, and a line stops at its
-// floor, so the extras can't be found by division. But a larger extra never raises the total, so
-// they can be found by bisection, with the whole deal priced again for each try.
+// floor, so the reductions can't be found by division. But a larger reduction never raises the
+// total, so they can be found by bisection, with the whole deal priced again for each try.
 import ./money { Money, Usd }
 import ./waterfall { Item }
 
 // What to take off each line of each year, after its concessions.
-pub type Extras = List<List<Money>>
+pub type Reductions = List<List<Money>>
 
 pub type SpreadError =
   | too_high(highest: Money)
@@ -28,59 +28,59 @@ pub SpreadError is Shown {
   }
 }
 
-pub fn nothing(years: [List<Item>]) -> Extras {
-  claim every extras in result {
-    every extra in extras { extra == 0 }
+pub fn nothing(years: [List<Item>]) -> Reductions {
+  claim every reductions in result {
+    every reduction in reductions { reduction == 0 }
   }
 
   years.map(items => List.filled(items.size, 0))
 }
 
-// Returns extras that bring what the customer pays to exactly `requested`.
-pub fn meet(years: [List<Item>], requested: Money) -> Extras {
+// Returns reductions that bring what the customer pays to exactly `requested`.
+pub fn meet(years: [List<Item>], requested: Money) -> Reductions {
   weights = years.map(items => {
     waterfall.price_year(items, List.filled(items.size, 0)).map(prices => prices.conceded)
   })
 
   ramp = Ramp.new(weights)
-  highest = total(years, ramp.extras(0))
-  lowest = total(years, ramp.extras(ramp.top))
+  highest = total(years, ramp.reductions(0))
+  lowest = total(years, ramp.reductions(ramp.top))
   if requested > highest { fail SpreadError.too_high(highest) }
   if requested < lowest { fail SpreadError.too_low(lowest) }
-  if requested == lowest { return ramp.extras(ramp.top) }
+  if requested == lowest { return ramp.reductions(ramp.top) }
 
   // Find the last step that doesn't go too far, and then how many lines can take the next one.
-  step = last_passing(ramp.top, tried => total(years, ramp.extras(tried)) >= requested)
+  step = last_passing(ramp.top, tried => total(years, ramp.reductions(tried)) >= requested)
   line_count = years.sum(items => items.size)
-  ahead = last_passing(line_count, tried => total(years, ramp.extras(step, tried)) >= requested)
-  extras = ramp.extras(step, ahead)
-  above = total(years, extras)
-  if above == requested { return extras }
-  if settle(years, extras, above - requested) is some(settled) { return settled }
-  fail SpreadError.not_exact(total(years, ramp.extras(step, ahead + 1)), above)
+  ahead = last_passing(line_count, tried => total(years, ramp.reductions(step, tried)) >= requested)
+  reductions = ramp.reductions(step, ahead)
+  above = total(years, reductions)
+  if above == requested { return reductions }
+  if settle(years, reductions, above - requested) is some(settled) { return settled }
+  fail SpreadError.not_exact(total(years, ramp.reductions(step, ahead + 1)), above)
 }
 
 // How far `settle` may move a line from its proportional part. A whole-number percentage rounds
 // the same way again after 100 cents.
 const max_move_cents = 100
 
-// A change to one line's extra.
-data Move { year: Int, line: Int, extra: Money }
+// A change to one line's reduction.
+data Move { year_index: Int, line: Int, reduction: Money }
 
 // The ramp jumps past a total when a line and its share both drop a cent at once. This looks for a
 // small move of one line, or of two, that lowers the total by exactly `gap` instead.
-fn settle(years: [List<Item>], near: Extras, gap: Money) -> Extras? {
-  priced = List.filled_by(years.size, year => waterfall.price_year(years[year], near[year]))
+fn settle(years: [List<Item>], near: Reductions, gap: Money) -> Reductions? {
+  priced = List.filled_by(years.size, index => waterfall.price_year(years[index], near[index]))
 
-  // An extra that runs past its line's floor is cut back, so that moving it has an effect.
-  start: Extras = priced.map(year => year.map(prices => prices.conceded - prices.net))
+  // A reduction that runs past its line's floor is cut back, so that moving it has an effect.
+  start: Reductions = priced.map(lines => lines.map(prices => prices.conceded - prices.net))
   var in_earlier_years = Map<Usd, Move>()
-  for year, items in years {
-    goal = year_total(items, start[year]) - gap
+  for index, items in years {
+    goal = year_total(items, start[index]) - gap
     var in_this_year = Map<Usd, Move>()
-    for line, prices in priced[year] {
+    for line, prices in priced[index] {
       if prices.conceded == prices.floor { continue }
-      moves = moves_of(items, start[year], year, line)
+      moves = moves_of(items, start[index], index, line)
       for (move, fall) in moves {
         if fall == gap { return with_moves(start, [move]) }
         if in_earlier_years.get(gap - fall) is some(other) {
@@ -92,7 +92,7 @@ fn settle(years: [List<Item>], near: Extras, gap: Money) -> Extras? {
           rest = (gap - fall).checked_add(Usd.units(slip)) else continue
           other = in_this_year.get(rest) else continue
           paired = with_moves(start, [move, other])
-          if year_total(items, paired[year]) == goal { return paired }
+          if year_total(items, paired[index]) == goal { return paired }
         }
       }
 
@@ -106,51 +106,51 @@ fn settle(years: [List<Item>], near: Extras, gap: Money) -> Extras? {
 }
 
 // The moves of one line, smallest first, each with how far it makes the total fall.
-fn moves_of(items: [Item], extras: [Money], year: Int, line: Int) -> List<(Move, Usd)> {
-  before = year_total(items, extras)
-  var moves = List<(Move, Usd)>(), tried = copy extras
+fn moves_of(items: [Item], reductions: [Money], index: Int, line: Int) -> List<(Move, Usd)> {
+  before = year_total(items, reductions)
+  var moves = List<(Move, Usd)>(), tried = copy reductions
   for cents in 1..=max_move_cents {
     for change in [Usd.units(cents), Usd.units(-cents)] {
-      extra = extras[line].checked_add(change) else continue
-      if extra < 0 { continue }
-      tried[line] = extra
-      moves.push((Move { year, line, extra }, before - year_total(items, tried)))
+      reduction = reductions[line].checked_add(change) else continue
+      if reduction < 0 { continue }
+      tried[line] = reduction
+      moves.push((Move { year_index: index, line, reduction }, before - year_total(items, tried)))
     }
   }
 
   moves
 }
 
-fn with_moves(take extras: Extras, moves: [Move]) -> Extras {
-  for move in moves { extras[move.year][move.line] = move.extra }
-  extras
+fn with_moves(take reductions: Reductions, moves: [Move]) -> Reductions {
+  for move in moves { reductions[move.year_index][move.line] = move.reduction }
+  reductions
 }
 
-// Extras in proportion to `weights`, from nothing at step 0 to each whole weight at step `top`.
+// Reductions in proportion to `weights`, from nothing at step 0 to each whole weight at step `top`.
 // There's a step for each cent of the largest weight, so no step adds more than a cent to a line.
 data Ramp { weights: List<List<Money>>, top: Int } where top >= 1
 
 fn Ramp.new(take weights: List<List<Money>>) -> Ramp {
   var top = 1
-  for year in weights {
-    for weight in year { top = max(top, weight.units) }
+  for lines in weights {
+    for weight in lines { top = max(top, weight.units) }
   }
 
   Ramp { weights, top }
 }
 
 // The first `ahead` lines, counting through the years, are one step further on.
-fn Ramp.extras(self, step: Int, ahead: Int = 0) -> Extras {
-  var extras = copy @weights, position = 0
-  for edit year in extras {
-    for edit extra in year {
+fn Ramp.reductions(self, step: Int, ahead: Int = 0) -> Reductions {
+  var reductions = copy @weights, position = 0
+  for edit lines in reductions {
+    for edit reduction in lines {
       reached = if position < ahead { step + 1 } else { step }
-      extra = extra.mul_div(reached, @top, :down) else panic("a step is never past the top")
+      reduction = reduction.mul_div(reached, @top, :down) else panic("a step is never past the top")
       position += 1
     }
   }
 
-  extras
+  reductions
 }
 
 // Returns a number that passes while the next one doesn't, given that 0 passes and `end` doesn't.
@@ -164,10 +164,10 @@ fn last_passing<E>(end: Int, passes: fn(Int) -> Bool fails E) -> Int {
   low
 }
 
-fn total(years: [List<Item>], extras: Extras) -> Money {
-  money.total(List.filled_by(years.size, year => year_total(years[year], extras[year])))
+fn total(years: [List<Item>], reductions: Reductions) -> Money {
+  money.total(List.filled_by(years.size, index => year_total(years[index], reductions[index])))
 }
 
-fn year_total(items: [Item], extras: [Money]) -> Money {
-  money.total(waterfall.price_year(items, extras).map(prices => prices.net))
+fn year_total(items: [Item], reductions: [Money]) -> Money {
+  money.total(waterfall.price_year(items, reductions).map(prices => prices.net))
 }

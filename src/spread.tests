@@ -117,7 +117,7 @@ test "a spread is exact, and a refusal tells the truth" (
   highest = possible[possible.size - 1]
   requested = lowest + Usd.units(Int(pick) % ((highest - lowest).units + 3) - 1)
   if requested < 0 { return }  // A deal can't be read with a negative total.
-  extras = meet(years, requested) catch SpreadError(refusal) {
+  reductions = meet(years, requested) catch SpreadError(refusal) {
     match refusal {
       :too_high(most) => expect most == highest and requested > highest
       :too_low(least) => expect least == lowest and requested < lowest
@@ -132,7 +132,7 @@ test "a spread is exact, and a refusal tells the truth" (
     return
   }
 
-  expect total(years, extras) == requested
+  expect total(years, reductions) == requested
 }
 
 fn random_year(edit rng: random.Rng) -> SmallYear {

@@ -112,19 +112,19 @@ fn Prices.plus(self, other: Prices) -> Prices {
   }
 }
 
-// Prices items that are in order, with each after its sources. Each also gets its extra discount,
-// as far as its floor allows.
-pub fn price_year(items: [Item], extras: [Money]) -> List<Prices> {
-  require extras.size == items.size
+// Prices items that are in order, with each after its sources. Each also gets its reduction, which
+// is its part of a requested total, as far as its floor allows.
+pub fn price_year(items: [Item], reductions: [Money]) -> List<Prices> {
+  require reductions.size == items.size
   require every at in 0..items.size { has_sources_before(items[at], at) }
 
   claim if succeeds { are_prices_of(result, items) }
   claim if succeeds {
-    every at, prices in result { takes_its_extra(prices, extras[at]) }
+    every at, prices in result { takes_its_reduction(prices, reductions[at]) }
   }
 
   var year = List<Prices>()
-  for at, item in items { year.push(price_item(item, extras[at], year)) }
+  for at, item in items { year.push(price_item(item, reductions[at], year)) }
 
   year
 }
@@ -133,13 +133,13 @@ fn has_sources_before(item: Item, position: Int) -> Bool {
   item.basis is not :share(share) or share.sources.all(source => source < position)
 }
 
-fn price_item(item: Item, extra: Money, earlier: [Prices]) -> Prices {
+fn price_item(item: Item, reduction: Money, earlier: [Prices]) -> Prices {
   require has_sources_before(item, earlier.size)
 
   claim if succeeds { follows_its_base(item, result, earlier) }
   claim if succeeds { keeps_its_floor(item, result, earlier) }
   claim if succeeds {
-    takes_its_discount(item, result) and takes_its_extra(result, extra)
+    takes_its_discount(item, result) and takes_its_reduction(result, reduction)
   }
 
   claim if succeeds { pays_its_margin(item, result) }
@@ -148,7 +148,7 @@ fn price_item(item: Item, extra: Money, earlier: [Prices]) -> Prices {
   floor = if item.is_discountable { start.floor } else { start.opening }
   capped = start.opening - item.cap_saving
   conceded = max(capped - item.discount.off(capped) - item.credit, floor)
-  net = max(conceded - extra, floor)
+  net = max(conceded - reduction, floor)
   extra_margin = item.discount.extra_margin(net)
   margin = money.share(net, item.margin) + extra_margin
   Prices {
@@ -252,8 +252,8 @@ pub spec fn takes_its_discount(item: Item, prices: Prices) -> Bool {
       == max(capped - item.discount.cents_off(capped) - item.credit.units, prices.floor.units)
 }
 
-pub spec fn takes_its_extra(prices: Prices, extra: Money) -> Bool {
-  prices.net.units == max(prices.conceded.units - extra.units, prices.floor.units)
+pub spec fn takes_its_reduction(prices: Prices, reduction: Money) -> Bool {
+  prices.net.units == max(prices.conceded.units - reduction.units, prices.floor.units)
 }
 
 pub spec fn pays_its_margin(item: Item, prices: Prices) -> Bool {

@@ -186,7 +186,7 @@ fn expect_concessions(model: Model, priced: Quote) {
   )
 
   if model.deal.requested_total is not none {
-    expected.push(("requested total", model.extras.values().sum()))
+    expected.push(("requested total", model.reductions.values().sum()))
   }
 
   expect priced.concessions.map(granted => (granted.name, granted.amount.units)) == expected
@@ -207,14 +207,14 @@ fn expect_approval(model: Model, approval: Approval) {
 
 // Which lines take the odd cents is the library's choice, and the model checks all that follows.
 fn spread_as(model: Model, priced: Quote) -> Model {
-  var extras = Map<(Text, Int), Int>()
+  var reductions = Map<(Text, Int), Int>()
   for year in priced.years {
     for line in year.lines {
-      extras[(line.product, year.year)] = (line.prices.conceded - line.prices.net).units
+      reductions[(line.product, year.year)] = (line.prices.conceded - line.prices.net).units
     }
   }
 
-  Model { ..model, extras }
+  Model { ..model, reductions }
 }
 
 // The model's prices once the library has spread this total, whoever may approve them.

@@ -2,11 +2,11 @@
 // must never call its code.
 import deal_quote { Base, Concession, Deal, Listing, PerSeat, Percent, Product, Share }
 
-// `extras` are the parts of a requested total, and `credits` those of the credit.
+// `reductions` are the parts of a requested total, and `credits` those of the credit.
 pub data Model {
   listing: Listing,
   deal: Deal,
-  extras: Map<(Text, Int), Int> = Map(),
+  reductions: Map<(Text, Int), Int> = Map(),
   credits: Map<(Text, Int), Int> = Map(),
 }
 
@@ -68,7 +68,10 @@ pub fn Model.schedule(self) -> List<Text> {
 pub fn Model.price(self, name: Str, year: Int, step: Base) -> Int {
   if not @has_line(name) { return 0 }
   if step is :net {
-    return max(@conceded(name, year) - (@extras.get((Text(name), year)) else 0), @floor(name, year))
+    return max(
+      @conceded(name, year) - (@reductions.get((Text(name), year)) else 0),
+      @floor(name, year),
+    )
   }
 
   @before_own_discounts(name, year, step)
@@ -222,21 +225,21 @@ fn nearest(cents: Int, percent: Percent) -> Int { (2 * cents * percent.units + 1
 
 pub fn Model.wanted_total(self) -> Int { @deal.requested_total?.units else @highest_total() }
 
-pub fn Model.highest_total(self) -> Int { Model { ..self, extras: Map() }.total(:net) }
+pub fn Model.highest_total(self) -> Int { Model { ..self, reductions: Map() }.total(:net) }
 
 pub fn Model.lowest_total(self) -> Int {
   everything = @highest_total()
-  Model { ..self, extras: Map.of(@cells(), cell => (cell, everything)) }.total(:net)
+  Model { ..self, reductions: Map.of(@cells(), cell => (cell, everything)) }.total(:net)
 }
 
 const billion = 1_000_000_000
 
 // Takes the same fraction of its conceded price off every line, as far as its floor allows.
 fn Model.in_proportion(self, billionths: Int) -> Model {
-  unspread = Model { ..self, extras: Map() }
-  extras =
+  unspread = Model { ..self, reductions: Map() }
+  reductions =
     Map.of(@cells(), cell => (cell, unspread.conceded(cell.0, cell.1) * billionths / billion))
-  Model { ..self, extras }
+  Model { ..self, reductions }
 }
 
 // The deepest spread in proportion that passes.
@@ -252,11 +255,11 @@ pub fn Model.furthest(self, passes: fn(Model) -> Bool) -> Model {
 
 // For each line that's more than a cent from its proportional part of the spread, how many more.
 pub fn Model.moves(self, wanted: Int) -> List<Int> {
-  fair = @furthest(tried => tried.total(:net) >= wanted).extras
+  fair = @furthest(tried => tried.total(:net) >= wanted).reductions
   @cells()
     .map(((name, year)) => {
       part = min(fair[(name, year)], @conceded(name, year) - @floor(name, year))
-      (@extras[(name, year)] - part).abs() - 1
+      (@reductions[(name, year)] - part).abs() - 1
     })
     .filter(cents => cents > 0)
 }

@@ -6,10 +6,10 @@ spec fn are_prices_of(priced: [List<Prices>], laid_out: Plan) -> Bool {
     and every index, items in laid_out.years { waterfall.are_prices_of(priced[index], items) }
 }
 
-spec fn take_their_extras(priced: [List<Prices>], extras: Extras) -> Bool {
-  priced.size <= extras.size and every index, year in priced {
-    year.size == extras[index].size
-      and every at, prices in year { waterfall.takes_its_extra(prices, extras[index][at]) }
+spec fn take_their_reductions(priced: [List<Prices>], reductions: Reductions) -> Bool {
+  priced.size <= reductions.size and every index, year in priced {
+    year.size == reductions[index].size
+      and every at, prices in year { waterfall.takes_its_reduction(prices, reductions[index][at]) }
   }
 }
 
@@ -337,7 +337,7 @@ pub proof fn points_cost_no_more(offered: Catalog, a: Deal, b: Deal) {
   if a.requested_total is some(requested)
       and Plan.new(offered, a) returns plan_a
       and Plan.new(offered, b) returns plan_b
-      and spread.meet(plan_a.without_points(), requested) returns extras
+      and spread.meet(plan_a.without_points(), requested) returns reductions
       and final_prices(plan_a, requested) returns priced_a
       and final_prices(plan_b, requested) returns priced_b {
     prove every index, items in plan_a.years {
@@ -348,7 +348,7 @@ pub proof fn points_cost_no_more(offered: Catalog, a: Deal, b: Deal) {
         plan_b.years[index],
         priced_a[index],
         priced_b[index],
-        extras[index],
+        reductions[index],
         items.size,
       )
     }
@@ -361,15 +361,15 @@ proof fn savings_raise_no_price(
   items_b: [Item],
   a: [Prices],
   b: [Prices],
-  extras: [Money],
+  reductions: [Money],
   count: Int,
 ) {
   require waterfall.are_prices_of(a, items_a), waterfall.are_prices_of(b, items_b)
-  require 0 <= count <= a.size, a.size == b.size, a.size == extras.size
+  require 0 <= count <= a.size, a.size == b.size, a.size == reductions.size
   require every at, item in items_a {
     plan.saves_as_much(item, items_b[at])
-      and waterfall.takes_its_extra(a[at], extras[at])
-      and waterfall.takes_its_extra(b[at], extras[at])
+      and waterfall.takes_its_reduction(a[at], reductions[at])
+      and waterfall.takes_its_reduction(b[at], reductions[at])
   }
 
   decreases count
@@ -378,7 +378,7 @@ proof fn savings_raise_no_price(
 
   if count > 0 {
     last = count - 1
-    savings_raise_no_price(items_a, items_b, a, b, extras, last)
+    savings_raise_no_price(items_a, items_b, a, b, reductions, last)
     if items_a[last].basis is :share(share) {
       prove every step: Base {
         every rate: Rate {

@@ -59,7 +59,9 @@ proof fn last_break_prices_the_rest(price: Money, breaks: [Break], seats: Int) {
 }
 
 pub spec fn are_as_tight(a: [Cap], b: [Cap]) -> Bool {
-  every year, cap in b { cap is none or (year < a.size and is_as_tight(a[year], cap)) }
+  every index, cap in b {
+    cap is none or (index < a.size and is_as_tight(a[index], cap))
+  }
 }
 
 pub proof fn tighter_caps_cost_no_more(
