@@ -84,17 +84,17 @@ fn members<T: Ordered + Equal + Owned>(take items: List<T>) -> List<T> {
   items
 }
 
-// What's conceded on one line in one year, caps and credit apart. Percentages are added up before
+// The percentages and amounts that come off one line in one year. Percentages are added up before
 // anything is rounded, so the order of concessions, and how they're divided, can't change the
 // price.
-pub data Discount { percent: Rate = 0, amount: Money = 0, points: Rate = 0 }
+pub data Discount { percent: Rate = 0, amount: Money = 0 }
 
 pub fn Discount.plus(self, off: Off) -> Discount {
   match off {
     :percent(percent) => Discount { ..self, percent: @percent + percent }
     :amount(amount) => Discount { ..self, amount: money.add(@amount, amount) }
     :increase_cap(_) => self  // It lowers the price that this comes off.
-    :extra_margin(points) => Discount { ..self, points: @points + points }
+    :extra_margin(_) => self  // It goes to the reseller, and not the customer.
   }
 }
 
@@ -109,12 +109,16 @@ pub fn Discount.off(self, price: Money) -> Money {
   money.add(money.share_rounded_down(price, @percent), @amount)
 }
 
-// What this adds to the reseller's margin. It's rounded down for the same reason.
-pub fn Discount.extra_margin(self, net: Money) -> Money {
-  claim if succeeds { result.units == net.units * @points.units / 10_000 }
+pub fn points_in(off: Off) -> Portion {
+  if off is :extra_margin(points) { points } else { 0 }
+}
 
-  money.share_rounded_down(net, @points)
+// What a line's points add to the reseller's margin. It's rounded down, as a discount is.
+pub fn extra_margin(net: Money, points: Rate) -> Money {
+  claim if succeeds { result.units == net.units * points.units / 10_000 }
+
+  money.share_rounded_down(net, points)
 }
 
 expect Discount {}.plus(:percent(10)).plus(:amount(5)).plus(:percent(10)).off(100.04) == 25
-expect Discount {}.plus(:extra_margin(1)).plus(:extra_margin(2)).extra_margin(1.99) == 0.05
+expect extra_margin(1.99, points_in(:extra_margin(1)) + points_in(:extra_margin(2))) == 0.05

@@ -6,7 +6,7 @@ import ./catalog { Catalog, Name, Product, Share }
 import ./concessions { Concession, Discount }
 import ./credit
 import ./deal { Deal, DealError, Order, Term }
-import ./money { Money, Portion }
+import ./money { Money, Portion, Rate }
 import ./rules
 import ./seats { PerSeat }
 import ./waterfall { Basis, Item, YearShare }
@@ -47,10 +47,8 @@ pub fn Plan.new(offered: Catalog, deal: Deal) -> Plan {
   for index in 0..deal.years {
     var items = List<Item>()
     for at, product in products {
-      discount = discount_on(product, index + 1, deal.concessions)
-      if discount.points > 100 - margins[at] {
-        fail DealError.margin_too_high(product.name, index + 1)
-      }
+      (discount, points) = discount_and_points(product, index + 1, deal.concessions)
+      if points > 100 - margins[at] { fail DealError.margin_too_high(product.name, index + 1) }
 
       items.push(Item {
         basis: lines[at][index].basis,
@@ -58,6 +56,7 @@ pub fn Plan.new(offered: Catalog, deal: Deal) -> Plan {
         cap_saving: savings[at][index],
         discount,
         margin: margins[at],
+        points,
       })
     }
 
@@ -71,10 +70,7 @@ pub fn Plan.new(offered: Catalog, deal: Deal) -> Plan {
 
 // The items as a spread sees them, so that extra margin can't change what the customer pays.
 pub fn Plan.without_points(self) -> List<List<Item>> {
-  @years.map(items => items.map(item => Item {
-    ..item,
-    discount: Discount { ..item.discount, points: 0 },
-  }))
+  @years.map(items => items.map(item => Item { ..item, points: 0 }))
 }
 
 fn Lineup.new(offered: Catalog, orders: [Order], years: Term) -> Lineup {
@@ -247,15 +243,18 @@ fn check_scope(
   }
 }
 
-fn discount_on(product: Product, year: Int, all: [Concession]) -> Discount {
-  claim if succeeds { is_discount_on(result, product, year, all) }
+fn discount_and_points(product: Product, year: Int, all: [Concession]) -> (Discount, Rate) {
+  claim if succeeds { is_discount_on(result.0, product, year, all) }
+  claim if succeeds { result.1.units == rules.points_on(product, year, all) }
 
-  var discount = Discount {}
+  var discount = Discount {}, points: Rate = 0
   for concession in all {
-    if concession.covers(product, year) { discount = discount.plus(concession.off) }
+    if not concession.covers(product, year) { continue }
+    discount = discount.plus(concession.off)
+    points += concessions.points_in(concession.off)
   }
 
-  discount
+  (discount, points)
 }
 
 // What the caps save on each line in each year.

@@ -307,12 +307,13 @@ fn concession_amounts(all: [Concession], laid_out: Plan, priced: [List<Prices>])
 
   for index, year_prices in priced {
     for line, prices in year_prices {
-      var discount = Discount {}, taken: Money = 0
+      var discount = Discount {}, points: Rate = 0, taken: Money = 0
       for at, concession in all {
         if not concession.covers(laid_out.products[line], index + 1) { continue }
         discount = discount.plus(concession.off)
+        points += concessions.points_in(concession.off)
         so_far = min(discount.off(prices.capped), prices.capped - prices.conceded)
-          + discount.extra_margin(prices.net)
+          + concessions.extra_margin(prices.net, points)
         amounts[at] += so_far - taken
         taken = so_far
       }

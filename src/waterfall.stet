@@ -12,14 +12,15 @@ pub data Item {
   is_discountable: Bool = true,
   cap_saving: Money = 0,
   discount: Discount = Discount {},
-  credit: Money = 0,  // its part of the deal's credit
-  margin: Portion = 0,
+  credit: Money = 0,    // its part of the deal's credit
+  margin: Portion = 0,  // the reseller's percentage in the catalog
+  points: Rate = 0,     // of extra margin, on top of that
 }
   where cap_saving == 0
       or (is_discountable
         and basis is :seats(prices)
         and cap_saving <= prices.standard - prices.floor),
-    discount.points <= 100 - margin
+    points <= 100 - margin
 
 pub type Basis = seats(SeatPrices) | share(YearShare)
 
@@ -149,7 +150,7 @@ fn price_item(item: Item, reduction: Money, earlier: [Prices]) -> Prices {
   capped = start.opening - item.cap_saving
   conceded = max(capped - item.discount.off(capped) - item.credit, floor)
   net = max(conceded - reduction, floor)
-  extra_margin = item.discount.extra_margin(net)
+  extra_margin = concessions.extra_margin(net, item.points)
   margin = money.share(net, item.margin) + extra_margin
   Prices {
     list: start.list,
@@ -257,7 +258,7 @@ pub spec fn takes_its_reduction(prices: Prices, reduction: Money) -> Bool {
 }
 
 pub spec fn pays_its_margin(item: Item, prices: Prices) -> Bool {
-  prices.extra_margin.units == prices.net.units * item.discount.points.units / 10_000
+  prices.extra_margin.units == prices.net.units * item.points.units / 10_000
     and prices.margin.units
       == money.exact_share(prices.net.units, item.margin) + prices.extra_margin.units
 }

@@ -27,6 +27,7 @@ pub spec fn differ_only_in_credit(a: [Item], b: [Item]) -> Bool {
       and item.cap_saving == b[at].cap_saving
       and item.discount == b[at].discount
       and item.margin == b[at].margin
+      and item.points == b[at].points
   }
 }
 

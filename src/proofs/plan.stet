@@ -39,6 +39,7 @@ pub spec fn is_year_of(
       )
       and is_discount_on(item.discount, products[at], year, deal.concessions)
       and item.margin.units == rules.margin_on(products[at].name, offered, deal)
+      and item.points.units == rules.points_on(products[at], year, deal.concessions)
   }
 }
 
@@ -50,7 +51,6 @@ pub spec fn is_discount_on(
 ) -> Bool {
   discount.percent.units == rules.percent_on(product, year, all)
     and discount.amount.units == rules.amount_on(product, year, all)
-    and discount.points.units == rules.points_on(product, year, all)
 }
 
 spec fn is_line_of(
