@@ -3,8 +3,8 @@ import graph
 import json { Json }
 import ./approval { Ladder }
 import ./money { Money, Portion, Rate }
+import ./ordering
 import ./seats { PerSeat }
-import ./turns
 
 pub type Name = Text where not it.is_blank(), "can't be blank"
 pub type Names = List<Name> where not it.is_empty(), "can't be empty"
@@ -115,87 +115,15 @@ pub spec fn Product.is_priced_from(self, name: Text) -> Bool {
   @pricing is :share(share) and any source in share.of { source == name }
 }
 
-// The positions of some of a catalog's products, in their own order, except that each waits for
-// those of them that it's priced from.
-pub fn pricing_order(products: [Product]) -> List<Int> {
-  proved require products.all_distinct(product => product.name)
-
-  claim result.size == products.size and (every at in result { 0 <= at < products.size })
-  claim every at in 0..products.size { result.has(at) }
-  claim result.all_distinct(at => at)
-  claim every turn, at in result {
-    every later in result[turn..] { not products[at].is_priced_from(products[later].name) }
-  }
-
-  claim every turn, at in result {
-    every later in turn + 1..result.size {
-      result[later] > at or any source in turn..result.size {
-        products[result[later]].is_priced_from(products[result[source]].name)
-      }
-    }
-  }
-
-  edges = dependencies(products)
-  order = turns.in_order(products.size, edges)
-  prove every turn, at in order {
-    every later in turn + 1..order.size {
-      if order[later] <= at {
-        any source in turn..order.size { edges.has((order[later], order[source])) }
-      }
-    }
-  } by {
-    prove not order[..turn].has(order[later])
-  }
-
-  order
-}
-
 fn refuse_cycles(products: [Product]) {
   proved require products.all_distinct(product => product.name)
 
-  edges = dependencies(products)
-  needs = graph.Graph.from_edges(products.size, edges) else panic("a catalog has under 2^30 links")
-  _ = needs.reverse_toposort() catch cycle {
+  links = ordering.links_among(products)
+  linked = graph.Graph.from_edges(products.size, links) else panic("a catalog has under 2^30 links")
+  _ = linked.reverse_toposort() catch cycle {
     names = cycle.nodes.map(at => Text(products[at].name))
     fail CatalogError.cycle(names + [names[0]])
   }
-}
-
-// The position of each product, paired with that of each of its sources that's in the list.
-fn dependencies(products: [Product]) -> List<(Int, Int)> {
-  proved require products.all_distinct(product => product.name)
-
-  claim every at, product in products {
-    every source, other in products {
-      if product.is_priced_from(other.name) { result.has((at, source)) }
-    }
-  }
-
-  claim every (at, source) in result {
-    0 <= at < products.size
-      and 0 <= source < products.size
-      and products[at].is_priced_from(products[source].name)
-  }
-
-  positions = positions_of(products)
-  var edges = List<(Int, Int)>()
-  for at, product in products {
-    for name in product.sources() {
-      if positions.get(name) is some(source) { edges.push((at, source)) }
-    }
-  }
-
-  edges
-}
-
-// Where each product is in the list, by its name.
-pub fn positions_of(products: [Product]) -> Map<Text, Size> {
-  claim every name, at in result { at < products.size and products[at].name == name }
-  claim every product in products { result.has(product.name) }
-
-  var positions = Map<Text, Size>()
-  for at, product in products { positions[product.name] = at }
-  positions
 }
 
 fn refuse_repeats(names: [Name]) {

@@ -1,25 +1,14 @@
-fn by_seat(name: Name) -> Product { Product { name, pricing: :per_seat(PerSeat { price: 10 }) } }
+pub fn seat_product(name: Name) -> Product {
+  Product { name, pricing: :per_seat(PerSeat { price: 10 }) }
+}
 
-fn priced_from(name: Name, of: Names) -> Product {
+pub fn priced_from(name: Name, of: Names) -> Product {
   Product { name, pricing: :share(Share { percent: 20, of, base: :net }) }
 }
 
 fn catalog_of(take products: List<Product>, take resellers: List<Reseller> = []) -> Catalog {
   approvals: Ladder = [approval.Level { name: "rep", up_to: 10 }]
   Catalog.new(Listing { products, approvals, resellers })
-}
-
-test "a product comes after its sources, and the rest keep their order" {
-  products = [
-    by_seat("crm"),
-    priced_from("premium", ["support"]),
-    priced_from("support", ["crm", "reports", "absent"]),
-    by_seat("reports"),
-    by_seat("training"),
-  ]
-
-  expect pricing_order(products).map(at => products[at].name).join(" ")
-    == "crm reports support premium training"
 }
 
 test "a product can't be priced from itself, even through others" {
@@ -30,8 +19,8 @@ test "a product can't be priced from itself, even through others" {
 }
 
 test "a name has to mean one product, and count once in a base" {
-  expect catalog_of([by_seat("a"), by_seat("a")]) fails :repeated("a")
-  expect catalog_of([by_seat("a"), priced_from("b", ["a", "a"])]) fails :repeated("a")
+  expect catalog_of([seat_product("a"), seat_product("a")]) fails :repeated("a")
+  expect catalog_of([seat_product("a"), priced_from("b", ["a", "a"])]) fails :repeated("a")
   expect catalog_of([priced_from("b", ["a"])]) fails :unknown_product("a", "b")
 }
 
@@ -44,6 +33,6 @@ test "a misspelled field is refused, since it might be a floor" {
 
 test "a reseller is listed once, with margins for real products" {
   north = Reseller { name: "north", margin: 15, product_margins: Map.of_pairs([("a", 5)]) }
-  expect catalog_of([by_seat("a")], [north, north]) fails :repeated("north")
-  expect catalog_of([by_seat("b")], [north]) fails :unknown_product("a", "north")
+  expect catalog_of([seat_product("a")], [north, north]) fails :repeated("north")
+  expect catalog_of([seat_product("b")], [north]) fails :unknown_product("a", "north")
 }

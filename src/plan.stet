@@ -7,6 +7,7 @@ import ./concessions { Concession, Discount }
 import ./credit
 import ./deal { Deal, DealError, Order, Term }
 import ./money { Money, Portion, Rate }
+import ./ordering { SortedLines, are_the_products, names_of }
 import ./rules
 import ./seats { PerSeat }
 import ./waterfall { Basis, Item, YearShare }
@@ -87,26 +88,16 @@ fn Lineup.new(offered: Catalog, orders: [Order], years: Term) -> Lineup {
     }
   }
 
-  listed = listed_products(offered, orders)
-  turns = catalog.pricing_order(listed)
-  products = List.filled_by(turns.size, turn => listed[turns[turn]])
+  SortedLines { products, listed_at } = ordering.sort_lines(offered, orders)
+  positions = ordering.positions_of(products)
   spec names = names_of(products)
-  prove every at, name in names {
-    every later in at + 1..names.size {
-      if rules.is_listed_before(names[later], name, orders) { turns[later] < turns[at] }
-    }
-  }
-
-  prove rules.wait_only_for_sources(names, offered, orders)
-  prove are_the_products(products, offered, orders)
-  positions = catalog.positions_of(products)
   prove every name: Text { positions.get(name) == names.find(name) }
   var lines = List<List<Use>>()
   for at, product in products {
     invariant lines.size == at
       and every done, uses in lines { is_line_of(uses, names, done, offered, orders, years) }
 
-    order = orders[turns[at]]
+    order = orders[listed_at[at]]
     prove order.product == names[at] and offered.product(names[at]) == product
     match product.pricing {
       :per_seat(pricing) => {
@@ -134,23 +125,6 @@ fn Lineup.new(offered: Catalog, orders: [Order], years: Term) -> Lineup {
   }
 
   Lineup { products, positions, lines }
-}
-
-fn listed_products(offered: Catalog, orders: [Order]) -> List<Product> {
-  claim if succeeds {
-    result.size == orders.size
-      and orders.all_distinct(order => order.product)
-      and every at, order in orders { offered.product(order.product) == result[at] }
-  }
-
-  var seen = Set<Text>(), products = List<Product>()
-  for order in orders {
-    if seen.has(order.product) { fail DealError.repeated_product(order.product) }
-    seen.add(order.product)
-    products.push(offered.product(order.product) else fail DealError.unknown_product(order.product))
-  }
-
-  products
 }
 
 fn seat_line(pricing: PerSeat, order: Order, years: Int) -> List<Use> {

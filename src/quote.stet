@@ -9,6 +9,7 @@ import ./concessions { Concession, Discount }
 import ./credit
 import ./deal { Deal, DealError }
 import ./money { Money, Rate }
+import ./ordering
 import ./plan { Plan }
 import ./rules
 import ./seats { Seats }

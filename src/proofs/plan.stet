@@ -13,13 +13,6 @@ pub spec fn Plan.divides(self, cents: Int) -> Bool {
     and @credit_left.units == max(cents - rules.total_of(credit.rooms_in(@years)), 0)
 }
 
-pub spec fn are_the_products(products: [Product], offered: Catalog, orders: [Order]) -> Bool {
-  rules.is_in_pricing_order(names_of(products), offered, orders)
-    and every product in products { offered.product(product.name) == product }
-}
-
-pub spec fn names_of(products: [Product]) -> [Text] { products.map(product => Text(product.name)) }
-
 pub spec fn is_year_of(
   items: [Item],
   products: [Product],

@@ -87,7 +87,7 @@ proof fn year_follows_the_catalog(
   offered: Catalog,
   deal: Deal,
 ) {
-  require plan.are_the_products(products, offered, deal.lines)
+  require ordering.are_the_products(products, offered, deal.lines)
   require plan.is_year_of(items, products, offered, deal, year.year)
   require waterfall.are_prices_of(priced, items), are_lines_of(year.lines, products, items, priced)
 
@@ -109,7 +109,7 @@ proof fn line_follows_the_catalog(
   offered: Catalog,
   deal: Deal,
 ) {
-  require plan.are_the_products(products, offered, deal.lines)
+  require ordering.are_the_products(products, offered, deal.lines)
   require plan.is_year_of(items, products, offered, deal, year.year)
   require waterfall.are_prices_of(priced, items), are_lines_of(year.lines, products, items, priced)
   require 0 <= at < year.lines.size
@@ -119,7 +119,7 @@ proof fn line_follows_the_catalog(
   claim rules.pays_its_margin(year.lines[at], year.year, offered, deal)
 
   names = rules.names_in(year.lines)
-  prove names == plan.names_of(products)
+  prove names == ordering.names_of(products)
   prove offered.product(year.lines[at].product) == products[at]
   prove plan.is_basis_of(items[at].basis, names, at, offered, deal.lines, year.year)
   if products[at].pricing is :share(share) and items[at].basis is :share(planned) {
