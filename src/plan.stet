@@ -2,26 +2,20 @@
 part proofs/plan
 
 import ./caps
-import ./catalog { Catalog, Name, Product, Share }
+import ./catalog { Catalog, Product }
 import ./concessions { Concession, Discount }
 import ./credit
-import ./deal { Deal, DealError, Order, Term }
+import ./deal { Deal, DealError }
+import ./lineup { Lineup, Use, is_basis_of }
 import ./money { Money, Portion, Rate }
-import ./ordering { SortedLines, are_the_products, names_of }
+import ./ordering { are_the_products, names_of }
 import ./rules
-import ./seats { PerSeat }
-import ./waterfall { Basis, Item, YearShare }
+import ./seats
+import ./waterfall { Item }
 
 // Every year has an item for each of the products, in the same order. `credit_left` is the part of
 // the deal's credit that no item has room for.
 pub data Plan { products: List<Product>, years: List<List<Item>>, credit_left: Money }
-
-// A deal's products in the order that they're priced, each with its use in each year. The
-// concessions have no part in it.
-data Lineup { products: List<Product>, positions: Map<Text, Size>, lines: List<List<Use>> }
-
-// A line's basis in one year, and whether any seats are behind it then.
-data Use { basis: Basis, is_in_use: Bool }
 
 pub fn Plan.new(offered: Catalog, deal: Deal) -> Plan {
   claim if succeeds { result.follows(offered, deal) }
@@ -72,110 +66,6 @@ pub fn Plan.new(offered: Catalog, deal: Deal) -> Plan {
 // The items as a spread sees them, so that extra margin can't change what the customer pays.
 pub fn Plan.without_points(self) -> List<List<Item>> {
   @years.map(items => items.map(item => Item { ..item, points: 0 }))
-}
-
-fn Lineup.new(offered: Catalog, orders: [Order], years: Term) -> Lineup {
-  claim if succeeds { are_the_products(result.products, offered, orders) }
-  claim if succeeds {
-    result.lines.size == result.products.size and every at, uses in result.lines {
-      is_line_of(uses, names_of(result.products), at, offered, orders, years)
-    }
-  }
-
-  claim if succeeds {
-    every name, at in result.positions {
-      at < result.products.size and result.products[at].name == name
-    }
-  }
-
-  SortedLines { products, listed_at } = ordering.sort_lines(offered, orders)
-  positions = ordering.positions_of(products)
-  spec names = names_of(products)
-  prove every name: Text { positions.get(name) == names.find(name) }
-  var lines = List<List<Use>>()
-  for at, product in products {
-    invariant lines.size == at
-      and every done, uses in lines { is_line_of(uses, names, done, offered, orders, years) }
-
-    order = orders[listed_at[at]]
-    prove order.product == names[at] and offered.product(names[at]) == product
-    match product.pricing {
-      :per_seat(pricing) => {
-        uses = seat_line(pricing, order, years)
-        prove is_line_of(uses, names, at, offered, orders, years)
-        lines.push(uses)
-      }
-      :share(share) => {
-        sources = share.of.filter_map(name => positions.get(name))
-        proof finds_the_sources(share.of, positions, names)
-        prove sources == positions_in(share.of, names)
-        prove every source in sources { source < at and product.is_priced_from(names[source]) }
-        prove every source in 0..at {
-          if product.is_priced_from(names[source]) { sources.has(source) }
-        }
-
-        uses = share_line(share, order, sources, lines, years)
-        prove every index, use in uses {
-          use.is_in_use == rules.has_seats(names, at, offered, orders, index + 1)
-        }
-
-        lines.push(uses)
-      }
-    }
-  }
-
-  Lineup { products, positions, lines }
-}
-
-fn seat_line(pricing: PerSeat, order: Order, years: Int) -> List<Use> {
-  claim if succeeds {
-    order.seats is some(counts)
-      and counts.size == years
-      and result.size == years
-      and every index, use in result {
-        use.basis is :seats(prices)
-          and prices.are_from(pricing, index)
-          and prices.seats == counts[index]
-          and use.is_in_use == (counts[index] > 0)
-      }
-  }
-
-  seats = order.seats else fail DealError.needs_seats(order.product, years)
-  if seats.size != years { fail DealError.needs_seats(order.product, years) }
-  pricing.price_term(seats)
-    .map(prices => Use { basis: :seats(prices), is_in_use: prices.seats > 0 })
-}
-
-fn share_line(
-  share: Share,
-  order: Order,
-  sources: [Size],
-  lines: [List<Use>],
-  years: Term,
-) -> List<Use> {
-  proved require every source in sources { source < lines.size and lines[source].size == years }
-
-  claim if succeeds {
-    result.size == years and every index, use in result {
-      use.is_in_use == (any source in sources { lines[source][index].is_in_use })
-        and is_share_of(use.basis, share, sources, use.is_in_use)
-    }
-  }
-
-  if order.seats is not none { fail DealError.takes_no_seats(order.product) }
-  if sources.is_empty() { fail DealError.no_source(order.product) }
-  List.filled_by(years, index => {
-    is_in_use = sources.any(source => lines[source][index].is_in_use)
-    this_year = YearShare {
-      percent: share.percent,
-      sources,
-      base: share.base,
-      floor_percent: share.floor_percent,
-      minimum: if is_in_use { share.minimum } else { 0 },
-    }
-
-    Use { basis: :share(this_year), is_in_use }
-  })
 }
 
 // A concession that names what it can't cover is refused, or the customer would silently lose it.

@@ -8,6 +8,7 @@ import ./catalog { Base, Catalog, Name, Product, Share }
 import ./concessions { Concession, Discount }
 import ./credit
 import ./deal { Deal, DealError }
+import ./lineup
 import ./money { Money, Rate }
 import ./ordering
 import ./plan { Plan }

@@ -121,7 +121,7 @@ proof fn line_follows_the_catalog(
   names = rules.names_in(year.lines)
   prove names == ordering.names_of(products)
   prove offered.product(year.lines[at].product) == products[at]
-  prove plan.is_basis_of(items[at].basis, names, at, offered, deal.lines, year.year)
+  prove lineup.is_basis_of(items[at].basis, names, at, offered, deal.lines, year.year)
   if products[at].pricing is :share(share) and items[at].basis is :share(planned) {
     is_in_use = rules.has_seats(names, at, offered, deal.lines, year.year)
     prove every step: Base {
@@ -146,7 +146,7 @@ proof fn sources_add_up(
   lines: [Line],
   earlier: [Prices],
 ) {
-  require sources == plan.positions_in(wanted, rules.names_in(lines))
+  require sources == lineup.positions_in(wanted, rules.names_in(lines))
   require every source in sources { source < earlier.size }
   require earlier.size <= lines.size, every at, prices in earlier { lines[at].prices == prices }
 
