@@ -1,8 +1,10 @@
 // Who has to approve a deal. It's decided from the totals of the discountable lines alone, so it
 // can't depend on the other lines, or on how the discount is divided.
 import json { Json }
-import ./catalog { Name }
+import ./catalog { Catalog, Name }
 import ./money { Money, Portion, Usd }
+import ./quote { Line, Year }
+import ./rules
 
 // Someone who may approve a combined discount of up to `up_to` percent.
 pub data Level { name: Name, up_to: Portion }
@@ -58,7 +60,38 @@ pub spec fn Approval.is_right(self, ladder: [Level]) -> Bool {
   }
 }
 
-pub fn decide(
+// Only the discountable lines count, or padding a deal with services would dilute its discount.
+pub fn approve(offered: Catalog, years: [Year]) -> Approval {
+  spec lines = rules.discountable_lines(years, offered)
+
+  claim if succeeds {
+    result.discountable_standard.units == lines.sum(line => line.prices.standard.units)
+      and result.discountable_net.units == lines.sum(line => line.prices.net.units)
+      and result.extra_margin.units == lines.sum(line => line.prices.extra_margin.units)
+      and result.allowance.units
+        == lines.count(line => line.base is some(:net) and line.prices.standard > 0)
+  }
+
+  counted = years.flat_map(year => year.lines.filter(line => is_discountable(line, offered)))
+  prove counted == lines
+  standard = money.total(counted.map(line => line.prices.standard))
+  net = money.total(counted.map(line => line.prices.net))
+  extra_margin = money.total(counted.map(line => line.prices.extra_margin))
+  decide(offered.approvals, standard, net, extra_margin, rounding_allowance(counted))
+}
+
+fn is_discountable(line: Line, offered: Catalog) -> Bool {
+  product = offered.product(line.product) else panic("a plan has only the catalog's products")
+  product.discountable
+}
+
+// A share of net prices is rounded both before and after the discounts, so it can fall by up to a
+// cent more than they do. Without this, exactly 10% off could need the level above 10%.
+fn rounding_allowance(counted: [Line]) -> Money {
+  Money.units(counted.count(line => line.base is some(:net) and line.prices.standard > 0))
+}
+
+fn decide(
   ladder: Ladder,
   standard: Money,
   net: Money,

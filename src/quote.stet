@@ -188,7 +188,7 @@ fn price_as_asked(offered: Catalog, deal: Deal) -> Quote {
     panic("the spread missed the requested total")
   }
 
-  needed = approve(offered, years)
+  needed = approval.approve(offered, years)
   amounts = concession_amounts(deal.concessions, laid_out, priced)
   var granted = List.filled_by(amounts.size, at => Granted {
     name: deal.concessions[at].name,
@@ -237,37 +237,6 @@ fn price_years(laid_out: Plan, reductions: Reductions) -> List<List<Prices>> {
   var priced = List<List<Prices>>()
   for index, items in laid_out.years { priced.push(waterfall.price_year(items, reductions[index])) }
   priced
-}
-
-// Only the discountable lines count, or padding a deal with services would dilute its discount.
-fn approve(offered: Catalog, years: [Year]) -> Approval {
-  spec lines = rules.discountable_lines(years, offered)
-
-  claim if succeeds {
-    result.discountable_standard.units == lines.sum(line => line.prices.standard.units)
-      and result.discountable_net.units == lines.sum(line => line.prices.net.units)
-      and result.extra_margin.units == lines.sum(line => line.prices.extra_margin.units)
-      and result.allowance.units
-        == lines.count(line => line.base is some(:net) and line.prices.standard > 0)
-  }
-
-  counted = years.flat_map(year => year.lines.filter(line => line.is_discountable(offered)))
-  prove counted == lines
-  standard = money.total(counted.map(line => line.prices.standard))
-  net = money.total(counted.map(line => line.prices.net))
-  extra_margin = money.total(counted.map(line => line.prices.extra_margin))
-  approval.decide(offered.approvals, standard, net, extra_margin, rounding_allowance(counted))
-}
-
-fn Line.is_discountable(self, offered: Catalog) -> Bool {
-  product = offered.product(@product) else panic("a plan has only the catalog's products")
-  product.discountable
-}
-
-// A share of net prices is rounded both before and after the discounts, so it can fall by up to a
-// cent more than they do. Without this, exactly 10% off could need the level above 10%.
-fn rounding_allowance(counted: [Line]) -> Money {
-  Money.units(counted.count(line => line.base is some(:net) and line.prices.standard > 0))
 }
 
 // The waterfall holds a line at its floor, which would quietly give less than was negotiated.
