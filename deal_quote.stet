@@ -6,6 +6,7 @@ import ./src/approval
 import ./src/catalog
 import ./src/concessions
 import ./src/deal
+import ./src/granted
 import ./src/money
 import ./src/quote
 import ./src/seats
@@ -56,7 +57,7 @@ pub type Quote = quote.Quote
 pub type Year = quote.Year
 pub type Line = quote.Line
 pub type Prices = waterfall.Prices
-pub type Granted = quote.Granted
+pub type Granted = granted.Granted
 pub type Approval = approval.Approval
 
 // Failures, each of which prints as a message

@@ -25,7 +25,7 @@ pub fn savings_by_year(product: Product, bases: [Basis], all: [Concession]) -> L
   }
 
   prove lowest == rules.caps_on(product, bases.size, all)
-  pricing.savings(seats_in(bases), lowest)
+  pricing.savings(bases.map(seats_in), lowest)
 }
 
 // Whether this is what the caps save on a line, after this many yearly increases.
@@ -43,38 +43,15 @@ pub spec fn is_saving(
         - pricing.cents_for(prices.seats, increases, caps)
 }
 
-// What each concession saves on a line over the whole term, beyond the caps before it.
-pub fn savings_by_concession(product: Product, bases: [Basis], all: [Concession]) -> List<Money> {
-  claim if succeeds {
-    result.size == all.size
-      and every at, one in all { one.off is :increase_cap(_) or result[at] == 0 }
-  }
-
-  var saved = List<Money>.filled(all.size, 0)
-  :per_seat(pricing) = product.pricing else return saved
-  var lowest = List<Cap>.filled(bases.size, none), before: Money = 0
-  for at, concession in all {
-    if concession.off is not :increase_cap(_) { continue }
-    tighten(edit lowest, concession, product)
-    so_far = money.total(pricing.savings(seats_in(bases), lowest))
-    saved[at] = so_far - before
-    before = so_far
-  }
-
-  saved
-}
-
 // If this concession is a cap, lowers the cap of each year that it covers.
-fn tighten(edit lowest: [Cap], concession: Concession, product: Product) {
+pub fn tighten(edit lowest: [Cap], concession: Concession, product: Product) {
   :increase_cap(cap) = concession.off else return
   for index in 0..lowest.size {
     if concession.covers(product, index + 1) { lowest[index] = min(lowest[index] else cap, cap) }
   }
 }
 
-fn seats_in(bases: [Basis]) -> List<Seats> {
-  bases.map(basis => {
-    :seats(prices) = basis else panic("a product that's sold by the seat has seats in every year")
-    prices.seats
-  })
+pub fn seats_in(basis: Basis) -> Seats {
+  :seats(prices) = basis else panic("a product that's sold by the seat has seats in every year")
+  prices.seats
 }

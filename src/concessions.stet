@@ -109,10 +109,6 @@ pub fn Discount.off(self, price: Money) -> Money {
   money.add(money.share_rounded_down(price, @percent), @amount)
 }
 
-pub fn points_in(off: Off) -> Portion {
-  if off is :extra_margin(points) { points } else { 0 }
-}
-
 // What a line's points add to the reseller's margin. It's rounded down, as a discount is.
 pub fn extra_margin(net: Money, points: Rate) -> Money {
   claim if succeeds { result.units == net.units * points.units / 10_000 }
@@ -121,4 +117,4 @@ pub fn extra_margin(net: Money, points: Rate) -> Money {
 }
 
 expect Discount {}.plus(:percent(10)).plus(:amount(5)).plus(:percent(10)).off(100.04) == 25
-expect extra_margin(1.99, points_in(:extra_margin(1)) + points_in(:extra_margin(2))) == 0.05
+expect extra_margin(1.99, 3) == 0.05

@@ -115,7 +115,7 @@ fn discount_and_points(product: Product, year: Int, all: [Concession]) -> (Disco
   for concession in all {
     if not concession.covers(product, year) { continue }
     discount = discount.plus(concession.off)
-    points += concessions.points_in(concession.off)
+    if concession.off is :extra_margin(more) { points += more }
   }
 
   (discount, points)

@@ -3,11 +3,11 @@ part proofs/quote
 
 import json { Json }
 import ./approval { Approval, BeyondApproval }
-import ./caps
-import ./catalog { Base, Catalog, Name, Product, Share }
-import ./concessions { Concession, Discount }
+import ./catalog { Base, Catalog, Name, Product }
+import ./concessions { Discount }
 import ./credit
 import ./deal { Deal, DealError }
+import ./granted { Granted }
 import ./lineup
 import ./money { Money, Rate }
 import ./ordering
@@ -25,19 +25,15 @@ pub data Year { year: Int, lines: List<Line>, total: Prices }
 // A line has seats, or else the base that it's a share of.
 pub data Line { product: Text, seats: Seats?, base: Base?, prices: Prices }
 
-// A concession, what it gives away on the lines that it covers, and the level that has to approve
-// it.
-pub data Granted { name: Text, amount: Money, needs: Text }
-
 pub Quote is Json
 
 spec fn Year.adds_up(self) -> Bool { @total.is_sum_of(@lines.map(line => line.prices)) }
 
-spec fn lists_each_concession(granted: [Granted], deal: Deal) -> Bool {
+spec fn lists_each_concession(listed: [Granted], deal: Deal) -> Bool {
   count = deal.concessions.size
-  granted.size == (if deal.requested_total is none { count } else { count + 1 })
-    and (every at in 0..count { granted[at].name == deal.concessions[at].name })
-    and (every last in granted[count..] { last.name == "requested total" })
+  listed.size == (if deal.requested_total is none { count } else { count + 1 })
+    and (every at in 0..count { listed[at].name == deal.concessions[at].name })
+    and (every last in listed[count..] { last.name == "requested total" })
 }
 
 pub fn price(offered: Catalog, deal: Deal) -> Quote {
@@ -118,7 +114,7 @@ pub fn price(offered: Catalog, deal: Deal) -> Quote {
   // Those totals alone decide the approval, for every concession.
   claim if succeeds {
     result.approval.is_right(offered.approvals)
-      and every granted in result.concessions { granted.needs == result.approval.level }
+      and every one in result.concessions { one.needs == result.approval.level }
   }
 
   // The combined discount that's shown is the one that was approved.
@@ -189,19 +185,8 @@ fn price_as_asked(offered: Catalog, deal: Deal) -> Quote {
   }
 
   needed = approval.approve(offered, years)
-  amounts = concession_amounts(deal.concessions, laid_out, priced)
-  var granted = List.filled_by(amounts.size, at => Granted {
-    name: deal.concessions[at].name,
-    amount: amounts[at],
-    needs: needed.level,
-  })
-
-  if deal.requested_total is not none {
-    amount = total.conceded - total.net
-    granted.push(Granted { name: "requested total", amount, needs: needed.level })
-  }
-
-  Quote { years, total, concessions: granted, approval: needed }
+  listed = granted.list(deal, laid_out, priced, total, needed.level)
+  Quote { years, total, concessions: listed, approval: needed }
 }
 
 fn final_prices(laid_out: Plan, requested_total: Money?) -> List<List<Prices>> {
@@ -257,41 +242,6 @@ fn refuse_broken_floors(laid_out: Plan, priced: [List<Prices>]) {
       }
     }
   }
-}
-
-// Each concession gets what it adds to those before it on a line, so the cents add up. If a
-// requested total has shrunk a share's base, its floor may cut the later concessions short. A
-// credit is always given in full.
-fn concession_amounts(all: [Concession], laid_out: Plan, priced: [List<Prices>]) -> List<Money> {
-  claim if succeeds { result.size == all.size }
-  claim if succeeds {
-    every at, one in all {
-      if rules.is_credit(one) { one.off == :amount(result[at]) }
-    }
-  }
-
-  var amounts: List<Money> = all.map(concession => concession.credit() else 0)
-  for line, product in laid_out.products {
-    bases = laid_out.years.map(items => items[line].basis)
-    for at, saved in caps.savings_by_concession(product, bases, all) { amounts[at] += saved }
-  }
-
-  for index, year_prices in priced {
-    for line, prices in year_prices {
-      var discount = Discount {}, points: Rate = 0, taken: Money = 0
-      for at, concession in all {
-        if not concession.covers(laid_out.products[line], index + 1) { continue }
-        discount = discount.plus(concession.off)
-        points += concessions.points_in(concession.off)
-        so_far = min(discount.off(prices.capped), prices.capped - prices.conceded)
-          + concessions.extra_margin(prices.net, points)
-        amounts[at] += so_far - taken
-        taken = so_far
-      }
-    }
-  }
-
-  amounts
 }
 
 fn schedule(laid_out: Plan, priced: [List<Prices>]) -> List<Year> {
