@@ -1,4 +1,4 @@
-// Checks a deal against the catalog, and lays it out as the items to price in each year.
+// Lays a deal's concessions over its lines, as the items to price in each year.
 part proofs/plan
 
 import ./caps
@@ -11,32 +11,39 @@ import ./money { Money, Portion, Rate }
 import ./ordering { are_the_products, names_of }
 import ./rules
 import ./seats
-import ./waterfall { Item }
+import ./waterfall { Item, Prices }
 
 // Every year has an item for each of the products, in the same order. `credit_left` is the part of
 // the deal's credit that no item has room for.
 pub data Plan { products: List<Product>, years: List<List<Item>>, credit_left: Money }
 
-pub fn Plan.new(offered: Catalog, deal: Deal) -> Plan {
+pub fn Plan.new(take lined_up: Lineup, offered: Catalog, deal: Deal) -> Plan {
+  proved require lined_up.follows(offered, deal.lines, deal.years)
+
   claim if succeeds { result.follows(offered, deal) }
   claim if succeeds { result.divides(rules.credit_in(deal.concessions)) }
-  claim if succeeds { rules.has_no_repeats(deal.concessions) }
-  claim if succeeds {
-    result.has_the_bases_of(Lineup.new(offered, deal.lines, deal.years))
-  }
+  claim if succeeds { result.has_the_bases_of(lined_up) }
+
+  var years = items_by_year(lined_up, offered, deal)
+  credit_left = credit.pay_off(edit years, credit.total(deal.concessions))
+  Plan { products: lined_up.products, years, credit_left }
+}
+
+// Every item, with all that's conceded on it but the credit. An item can't have a margin past 100,
+// so that's refused here.
+fn items_by_year(lined_up: Lineup, offered: Catalog, deal: Deal) -> List<List<Item>> {
+  proved require lined_up.follows(offered, deal.lines, deal.years)
 
   claim if succeeds {
-    rules.has_a_known_reseller(deal, offered)
-      and every concession in deal.concessions { rules.is_in_scope(concession, offered, deal) }
+    result.size == deal.years and every index, items in result {
+      is_year_of(items, lined_up.products, offered, deal, index + 1)
+    }
   }
 
-  Lineup { products, positions, lines } = Lineup.new(offered, deal.lines, deal.years)
-  for concession in deal.concessions { check_scope(concession, products, positions, deal) }
+  claim if succeeds { have_the_bases_of(result, lined_up) }
+
+  Lineup { products, lines, .. } = lined_up
   margins = margins_on(products, offered, deal)
-  if concessions.find_repeat(deal.concessions) is some(at) {
-    fail DealError.repeated_concession(deal.concessions[at].name)
-  }
-
   savings = savings_on(products, lines, deal)
   var years = List<List<Item>>()
   for index in 0..deal.years {
@@ -59,52 +66,12 @@ pub fn Plan.new(offered: Catalog, deal: Deal) -> Plan {
     years.push(items)
   }
 
-  credit_left = credit.pay_off(edit years, credit.total(deal.concessions))
-  Plan { products, years, credit_left }
+  years
 }
 
 // The items as a spread sees them, so that extra margin can't change what the customer pays.
 pub fn Plan.without_points(self) -> List<List<Item>> {
   @years.map(items => items.map(item => Item { ..item, points: 0 }))
-}
-
-// A concession that names what it can't cover is refused, or the customer would silently lose it.
-fn check_scope(
-  concession: Concession,
-  products: [Product],
-  positions: Map<Text, Size>,
-  deal: Deal,
-) {
-  claim if succeeds {
-    every name in concession.products else [] {
-      positions.get(name) is some(at)
-        and at < products.size
-        and products[at].discountable
-        and not (concession.off is :increase_cap(_) and products[at].pricing is :share(_))
-    }
-  }
-
-  claim if succeeds and concession.off is :extra_margin(_) { deal.reseller is not none }
-
-  claim if succeeds {
-    every year in concession.years else [] { 1 <= year <= deal.years }
-  }
-
-  for name in concession.products else [] {
-    at = positions.get(name) else fail DealError.not_in_deal(concession.name, name)
-    if not products[at].discountable { fail DealError.not_discountable(concession.name, name) }
-    if concession.off is :increase_cap(_) and products[at].pricing is :share(_) {
-      fail DealError.caps_a_share(concession.name, name)
-    }
-  }
-
-  for year in concession.years else [] {
-    if not (1 <= year <= deal.years) { fail DealError.outside_term(concession.name, year) }
-  }
-
-  if concession.off is :extra_margin(_) and deal.reseller is none {
-    fail DealError.no_reseller(concession.name)
-  }
 }
 
 fn discount_and_points(product: Product, year: Int, all: [Concession]) -> (Discount, Rate) {
@@ -155,6 +122,6 @@ fn margins_on(products: [Product], offered: Catalog, deal: Deal) -> List<Portion
   }
 
   name = deal.reseller else return List.filled(products.size, 0)
-  reseller = offered.reseller(name) else fail DealError.unknown_reseller(name)
+  reseller = offered.reseller(name) else panic("an unknown reseller has been refused")
   products.map(product => reseller.margin_on(product.name))
 }

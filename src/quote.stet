@@ -4,18 +4,19 @@ part proofs/quote
 import json { Json }
 import ./approval { Approval, BeyondApproval }
 import ./catalog { Base, Catalog, Name, Product }
+import ./checks
 import ./concessions { Discount }
 import ./credit
-import ./deal { Deal, DealError }
+import ./deal { Deal }
 import ./granted { Granted }
-import ./lineup
+import ./lineup { Lineup }
 import ./money { Money, Rate }
 import ./ordering
-import ./plan { Plan }
+import ./plan { Plan, has_the_shape_of }
 import ./rules
 import ./seats { Seats }
 import ./spread { Reductions, SpreadError }
-import ./waterfall { Item, Prices, YearShare }
+import ./waterfall { Item, Prices, YearShare, fits_its_discount }
 
 pub data Quote { years: List<Year>, total: Prices, concessions: List<Granted>, approval: Approval }
 
@@ -146,10 +147,12 @@ pub fn price(offered: Catalog, deal: Deal) -> Quote {
 
   // The concessions reach the schedule only through the plan. src/claims/ builds on this.
   claim if succeeds {
-    result.years == schedule(
-      Plan.new(offered, deal),
-      final_prices(Plan.new(offered, deal), deal.requested_total),
-    )
+    Lineup.new(offered, deal.lines, deal.years) returns lined_up
+      and Plan.new(lined_up, offered, deal) returns laid_out
+      and conceded_prices(laid_out) returns conceded
+      and final_prices(laid_out, conceded, deal.requested_total) returns priced
+      and schedule(laid_out, priced) returns years
+      and result.years == years
   }
 
   price_as_asked(offered, deal) catch SpreadError(:not_exact(below, above)) {
@@ -172,9 +175,19 @@ fn check_offer(offered: Catalog, deal: Deal, total: Money) {
   }
 }
 
+// A deal with several faults is refused for the first that's found, so the order of these steps is
+// a rule.
 fn price_as_asked(offered: Catalog, deal: Deal) -> Quote {
-  laid_out = Plan.new(offered, deal)
-  priced = final_prices(laid_out, deal.requested_total)
+  lined_up = Lineup.new(offered, deal.lines, deal.years)  // Refuses a wrong line.
+  checks.refuse_wrong_scopes(lined_up, offered, deal)
+  checks.refuse_unknown_reseller(offered, deal)
+  checks.refuse_repeats(deal.concessions)
+  laid_out = Plan.new(lined_up, offered, deal)  // Refuses a margin past 100.
+  conceded = conceded_prices(laid_out)
+  checks.refuse_broken_floors(laid_out, conceded)
+  checks.refuse_leftover_credit(laid_out)
+  priced = final_prices(laid_out, conceded, deal.requested_total)  // Refuses a total it can't meet.
+
   years = schedule(laid_out, priced)
   proof schedule_follows_the_catalog(years, laid_out, priced, offered, deal)
   proof schedule_gets_the_concessions(years, laid_out, priced, offered, deal)
@@ -184,34 +197,43 @@ fn price_as_asked(offered: Catalog, deal: Deal) -> Quote {
     panic("the spread missed the requested total")
   }
 
-  needed = approval.approve(offered, years)
+  needed = approval.approve(offered, years)  // Refuses a discount that nobody may approve.
   listed = granted.list(deal, laid_out, priced, total, needed.level)
   Quote { years, total, concessions: listed, approval: needed }
 }
 
-fn final_prices(laid_out: Plan, requested_total: Money?) -> List<List<Prices>> {
-  proved require every items in laid_out.years { items.size == laid_out.products.size }
+fn conceded_prices(laid_out: Plan) -> List<List<Prices>> {
+  claim if succeeds { are_prices_of(result, laid_out) }
+  claim if succeeds {
+    every year_prices in result {
+      every prices in year_prices { prices.net == prices.conceded }
+    }
+  }
 
-  claim if succeeds { cuts_only_net_shares_short(result, laid_out) }
-  claim if succeeds { laid_out.credit_left == 0 }
+  price_years(laid_out, spread.nothing(laid_out.years))
+}
+
+// The prices once any requested total has been spread.
+fn final_prices(
+  laid_out: Plan,
+  take conceded: List<List<Prices>>,
+  requested_total: Money?,
+) -> List<List<Prices>> {
+  proved require has_the_shape_of(conceded, laid_out), are_prices_of(conceded, laid_out)
+
+  claim if succeeds { are_prices_of(result, laid_out) }
+  claim if succeeds and fit_their_discounts(conceded, laid_out) {
+    cuts_only_net_shares_short(result, laid_out)
+  }
+
   claim if succeeds and requested_total is some(requested) {
     spread.meet(laid_out.without_points(), requested) returns reductions
       and take_their_reductions(result, reductions)
   }
 
-  conceded = price_years(laid_out, spread.nothing(laid_out.years))
-  refuse_broken_floors(laid_out, conceded)
-  if laid_out.credit_left > 0 { fail DealError.credit_left(laid_out.credit_left) }
   requested = requested_total else return conceded
   priced = price_years(laid_out, spread.meet(laid_out.without_points(), requested))
-  prove every index, items in laid_out.years {
-    every at, item in items {
-      item.base() is some(:net) or fits_its_discount(item, priced[index][at])
-    }
-  } by {
-    spread_moves_only_net_bases(items, conceded[index], priced[index], items.size)
-  }
-
+  proof spread_cuts_only_net_shares_short(laid_out, conceded, priced)
   priced
 }
 
@@ -222,26 +244,6 @@ fn price_years(laid_out: Plan, reductions: Reductions) -> List<List<Prices>> {
   var priced = List<List<Prices>>()
   for index, items in laid_out.years { priced.push(waterfall.price_year(items, reductions[index])) }
   priced
-}
-
-// The waterfall holds a line at its floor, which would quietly give less than was negotiated.
-fn refuse_broken_floors(laid_out: Plan, priced: [List<Prices>]) {
-  proved require has_the_shape_of(priced, laid_out)
-
-  claim if succeeds {
-    every index, items in laid_out.years {
-      every at, item in items { fits_its_discount(item, priced[index][at]) }
-    }
-  }
-
-  for index, items in laid_out.years {
-    for at, item in items {
-      prices = priced[index][at]
-      if item.discount.off(prices.capped) > prices.capped - prices.floor {
-        fail DealError.below_floor(laid_out.products[at].name, index + 1, prices.floor)
-      }
-    }
-  }
 }
 
 fn schedule(laid_out: Plan, priced: [List<Prices>]) -> List<Year> {

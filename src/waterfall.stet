@@ -253,6 +253,10 @@ pub spec fn takes_its_discount(item: Item, prices: Prices) -> Bool {
       == max(capped - item.discount.cents_off(capped) - item.credit.units, prices.floor.units)
 }
 
+pub spec fn fits_its_discount(item: Item, prices: Prices) -> Bool {
+  prices.capped.units - item.discount.cents_off(prices.capped.units) >= prices.floor.units
+}
+
 pub spec fn takes_its_reduction(prices: Prices, reduction: Money) -> Bool {
   prices.net.units == max(prices.conceded.units - reduction.units, prices.floor.units)
 }

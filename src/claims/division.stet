@@ -2,6 +2,7 @@
 import ../catalog { Catalog, Product }
 import ../concessions { Concession, Off }
 import ../deal { Deal }
+import ../lineup { Lineup }
 import ../plan
 import ../quote { Quote }
 import ../rules
@@ -29,7 +30,9 @@ pub proof fn only_sums_matter(offered: Catalog, a: Deal, b: Deal) {
     have_the_same_prices_and_approval(first, second)
   }
 
-  plan.is_the_same_for(offered, a, b)
+  if Lineup.new(offered, a.lines, a.years) returns lined_up {
+    plan.is_the_same_for(lined_up, offered, a, b)
+  }
 }
 
 pub proof fn order_does_not_matter(offered: Catalog, a: Deal, b: Deal) {

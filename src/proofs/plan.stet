@@ -13,6 +13,12 @@ pub spec fn Plan.divides(self, cents: Int) -> Bool {
     and @credit_left.units == max(cents - rules.total_of(credit.rooms_in(@years)), 0)
 }
 
+pub spec fn has_the_shape_of(priced: [List<Prices>], laid_out: Plan) -> Bool {
+  priced.size == laid_out.years.size and every index, items in laid_out.years {
+    items.size == laid_out.products.size and priced[index].size == items.size
+  }
+}
+
 pub spec fn is_year_of(
   items: [Item],
   products: [Product],
@@ -46,25 +52,32 @@ pub spec fn is_discount_on(
     and discount.amount.units == rules.amount_on(product, year, all)
 }
 
-spec fn Plan.has_the_bases_of(self, lineup: Lineup) -> Bool {
-  @products == lineup.products and every index, items in @years {
+spec fn Plan.has_the_bases_of(self, lined_up: Lineup) -> Bool {
+  @products == lined_up.products and have_the_bases_of(@years, lined_up)
+}
+
+spec fn have_the_bases_of(years: [List<Item>], lined_up: Lineup) -> Bool {
+  every index, items in years {
     every at, item in items {
-      lineup.lines.get(at) is some(uses)
+      lined_up.lines.get(at) is some(uses)
         and uses.get(index) is some(use)
         and item.basis == use.basis
     }
   }
 }
 
-pub proof fn is_the_same_for(offered: Catalog, a: Deal, b: Deal) {
+pub proof fn is_the_same_for(lined_up: Lineup, offered: Catalog, a: Deal, b: Deal) {
+  require lined_up.follows(offered, a.lines, a.years)
   require a.years == b.years, a.lines == b.lines, a.reseller == b.reseller
   require rules.concede_the_same(a, b, offered)
 
-  claim if Plan.new(offered, a) returns first and Plan.new(offered, b) returns second {
+  claim if Plan.new(lined_up, offered, a) returns first
+      and Plan.new(lined_up, offered, b) returns second {
     first == second
   }
 
-  if Plan.new(offered, a) returns first and Plan.new(offered, b) returns second {
+  if Plan.new(lined_up, offered, a) returns first
+      and Plan.new(lined_up, offered, b) returns second {
     prove every product in first.products {
       rules.caps_on(product, a.years, a.concessions)
         == rules.caps_on(product, b.years, b.concessions)
@@ -100,18 +113,26 @@ pub spec fn Plan.saves_as_much_as(self, other: Plan) -> Bool {
   }
 }
 
-pub proof fn more_caps_or_credit_save_as_much(offered: Catalog, a: Deal, b: Deal) {
+pub proof fn more_caps_or_credit_save_as_much(
+  lined_up: Lineup,
+  offered: Catalog,
+  a: Deal,
+  b: Deal,
+) {
+  require lined_up.follows(offered, a.lines, a.years)
   require a.years == b.years, a.lines == b.lines
   require rules.credit_in(a.concessions) >= rules.credit_in(b.concessions)
   require every product: Product {
     every year in 1..=a.years { rules.concedes_as_much(a, b, product, year) }
   }
 
-  claim if Plan.new(offered, a) returns first and Plan.new(offered, b) returns second {
+  claim if Plan.new(lined_up, offered, a) returns first
+      and Plan.new(lined_up, offered, b) returns second {
     first.saves_as_much_as(second)
   }
 
-  if Plan.new(offered, a) returns first and Plan.new(offered, b) returns second {
+  if Plan.new(lined_up, offered, a) returns first
+      and Plan.new(lined_up, offered, b) returns second {
     prove every index, items in first.years {
       every at, item in items { item.cap_saving >= second.years[index][at].cap_saving }
     } by {
@@ -151,17 +172,19 @@ proof fn a_saving_leaves_less_room(a: Item, b: Item) {
   claim credit.room_cents(a) <= credit.room_cents(b)
 }
 
-pub proof fn only_points_differ(offered: Catalog, a: Deal, b: Deal) {
+pub proof fn only_points_differ(lined_up: Lineup, offered: Catalog, a: Deal, b: Deal) {
+  require lined_up.follows(offered, a.lines, a.years)
   require a.years == b.years, a.lines == b.lines, a.reseller == b.reseller
   require rules.credit_in(a.concessions) == rules.credit_in(b.concessions)
   require every product: Product {
     every year in 1..=a.years { rules.differ_only_in_points(a, b, product, year) }
   }
 
-  claim if Plan.new(offered, a) returns first and Plan.new(offered, b) returns second {
+  claim if Plan.new(lined_up, offered, a) returns first
+      and Plan.new(lined_up, offered, b) returns second {
     first.saves_as_much_as(second) and first.without_points() == second.without_points()
   }
 
-  more_caps_or_credit_save_as_much(offered, a, b)
-  more_caps_or_credit_save_as_much(offered, b, a)
+  more_caps_or_credit_save_as_much(lined_up, offered, a, b)
+  more_caps_or_credit_save_as_much(lined_up, offered, b, a)
 }

@@ -13,12 +13,6 @@ spec fn take_their_reductions(priced: [List<Prices>], reductions: Reductions) ->
   }
 }
 
-spec fn has_the_shape_of(priced: [List<Prices>], laid_out: Plan) -> Bool {
-  priced.size == laid_out.years.size and every index, items in laid_out.years {
-    items.size == laid_out.products.size and priced[index].size == items.size
-  }
-}
-
 spec fn is_schedule_of(years: [Year], laid_out: Plan, priced: [List<Prices>]) -> Bool {
   years.size == priced.size and years.size == laid_out.years.size and every index, year in years {
     year.year == index + 1
@@ -159,14 +153,36 @@ proof fn sources_add_up(
   }
 }
 
-spec fn fits_its_discount(item: Item, prices: Prices) -> Bool {
-  prices.capped.units - item.discount.cents_off(prices.capped.units) >= prices.floor.units
-}
-
 spec fn cuts_only_net_shares_short(priced: [List<Prices>], laid_out: Plan) -> Bool {
   has_the_shape_of(priced, laid_out) and every index, items in laid_out.years {
     every at, item in items {
       item.base() is some(:net) or fits_its_discount(item, priced[index][at])
+    }
+  }
+}
+
+spec fn fit_their_discounts(priced: [List<Prices>], laid_out: Plan) -> Bool {
+  has_the_shape_of(priced, laid_out) and every index, items in laid_out.years {
+    every at, item in items { fits_its_discount(item, priced[index][at]) }
+  }
+}
+
+proof fn spread_cuts_only_net_shares_short(
+  laid_out: Plan,
+  conceded: [List<Prices>],
+  priced: [List<Prices>],
+) {
+  require are_prices_of(conceded, laid_out), are_prices_of(priced, laid_out)
+
+  claim if fit_their_discounts(conceded, laid_out) { cuts_only_net_shares_short(priced, laid_out) }
+
+  if fit_their_discounts(conceded, laid_out) {
+    prove every index, items in laid_out.years {
+      every at, item in items {
+        item.base() is some(:net) or fits_its_discount(item, priced[index][at])
+      }
+    } by {
+      spread_moves_only_net_bases(items, conceded[index], priced[index], items.size)
     }
   }
 }
@@ -298,23 +314,17 @@ pub proof fn more_caps_or_credit_cost_no_more(offered: Catalog, a: Deal, b: Deal
     rules.cost_no_more(first.years, second.years)
   }
 
-  plan.more_caps_or_credit_save_as_much(offered, a, b)
-  if Plan.new(offered, a) returns plan_a
-      and Plan.new(offered, b) returns plan_b
-      and final_prices(plan_a, none) returns priced_a
-      and final_prices(plan_b, none) returns priced_b {
-    prove every index, items in plan_a.years {
-      every at in 0..items.size { rules.is_no_higher(priced_a[index][at], priced_b[index][at]) }
-    } by {
-      savings_raise_no_price(
-        items,
-        plan_b.years[index],
-        priced_a[index],
-        priced_b[index],
-        List.filled(items.size, 0),
-        items.size,
-      )
-    }
+  if price(offered, a) returns first and price(offered, b) returns second {
+    lined_up = Lineup.new(offered, a.lines, a.years)
+    plan_a = Plan.new(lined_up, offered, a)
+    plan_b = Plan.new(lined_up, offered, b)
+    priced_a = conceded_prices(plan_a)
+    priced_b = conceded_prices(plan_b)
+    prove first.years == schedule(plan_a, priced_a)
+    prove second.years == schedule(plan_b, priced_b)
+    plan.more_caps_or_credit_save_as_much(lined_up, offered, a, b)
+    savings_cost_no_more(plan_a, plan_b, priced_a, priced_b, spread.nothing(plan_a.years))
+    prove rules.cost_no_more(first.years, second.years)
   }
 }
 
@@ -333,25 +343,50 @@ pub proof fn points_cost_no_more(offered: Catalog, a: Deal, b: Deal) {
   }
 
   if a.requested_total is none { more_caps_or_credit_cost_no_more(offered, a, b) }
-  plan.only_points_differ(offered, a, b)
   if a.requested_total is some(requested)
-      and Plan.new(offered, a) returns plan_a
-      and Plan.new(offered, b) returns plan_b
-      and spread.meet(plan_a.without_points(), requested) returns reductions
-      and final_prices(plan_a, requested) returns priced_a
-      and final_prices(plan_b, requested) returns priced_b {
-    prove every index, items in plan_a.years {
-      every at in 0..items.size { rules.is_no_higher(priced_a[index][at], priced_b[index][at]) }
-    } by {
-      savings_raise_no_price(
-        items,
-        plan_b.years[index],
-        priced_a[index],
-        priced_b[index],
-        reductions[index],
-        items.size,
-      )
-    }
+      and price(offered, a) returns first
+      and price(offered, b) returns second {
+    lined_up = Lineup.new(offered, a.lines, a.years)
+    plan_a = Plan.new(lined_up, offered, a)
+    plan_b = Plan.new(lined_up, offered, b)
+    priced_a = final_prices(plan_a, conceded_prices(plan_a), a.requested_total)
+    priced_b = final_prices(plan_b, conceded_prices(plan_b), b.requested_total)
+    prove first.years == schedule(plan_a, priced_a)
+    prove second.years == schedule(plan_b, priced_b)
+    plan.only_points_differ(lined_up, offered, a, b)
+    reductions = spread.meet(plan_a.without_points(), requested)
+    savings_cost_no_more(plan_a, plan_b, priced_a, priced_b, reductions)
+    prove rules.cost_no_more(first.years, second.years)
+  }
+}
+
+proof fn savings_cost_no_more(
+  plan_a: Plan,
+  plan_b: Plan,
+  priced_a: [List<Prices>],
+  priced_b: [List<Prices>],
+  reductions: Reductions,
+) {
+  require plan_a.saves_as_much_as(plan_b)
+  require has_the_shape_of(priced_a, plan_a), has_the_shape_of(priced_b, plan_b)
+  require are_prices_of(priced_a, plan_a), are_prices_of(priced_b, plan_b)
+  require take_their_reductions(priced_a, reductions), take_their_reductions(priced_b, reductions)
+
+  claim if schedule(plan_a, priced_a) returns first and schedule(plan_b, priced_b) returns second {
+    rules.cost_no_more(first, second)
+  }
+
+  prove every index, items in plan_a.years {
+    every at in 0..items.size { rules.is_no_higher(priced_a[index][at], priced_b[index][at]) }
+  } by {
+    savings_raise_no_price(
+      items,
+      plan_b.years[index],
+      priced_a[index],
+      priced_b[index],
+      reductions[index],
+      items.size,
+    )
   }
 }
 
