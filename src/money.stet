@@ -71,6 +71,9 @@ pub fn share(amount: Money, rate: Rate) -> Money {
 
 pub fn share_rounded_down(amount: Money, rate: Rate) -> Money {
   if rate == 0 { return 0 }  // Dividing is slow, and a spread prices each line many times.
+  if amount.units.checked_mul(rate.units) is some(exact) { return Usd.units(exact / whole) }
+
+  // mul_div is slower, so it's kept for a product that doesn't fit in an Int.
   Usd.units(amount.units.mul_div(rate.units, whole, :down) else fail TooLarge {})
 }
 
@@ -94,5 +97,7 @@ expect share(0.05, 10) == 0.01
 expect share(0.04, 10) == 0
 expect share(200, 150) == 300
 expect share(Usd.units(Int.max_value()), 100.01) fails TooLarge {}
+expect share_rounded_down(0.19, 10) == 0.01
+expect share_rounded_down(Usd.units(Int.max_value()), 10) == 9_223_372_036_854_775.80
 expect add(Usd.units(Int.max_value()), 0.01) fails TooLarge {}
 expect times(0.02, Int.max_value()) fails TooLarge {}
