@@ -18,68 +18,63 @@ None.
 - Approval depends on one combined discount, which counts whatever a deal gives away by price, credit,
   cap or margin, however that's divided among concessions, discountable lines and years, and whatever
   other lines the deal has. Reordering concessions, or dividing one among several, changes no price and
-  no approval. Nobody is asked to approve more than their limit, apart from the excused cents.
+  no approval. Nobody is asked to approve more than their limit, apart from the allowance for rounding.
 - Every cent is accounted for: what the customer pays is the reseller's margin plus the vendor's
   proceeds, and each total is the sum of its lines.
 
 ## Other rules
-- The combined discount is one figure for the deal: how far the `net` total of its discountable lines
-  is below their `standard` total, plus the extra margin, over the whole term, rounded up to 0.01%.
-  It's 0.00% if that `standard` total is nothing, or there are no such lines.
-- A cent of it is excused for each discountable share of `net` prices in each year that it has a
-  price, whether or not it fell. A deal with no such share is held to the limits exactly.
-- The last printed line shows the extra margin and then the excused cents, each unless it's zero.
-- Percentages on a line add up, so 10% and 10% is exactly 20%, in either order.
-- Floors and requested totals are about what the customer pays. The margin comes off afterward.
+README.md explains the terms, and gives the main rules.
+
+### Prices
 - An increase compounds on the year before's seat price, rounded to the cent. Breaks' prices rise in
   the same way, and floors don't.
-- Going into a year that a cap covers, the capped price of a seat, and of each break, rises by the lower
-  of two amounts: the catalog's increase on it, to the nearest cent, and the lowest cap on it, rounded
-  down. In any other year it rises by the first. It compounds even through a year with no seats, so a
-  saving carries into years that no cap covers. A cap on year 1 changes nothing.
-- Percentages and amounts come off the `capped` price, wherever the cap is in the deal's order.
-- A cap that names a share is refused, and one that names no products skips shares. A share falls
-  with capped sources only if its base is `net`.
-- Extra margin is points of `net`, after any requested total. Points on a line add up, and the amount
-  rounds down, once for each line in each year, apart from the catalog's margin.
-- Extra margin is refused if the deal has no reseller, even at 0 points. It's also refused if the
-  reseller's percentage and the points on a line pass 100 in any year, even one with no seats.
-- A cap is listed at what it saves beyond the caps before it, without what it passes on to shares.
-  Extra margin is listed at what it adds to the extra margin before it. Only in print is its name
-  followed by " (extra margin)".
-- A credit stops at each floor, skips a line that isn't discountable, and carries on to the next.
-- A share of `net` prices falls with the sources that a credit pays off, as far as its minimum. That
-  fall uses none of the credit. If the share's own concessions then break its floor, the deal is
-  refused.
-- A repeated concession is refused after a wrong line, a concession that names what it can't cover or
-  a missing or unknown reseller, and ahead of a margin past 100 or a broken floor.
-- A broken floor is refused ahead of credit that's left over, and that ahead of a requested total or
-  an approval that can't be had.
 - Each year's own seat count chooses its break. With `all_seats`, one more seat can lower the price.
-- Increases, shares and the catalog's margins round to the nearest cent, with half a cent going up. A
-  percentage discount rounds down, once for each line in each year.
 - A share is charged only if the deal has a line for it, and at least one of its sources. Sources
   that the deal lacks count as nothing.
 - A share has no increase or breaks of its own. Its minimum isn't charged in a year with no seats
   behind it.
-- A share of `net` prices falls when its sources are discounted, even if it isn't discountable. That
-  fall counts toward the combined discount only if the share is discountable. Then its own discounts
-  come on top, so 10% off everything takes 19% off it.
-- A concession that names no products skips those that aren't discountable. One that names such a
-  product, a product that isn't in the deal, or a year outside the term is refused.
-- Percentages and amounts that would take a line below its floor are refused, and not trimmed. But if
-  a requested total then shrinks a share's base, the share stops at its floor, and its last
-  concessions show the smaller amounts that they really give.
+- A discountable share of `net` prices takes its own discounts on top of its sources', so 10% off
+  everything takes 19% off it.
+- Increases, shares and the catalog's margins round to the nearest cent, with half a cent going up. A
+  percentage discount and extra margin each round down, once for each line in each year.
+- All amounts are in one currency.
+
+### Concessions
+- Percentages on a line add up, so 10% and 10% is exactly 20%, in either order. Points add up too.
+- Where caps overlap, the lowest counts. A capped price compounds even through a year with no seats, and
+  its saving carries into years that no cap covers. A cap on year 1 changes nothing.
+- When a share of `net` prices falls with the sources that a credit pays off, that uses none of the
+  credit.
+- Each concession is listed at what it adds to those before it, without what it passes on to shares.
+  Only in print is the name of extra margin followed by " (extra margin)".
+- The combined discount is 0.00% if the discountable lines' `standard` total is nothing, or there are no
+  such lines. A deal with no discount gets the lowest level.
+
+### Requested totals
 - A requested total only lowers prices, so one above the conceded total is refused. It's listed as
   the last concession, named "requested total".
 - It's spread in proportion to what the lines cost before the spread, and a line that reaches its floor
-  leaves the rest to the others. To land on the cent, one or two lines may move by up to 1.00 more.
-- A requested total is for the whole deal, and its approval comes from the prices that it's spread to.
-- A total that can't be made to the cent is refused with one on either side. The lower is left out if
-  it's beyond approval. If both are, that's the refusal, with the discount of the higher.
+  leaves the rest to the others.
+- If it shrinks a share's base, the share stops at its floor, and its last concessions show the smaller
+  amounts that they really give.
+- Of the two totals that are offered for one that can't be made, the lower is left out if it's beyond
+  approval. If both are, that's the refusal, with the discount of the higher.
 - The bound in the refusal of a total that's too low or too high isn't an offer, and may be beyond
   approval.
-- A deal with no discount gets the lowest level, and one beyond the highest level is refused.
-- A product may be on only one line of a deal. The schedule's next line is always the deal's first
-  remaining line that has no source among the remaining lines.
-- All amounts are in one currency. A deal is refused if one exceeds 2^63 - 1 cents.
+
+### Refusals
+A deal is refused for the first of these that's true of it.
+1. A line is wrong. Its product is unknown or on two lines, its seat counts don't fit the product or the
+   term, or it's a share with no source in the deal.
+2. A concession names a product that isn't in the deal or isn't discountable, or a year outside the term.
+   Or it's a cap that names a share, or extra margin in a deal with no reseller, even at 0 points.
+3. The reseller isn't in the catalog.
+4. A concession is repeated.
+5. The reseller's percentage and the points on a line pass 100 in any year, even one with no seats.
+6. Percentages and amounts would take a line below its floor. They aren't trimmed, even on a share that
+   has fallen because of a credit.
+7. Some of the credit is left over.
+8. The requested total can't be met.
+9. The combined discount is beyond the highest level.
+
+A deal is also refused at whichever step finds an amount of over 2^63 - 1 cents.
