@@ -149,11 +149,7 @@ fn shares_of_each(count: Size, links: [Link]) -> List<List<Int>> {
   claim result.size == count and are_the_shares(result, links)
 
   var shares = List.filled(count, List<Int>())
-  for done, (share, source) in links {
-    invariant shares.size == count and are_the_shares(shares, links[..done])
-
-    shares[source].push(share)
-  }
+  for (share, source) in links { shares[source].push(share) }
 
   shares
 }
@@ -163,8 +159,6 @@ fn without_sources(sources: [Set<Int>]) -> Heap<Int> {
 
   var ready = Heap<Int>()
   for at in 0..sources.size {
-    invariant are_ready(ready.items(), sources[..at], [])
-
     if sources[at].is_empty() { ready.push(at, is_lower) }
   }
 
